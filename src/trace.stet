@@ -1,0 +1,50 @@
+// A trace is the requests to replay. Each is a line "ARRIVAL WORK BYTES", with times in
+// microseconds.
+must only panic explicitly
+
+import ./units { Arrival, Bytes, Span }
+
+pub data Request {
+  line: Int,  // Where it is in the trace, which is how the user knows it.
+  arrival: Arrival,
+  work: Span,    // How long it takes if it never has to wait.
+  bytes: Bytes,  // How much it allocates in that time.
+}
+
+pub table Problem | message: Str {
+  wrong_fields    | "expected three fields: ARRIVAL WORK BYTES"
+  bad_arrival     | "ARRIVAL must be a whole number of microseconds, from 0 to 10^17"
+  bad_work        | "WORK must be a whole number of microseconds, from 1 to an hour's worth"
+  bad_bytes       | "BYTES must be a whole number, from 0 to 2^40"
+}
+
+pub data BadLine { line: Int, problem: Problem }
+
+// The requests in order of arrival.
+pub type Trace { pub readonly requests: List<Request> }
+
+// Servers often log a request when it ends, so any order is accepted. Ties keep their order.
+pub fn Trace.new(take requests: List<Request>) -> Trace {
+  if not requests.is_sorted_by(request => request.arrival) {
+    requests.sort_by_int(request => request.arrival)
+  }
+
+  Trace { requests }
+}
+
+// Returns none for a line that's blank or only has a comment.
+pub fn parse_line(text: [u8], line: Int) -> Request? {
+  var fields = text.cut('#').0.words()
+  first = try fields.next()
+  (some(second), some(third), none) = (fields.next(), fields.next(), fields.next())
+    else fail BadLine { line, problem: :wrong_fields }
+
+  arrival = parse_arrival(first) else fail BadLine { line, problem: :bad_arrival }
+  work = parse_work(second) else fail BadLine { line, problem: :bad_work }
+  bytes = parse_bytes(third) else fail BadLine { line, problem: :bad_bytes }
+  Request { line, arrival, work, bytes }
+}
+
+fn parse_arrival(digits: [u8]) -> Arrival? { Arrival.of(try digits.parse_digits(10)) }
+fn parse_work(digits: [u8]) -> Span? { Span.of(try digits.parse_digits(10)) }
+fn parse_bytes(digits: [u8]) -> Bytes? { Bytes.of(try digits.parse_digits(10)) }
