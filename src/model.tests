@@ -1,0 +1,112 @@
+// A slow and plain replay, to check the real one against. It visits every microsecond, and counts
+// bytes where the real one traces objects. It shares only the real one's types.
+import ./ledger { Outcome }
+import ./replay { Collection, Replay }
+import ./setup { Setup }
+import ./trace { Request }
+
+type Running {
+  request: Size,
+  worked: Int = 0,
+  objects: Int = 0,
+  held: Int = 0,
+  retries: Bool = false,
+}
+
+type PlainServer {
+  used: Int,
+  pause_left: Int = 0,
+  requests: List<Running> = [],  // Oldest first. Those past the number of workers are queued.
+}
+
+type Model {
+  setup: Setup,
+  requests: List<Request>,
+  servers: List<PlainServer>,
+  now: Int = 0,
+  last_chosen: Int = -1,
+  outcomes: Map<Int, Outcome> = Map(),
+  collections: List<Collection> = [],
+}
+
+pub fn run(requests: [Request], setup: Setup) -> Replay {
+  servers = List.filled(setup.servers, PlainServer { used: setup.resident })
+  var model = Model { setup, requests, servers }
+  while model.outcomes.size < requests.size {
+    model.take_steps()
+    for index, request in requests {
+      if request.arrival == model.now { model.arrive(index) }
+    }
+
+    model.pass_a_microsecond()
+  }
+
+  outcomes = List.filled_by(requests.size, index => model.outcomes.get(index) else panic("lost"))
+  Replay { outcomes, collections: model.collections }
+}
+
+fn Model.arrive(edit self, request: Size) {
+  count = @servers.size
+  rotation = List.filled_by(count, offset => (@last_chosen + 1 + offset) % count)
+  server = rotation.min_by(each => @servers[each].requests.size) else panic("no server")
+  @last_chosen = server
+  @servers[server].requests.push(Running { request })
+  @take_steps()
+}
+
+fn Model.pass_a_microsecond(edit self) {
+  @now += 1
+  workers = @setup.workers
+  for edit server in @servers {
+    if server.pause_left > 0 {
+      server.pause_left -= 1
+    } else {
+      for edit running in server.requests.first_items(workers) { running.worked += 1 }
+    }
+  }
+}
+
+fn Model.take_steps(edit self) {
+  loop {
+    var due = List<(Int, Int, Int)>()
+    for index, server in @servers {
+      if server.pause_left > 0 { continue }
+      for place, running in server.requests.first_items(@setup.workers) {
+        if running.worked == @requests[running.request].work * running.objects / 4 {
+          due.push((running.request, index, place))
+        }
+      }
+    }
+
+    (_, server, place) = due.min() else return
+    @take_step(server, place)
+  }
+}
+
+fn Model.take_step(edit self, server: Size, place: Size) {
+  Running { request, objects, held, retries, .. } = @servers[server].requests[place]
+  wanted = @requests[request].bytes * (objects + 1) / 4 - held
+  if objects < 4 and @servers[server].used + wanted <= @setup.heap {
+    @servers[server].used += wanted
+    edit running = @servers[server].requests[place]
+    running = Running { ..running, objects: objects + 1, held: held + wanted, retries: false }
+  } else if objects < 4 and not retries {
+    @servers[server].requests[place].retries = true
+    @collect(server)
+  } else {
+    _ = @servers[server].requests.remove(place)
+    @outcomes[request] = Outcome {
+      ending: if objects == 4 { :finished } else { :out_of_memory },
+      server,
+      ended_at: @now,
+    }
+  }
+}
+
+fn Model.collect(edit self, server: Size) {
+  copied = @setup.resident + @servers[server].requests.sum(running => running.held)
+  pause = @setup.base_pause + (copied * 1_000_000 + @setup.copy_rate - 1) / @setup.copy_rate
+  @servers[server].used = copied
+  @servers[server].pause_left = pause
+  @collections.push(Collection { server, paused_at: @now, pause, copied })
+}

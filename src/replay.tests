@@ -1,0 +1,85 @@
+import random
+import ./model
+import ./units { max_bytes }
+
+// A byte takes a microsecond to copy, so that pauses are easy to work out by hand.
+const one_server = Setup {
+  servers: 1,
+  workers: 4,
+  heap: 500,
+  resident: 100,
+  base_pause: 10,
+  copy_rate: 1_000_000,
+}
+
+// Each row is a request's arrival, work and bytes.
+fn trace_of(rows: [(Int, Int, Int)]) -> Trace {
+  Trace.new(rows.map(((arrival, work, bytes)) => Request { line: 0, arrival, work, bytes }))
+}
+
+fn end_times(replay: Replay) -> List<Int> { replay.outcomes.map(outcome => outcome.ended_at) }
+
+test "a request that exactly fills the heap doesn't wait" {
+  replay = run(trace_of([(5, 40, 400)]), one_server)
+  expect end_times(replay) == [45] and replay.collections.is_empty()
+}
+
+test "a pause holds up every request on its server, and copies only what's alive" {
+  // The second request's third object doesn't fit. The last request arrives during the pause.
+  replay = run(trace_of([(0, 40, 200), (100, 40, 400), (110, 100, 0), (200, 5, 0)]), one_server)
+  expect replay.collections == [Collection { server: 0, paused_at: 120, pause: 310, copied: 300 }]
+  expect end_times(replay) == [40, 450, 520, 435]
+}
+
+test "a request fails if a collection doesn't make room for it, and the next one is served" {
+  replay = run(trace_of([(0, 40, 2000), (500, 40, 400)]), one_server)
+  expect replay.outcomes == [
+    Outcome { ending: :out_of_memory, server: 0, ended_at: 110 },
+    Outcome { ending: :finished, server: 0, ended_at: 540 },
+  ]
+}
+
+test "requests queue for a worker in order of arrival" {
+  replay = run(trace_of([(0, 10, 0), (1, 30, 0), (2, 5, 0)]), Setup { ..one_server, workers: 1 })
+  expect end_times(replay) == [10, 40, 45]
+}
+
+test "the balancer picks the least busy server, and rotates through ties" {
+  trace = trace_of([(0, 99, 0), (1, 1, 0), (5, 1, 0), (10, 1, 0)])
+  replay = run(trace, Setup { ..one_server, servers: 3 })
+  expect replay.outcomes.map(outcome => outcome.server) == [0, 1, 2, 1]
+}
+
+test "pauses too long for the clock are refused" {
+  setup = Setup { ..one_server, heap: max_bytes, resident: max_bytes, copy_rate: 1 }
+  expect run(trace_of([(0, 1, 4), (0, 1, 4), (0, 1, 4)]), setup) fails ClockOverflow {}
+}
+
+// A small, crowded group, with ties, queues, bursts and requests that can't fit.
+fn random_case(seed: u64) -> (Trace, Setup) {
+  var rng = random.new(seed)
+  resident = rng.below(40)
+  setup = Setup {
+    servers: rng.between(1, 5),
+    workers: rng.between(1, 4),
+    heap: resident + rng.below(400),
+    resident,
+    base_pause: rng.between(1, 6),
+    copy_rate: rng.between(3_000_000, 30_000_000),
+  }
+
+  gap = rng.between(2, 12)
+  var rows = List<(Int, Int, Int)>(), arrival = 0
+  for _ in 0..rng.below(80) {
+    arrival += rng.below(gap)
+    bytes = rng.below(if rng.chance(0.05) { 500 } else { 50 })
+    rows.push((arrival, rng.between(1, 30), bytes))
+  }
+
+  (trace_of(rows), setup)
+}
+
+test "a replay agrees with the plain model" (seed: u64) {
+  (trace, setup) = random_case(seed)
+  expect run(trace, setup) == model.run(trace.requests, setup)
+}
