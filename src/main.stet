@@ -2,12 +2,11 @@
 import cli
 import io
 import system
+import ./options { Command }
+import ./replay { ClockOverflow }
+import ./report
+import ./summary { summarize }
 import ./trace { BadLine, Request, Trace }
-
-// Replays requests against a group of servers that stop to collect garbage.
-data Options { file: cli.FileOrDash? }
-
-Options is cli.Cli { file as "TRACE" }
 
 type Failure = bad_trace(Text) | read_failed(Text) | write_failed(Text)
 
@@ -27,10 +26,18 @@ fn read_trace(file: cli.FileOrDash?) -> Trace {
   Trace.new(requests)
 }
 
-fn run(options: Options) {
-  count = read_trace(options.file).requests.size
-  io.with_stdout(add => add("{count.with_noun("request", "requests")}\n")) catch e {
+fn print(text: Str) {
+  io.with_stdout(add => add(text)) catch e {
     fail Failure.write_failed("the output is incomplete: {e.text()}")
+  }
+}
+
+fn run(command: Command) {
+  match command {
+    :compare(file, group) => {
+      requests = read_trace(file)
+      print(report.comparison(summarize(requests, replay.run(requests, group.setup()))))
+    }
   }
 }
 
@@ -39,12 +46,13 @@ fn report_error(exit_code: u8, message: Str) -> u8 {
 }
 
 fn main() -> u8 {
-  options = cli.read<Options>("turns") catch e { return cli.report(e) }
-  run(options) catch failure {
-    return match failure {
-      :bad_trace(message) => report_error(1, message)
-      :read_failed(message) => report_error(2, message)
-      :write_failed(message) => report_error(3, message)
+  command = cli.read<Command>("turns") catch e { return cli.report(e) }
+  run(command) catch e {
+    return match e {
+      Failure(:bad_trace(message)) => report_error(1, message)
+      Failure(:read_failed(message)) => report_error(2, message)
+      Failure(:write_failed(message)) => report_error(3, message)
+      ClockOverflow(_) => report_error(1, "the pauses add up to more than the clock can count")
     }
   }
 

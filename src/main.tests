@@ -9,30 +9,74 @@ fn with_tool(scene: fn()) {
 
 test "a trace comes from a file or from standard input" with scenarios {
   with_tool(() => {
-    from_file = run_command("trace")
-    expect from_file == CommandResult { stdout: "2 requests\n" }
-    expect run_command(each("", "-"), input: two_requests) == from_file
+    from_file = run_command("compare trace")
+    expect from_file.exit_code == 0 and from_file.stdout.contains("requests finished")
+    expect run_command(each("compare", "compare -"), input: two_requests) == from_file
   })
 }
 
 test "a trace that's wrong or missing is refused" with scenarios {
   with_tool(() => {
-    expect run_command("", input: "0 1 1\n\n0 1\n") == CommandResult {
+    expect run_command("compare", input: "0 1 1\n\n0 1\n") == CommandResult {
       exit_code: 1,
       stderr: "turns: line 3: expected three fields: ARRIVAL WORK BYTES\n",
     }
 
-    expect run_command("", input: "# nothing\n")
+    expect run_command("compare", input: "# nothing\n")
       == CommandResult { exit_code: 1, stderr: "turns: the trace has no requests\n" }
-    expect run_command("x")
+    expect run_command("compare x")
       == CommandResult { exit_code: 2, stderr: "turns: \"x\": no such file or folder\n" }
   })
 }
 
 test "a reader that goes away ends the tool with 141" with scenarios {
   with_tool(() => {
-    process = start_command("trace")
+    process = start_command("compare trace")
     process.close_output()
     expect process.wait_for_exit(1m) == 141
+  })
+}
+
+// The second request takes a pause of 1 ms, plus 500 bytes at a byte a microsecond.
+test "compare prints each figure" with scenarios {
+  expected = """
+                        uncoordinated
+    requests finished               2
+      of which waited               1
+    requests failed                 0
+    wait, mean               0.750 ms
+    wait, 99%                1.500 ms
+    wait, 99.9%              1.500 ms
+    wait, longest            1.500 ms
+    response, median         4.000 ms
+    response, 99%            5.500 ms
+    response, 99.9%          5.500 ms
+    forced collections              1
+    pause, mean              1.500 ms
+    pause, longest           1.500 ms
+    bytes copied                500 B
+
+    """
+  with_tool(() => {
+    options = "--servers 1 --heap 900 --resident 200 --pause 1ms --copy-rate 1000000"
+    expect run_command("compare trace {options}") == CommandResult { stdout: expected }
+  })
+}
+
+table BadOption | option: Str     | message: Str {
+  no_servers    | "--servers 0"   | "--servers"
+  no_workers    | "--workers 0"   | "--workers: must be at least 1"
+  small_heap    | "--heap 1M"     | "--resident is larger than --heap"
+  huge_heap     | "--heap 2T"     | "--heap must be a size up to 1T"
+  no_pause      | "--pause 0s"    | "--pause: must be from 1us to 1h"
+  no_copying    | "--copy-rate 0" | "--copy-rate can't be 0"
+}
+
+test "an option that's out of range is refused" with scenarios {
+  bad = each(BadOption.all)
+  with_tool(() => {
+    result = run_command("compare trace {bad.option}")
+    expect result.exit_code == 2 and result.stdout == ""
+    expect result.stderr.contains(bad.message)
   })
 }

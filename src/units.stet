@@ -12,3 +12,29 @@ pub type Arrival = Int where 0 <= it <= max_arrival
 
 // A length of time in microseconds, up to an hour.
 pub type Span = Int where 1 <= it <= max_span
+
+const size_units: List<Text> = ["B", "KiB", "MiB", "GiB", "TiB", "PiB", "EiB"]
+
+// Writes a size in the largest unit that it fills, as in "1.5 MiB".
+pub fn bytes_text(bytes: i128) -> Text {
+  var unit = 0, scale = i128(1)
+  while unit + 1 < size_units.size and bytes >= scale * 1024 {
+    unit += 1
+    scale *= 1024
+  }
+
+  if unit == 0 { return "{bytes} B" }
+  tenths = (bytes * 10 + scale / 2) / scale
+  "{tenths / 10}.{tenths % 10} {size_units[unit]}"
+}
+
+// Writes a time exactly, in milliseconds.
+pub fn time_text(microseconds: Int) -> Text {
+  require microseconds >= 0
+
+  "{microseconds / 1000}.{(microseconds % 1000).zero_pad(3)} ms"
+}
+
+expect bytes_text(1023) == "1023 B" and bytes_text(1024) == "1.0 KiB"
+expect bytes_text(3 << 19) == "1.5 MiB" and bytes_text(i128(1) << 71) == "2048.0 EiB"
+expect time_text(7) == "0.007 ms" and time_text(12_340) == "12.340 ms"

@@ -19,11 +19,10 @@ expect_text() {
 }
 
 printf '0 4000 400\n' > in
-printf '1 request\n' > expected
-expect_exit 0 "$PROGRAM" in
-diff expected out
+expect_exit 0 "$PROGRAM" compare in
+expect_text out 'requests finished'
 
-expect_exit 2 "$PROGRAM" missing
+expect_exit 2 "$PROGRAM" compare missing
 expect_text err 'no such file or folder'
 
 expect_exit 0 "$PROGRAM" --help

@@ -1,0 +1,62 @@
+// The command line, and the checks on what it says.
+import cli
+import settings
+import ./setup { ServerCount, Setup }
+import ./units { Bytes }
+
+// Replays requests against a group of servers that take turns to collect garbage.
+// A trace has a line "ARRIVAL WORK BYTES" for each request, with times in microseconds.
+pub type Command =
+  | compare(trace: cli.FileOrDash?, GroupOptions)  // report waiting times and bytes copied
+
+Command is cli.Cli
+
+pub data GroupOptions {
+  servers: ServerCount = 8,              // how many servers there are
+  workers: Positive = 64,                // how many requests each runs at once
+  heap: Quantity = mebibytes(256),       // the space that each allocates in
+  resident: Quantity = mebibytes(8),     // the part of that which never dies
+  pause: PositiveTime = 2ms,             // how long a collection takes, apart from copying
+  copy_rate: Quantity = mebibytes(256),  // how much a collection copies in a second
+}
+  where resident.bytes <= heap.bytes, "--resident is larger than --heap",
+    copy_rate.bytes > 0, "--copy-rate can't be 0"
+
+GroupOptions is cli.Cli {
+  heap as "--heap SIZE", resident as "--resident SIZE", copy_rate as "--copy-rate SIZE"
+}
+
+type Positive = Int where it >= 1, "must be at least 1"
+type PositiveTime = Duration where 1us <= it <= 1h, "must be from 1us to 1h"
+
+pub fn GroupOptions.setup(self) -> Setup {
+  Setup {
+    servers: @servers,
+    workers: @workers,
+    heap: @heap.bytes,
+    resident: @resident.bytes,
+    base_pause: @pause.micros(),
+    copy_rate: @copy_rate.bytes,
+  }
+}
+
+// A number of bytes, which may be written with a unit.
+pub data Quantity { bytes: Bytes }
+
+fn mebibytes(count: Int) -> Quantity { Quantity { bytes: count << 20 } }
+
+pub Quantity is Shown {
+  fn text(self) -> Text {
+    if @bytes > 0 and @bytes % (1 << 20) == 0 { return "{@bytes >> 20}M" }
+    if @bytes > 0 and @bytes % (1 << 10) == 0 { return "{@bytes >> 10}K" }
+    "{@bytes}"
+  }
+}
+
+pub Quantity is FromText {
+  misfit = "must be a size up to 1T, such as 4096, 512K or 1.5G"
+
+  fn read(text: Str) -> Quantity? {
+    Quantity { bytes: try Bytes.of(try settings.SizeBase.binary.parse_size(text)) }
+  }
+}

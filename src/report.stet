@@ -1,0 +1,32 @@
+// The text that the commands print.
+import unicode
+import ./summary { Summary }
+import ./units { bytes_text, time_text }
+
+fn optional_time(time: Int?) -> Text { time_text(time else return "-") }
+
+fn figures(summary: Summary) -> List<(Text, Text)> {
+  Summary { waits, responses, pauses, .. } = summary
+  [
+    ("requests finished", summary.finished.with_commas()),
+    ("  of which waited", summary.waited.with_commas()),
+    ("requests failed", summary.failed.with_commas()),
+    ("wait, mean", optional_time(waits.mean())),
+    ("wait, 99%", optional_time(waits.percentile(990_000))),
+    ("wait, 99.9%", optional_time(waits.percentile(999_000))),
+    ("wait, longest", optional_time(waits.percentile(1_000_000))),
+    ("response, median", optional_time(responses.percentile(500_000))),
+    ("response, 99%", optional_time(responses.percentile(990_000))),
+    ("response, 99.9%", optional_time(responses.percentile(999_000))),
+    ("forced collections", summary.forced.with_commas()),
+    ("pause, mean", optional_time(pauses.mean())),
+    ("pause, longest", optional_time(pauses.percentile(1_000_000))),
+    ("bytes copied", bytes_text(summary.copied)),
+  ]
+}
+
+pub fn comparison(uncoordinated: Summary) -> Text {
+  var rows: List<List<Text>> = [["", "uncoordinated"]]
+  for (label, figure) in figures(uncoordinated) { rows.push([label, figure]) }
+  unicode.format_table(rows, [:left, :right])
+}
