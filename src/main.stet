@@ -2,11 +2,13 @@
 import cli
 import io
 import system
-import ./options { Command }
+import ./options { Command, TrafficOptions }
 import ./replay { ClockOverflow }
 import ./report
+import ./setup { Setup }
 import ./summary { summarize }
 import ./trace { BadLine, Request, Trace }
+import ./traffic { Traffic }
 
 type Failure = bad_trace(Text) | read_failed(Text) | write_failed(Text)
 
@@ -26,18 +28,29 @@ fn read_trace(file: cli.FileOrDash?) -> Trace {
   Trace.new(requests)
 }
 
-fn print(text: Str) {
-  io.with_stdout(add => add(text)) catch e {
+fn print_with(write: fn(fn([u8]) fails io.Error) fails io.Error) {
+  io.with_stdout(write) catch e {
     fail Failure.write_failed("the output is incomplete: {e.text()}")
   }
 }
 
+fn print(text: Str) { print_with(add => add(text)) }
+
+fn compare(requests: Trace, setup: Setup) {
+  print(report.comparison(summarize(requests, replay.run(requests, setup))))
+}
+
+fn generate(options: TrafficOptions) {
+  var traffic = Traffic.new(options.shape(), options.seed)
+  print_with(add => {
+    for _ in 0..options.requests { add(traffic.next_request().to_line()) }
+  })
+}
+
 fn run(command: Command) {
   match command {
-    :compare(file, group) => {
-      requests = read_trace(file)
-      print(report.comparison(summarize(requests, replay.run(requests, group.setup()))))
-    }
+    :compare(file, group) => compare(read_trace(file), group.setup())
+    :generate(options) => generate(options)
   }
 }
 

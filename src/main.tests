@@ -80,3 +80,15 @@ test "an option that's out of range is refused" with scenarios {
     expect result.stderr.contains(bad.message)
   })
 }
+
+test "generate repeats for a seed, and compare can read what it prints" with scenarios {
+  with_tool(() => {
+    made = run_command("generate --requests 30 --seed 7").stdout
+    expect made.lines().size == 30
+    expect run_command("generate --requests 30 --seed 7").stdout == made
+    expect run_command("generate --requests 30 --seed 8").stdout != made
+
+    extreme = run_command("generate --requests 30 --rate 1 --work 1h --bytes 1T").stdout
+    expect run_command("compare", input: each(made, extreme)).exit_code == 0
+  })
+}

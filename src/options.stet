@@ -2,12 +2,14 @@
 import cli
 import settings
 import ./setup { ServerCount, Setup }
+import ./traffic { Shape }
 import ./units { Bytes }
 
 // Replays requests against a group of servers that take turns to collect garbage.
 // A trace has a line "ARRIVAL WORK BYTES" for each request, with times in microseconds.
 pub type Command =
   | compare(trace: cli.FileOrDash?, GroupOptions)  // report waiting times and bytes copied
+  | generate(TrafficOptions)                       // print a made-up trace
 
 Command is cli.Cli
 
@@ -38,6 +40,20 @@ pub fn GroupOptions.setup(self) -> Setup {
     base_pause: @pause.micros(),
     copy_rate: @copy_rate.bytes,
   }
+}
+
+pub data TrafficOptions {
+  requests: Positive = 200_000,    // how many requests to make up
+  rate: Positive = 2000,           // how many arrive in a second, on average
+  work: PositiveTime = 40ms,       // how long one takes, on average
+  bytes: Quantity = mebibytes(1),  // how much one allocates, on average
+  seed: Int = 1,                   // the same seed gives the same trace
+}
+
+TrafficOptions is cli.Cli { bytes as "--bytes SIZE" }
+
+pub fn TrafficOptions.shape(self) -> Shape {
+  Shape { per_second: @rate, work: @work.micros(), bytes: @bytes.bytes }
 }
 
 // A number of bytes, which may be written with a unit.

@@ -32,6 +32,8 @@ pub fn Trace.new(take requests: List<Request>) -> Trace {
   Trace { requests }
 }
 
+pub fn Request.to_line(self) -> Text { "{@arrival} {@work} {@bytes}\n" }
+
 // Returns none for a line that's blank or only has a comment.
 pub fn parse_line(text: [u8], line: Int) -> Request? {
   var fields = text.cut('#').0.words()

@@ -19,8 +19,7 @@ test "a bad line says what's wrong with it" {
 }
 
 test "any request can be written as a line" (request: Request) {
-  text = "{request.arrival} {request.work} {request.bytes}"
-  expect parse_line(text, request.line) == request
+  expect parse_line(request.to_line(), request.line) == request
 }
 
 test "requests are put in order of arrival, and ties keep their order" {
