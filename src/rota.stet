@@ -1,0 +1,92 @@
+// Who may leave the group to collect, and when. The spec's rules about turns are all kept here, so
+// a bad forecast can make a replay slow, but can't make it break them.
+
+pub type Phase =
+  | serving
+  | draining(turn: Int)  // Its turn has begun. Turns are numbered in the order that they begin.
+  | collecting           // It's in a planned pause.
+  | overrun              // It filled up as it drained, and is in a forced pause.
+  | stalled              // It filled up as it served, and is in a forced pause.
+
+pub fn is_available(phase: Phase) -> Bool { phase is :serving }
+pub fn is_draining(phase: Phase) -> Bool { phase is :draining(_) }
+
+// The balancer sends nothing to a server that's on its turn. It isn't told about one that stalls.
+pub fn is_on_turn(phase: Phase) -> Bool { phase is :draining(_) | :collecting | :overrun }
+
+// A server that wants a turn, and in how many microseconds it's predicted to fill.
+pub data Waiting { server: Size, fills_in: Int }
+
+pub type Rota { pub readonly phases: List<Phase>, pub readonly required: Int, turns: Int = 0 }
+  // Turns alone never account for more servers than the group can spare.
+  claim @phases.count(is_on_turn) <= @phases.size - @required
+  // Nobody is left draining while the group is short, whatever made it so.
+  claim @phases.count(is_draining) == 0 or @phases.count(is_available) >= @required
+
+pub fn Rota.new(servers: Size, required: Int) -> Rota {
+  require required <= servers
+  claim result.required == required and result.phases.size == servers
+  claim every phase in result.phases { phase is :serving }
+
+  Rota { phases: List.filled(servers, :serving), required }
+}
+
+pub fn Rota.available(self) -> Int { @phases.count(is_available) }
+
+// Starts draining the next server, if one is waiting and the group can spare it.
+pub fn Rota.begin_turn(edit self, waiting: [Waiting]) -> Size? {
+  claim (result is not none)
+    == (waiting.size > 0 and (old @phases).count(phase => phase is :serving) > @required)
+  claim if result is some(server) {
+    any chosen in waiting {
+      chosen.server == server and every other in waiting { chosen.fills_in <= other.fills_in }
+    }
+  }
+
+  claim if result is some(server) {
+    @phases[server] is :draining(_) and @phases.count(phase => phase is :serving) >= @required
+  }
+
+  claim @required == old @required
+
+  if @available() <= @required { return none }
+  server = (try waiting.min_by(each => each.fills_in)).server
+  if @phases[server] is not :serving { panic("only a server that's serving can wait for a turn") }
+  @phases[server] = :draining(@turns)
+  @turns += 1
+  server
+}
+
+pub fn Rota.begin_planned_pause(edit self, server: Size) {
+  require 0 <= server < @phases.size and @phases[server] is :draining(_)
+  claim @phases[server] is :collecting and @phases.count(phase => phase is :serving) >= @required
+  claim @required == old @required
+
+  @phases[server] = :collecting
+}
+
+// Nothing can refuse a forced pause. If it leaves the group short, the draining server that began
+// last goes back to work, since it was the least urgent. Returns whether that happened.
+pub fn Rota.begin_forced_pause(edit self, server: Size) -> Bool {
+  require 0 <= server < @phases.size and @phases[server] is :serving | :draining(_)
+  claim @required == old @required
+
+  @phases[server] = if @phases[server] is :serving { :stalled } else { :overrun }
+  if @phases.count(is_available) >= @required or @phases.count(is_draining) == 0 { return false }
+
+  latest = @phases.find_max_by(turn_number) else panic("a server is draining")
+  @phases[latest] = :serving
+  true
+}
+
+// Sorts every server that isn't draining before those that are.
+fn turn_number(phase: Phase) -> (Bool, Int) {
+  if phase is :draining(turn) { (true, turn) } else { (false, 0) }
+}
+
+pub fn Rota.end_pause(edit self, server: Size) {
+  require 0 <= server < @phases.size and @phases[server] is :collecting | :overrun | :stalled
+  claim @phases[server] is :serving and @required == old @required
+
+  @phases[server] = :serving
+}
