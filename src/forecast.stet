@@ -1,0 +1,71 @@
+// Predicts when each heap will fill, and which servers have to start waiting for a turn. It only
+// looks at the past, as a real coordinator would have to.
+import ./rota { Waiting }
+import ./units { Bytes }
+
+// How much sooner than strictly needed a server asks for its turn, since predictions are noisy.
+const safety_margin = 1.5
+
+// Measures how fast one heap fills while its server is serving.
+pub type Meter {
+  read_at: Int,
+  used: Bytes,
+  rate: F64 = 0.0,  // In bytes a microsecond.
+  measured_for: Int = 0,
+}
+
+pub fn Meter.new(now: Int, used: Bytes) -> Meter { Meter { read_at: now, used } }
+
+// Takes a reading. Earlier ones count for at most `memory` microseconds, so they fade.
+pub fn Meter.read(edit self, now: Int, used: Bytes, memory: Int) {
+  if now == @read_at { return }
+  past = min(@measured_for, memory)
+  @measured_for = past + (now - @read_at)
+  @rate = (@rate * F64(past) + F64(used - @used)) / F64(@measured_for)
+  @skip_to(now, used)
+}
+
+// Passes over a drain or a pause, which says nothing about how fast the heap fills in service.
+pub fn Meter.skip_to(edit self, now: Int, used: Bytes) {
+  @read_at = now
+  @used = used
+}
+
+// Returns none if the heap isn't filling, or so slowly that an Int can't hold the answer.
+pub fn Meter.fills_in(self, free: Bytes) -> Int? { (F64(free) / @rate).to_int() }
+
+// A running mean of how long a turn takes, from the start of its drain to the end of its pause.
+pub type TurnLength { pub readonly expected: Int, weight: Int = 0 }
+
+pub fn TurnLength.new(guess: Int) -> TurnLength { TurnLength { expected: guess } }
+
+// The first real turn replaces the guess, and each later one counts for at least an eighth.
+pub fn TurnLength.record(edit self, length: Int) {
+  @weight = min(@weight + 1, 8)
+  @expected += (length - @expected) / @weight
+}
+
+// How fast the line for turns moves. `slots` servers can be away at once, and `away` are now.
+pub data Line { slots: Int where it >= 1, away: Int, turn_length: Int }
+
+// How long before it fills a server has to join the line, if `ahead` others will go first.
+fn Line.notice(self, ahead: Int) -> F64 {
+  rounds = (@away + ahead) / @slots + 1
+  safety_margin * F64(rounds) * F64(@turn_length)
+}
+
+// Returns the servers that can't put off their turns. A balancer fills heaps evenly, so several
+// often come due together. If one of them is short of time, all that fill before it have to go too,
+// however much room they have.
+pub fn waiting_servers(take forecasts: List<Waiting>, line: Line) -> List<Waiting> {
+  // Nobody waits while a server that would fill sooner is left out.
+  claim every waiting in result {
+    every other in old forecasts { other.fills_in >= waiting.fills_in or result.has(other) }
+  }
+
+  forecasts.sort_by(each => each.fills_in)
+  var count = forecasts.size
+  while count > 0 and F64(forecasts[count - 1].fills_in) > line.notice(count - 1) { count -= 1 }
+  forecasts.truncate(count)
+  forecasts
+}
