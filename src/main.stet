@@ -37,7 +37,7 @@ fn print_with(write: fn(fn([u8]) fails io.Error) fails io.Error) {
 fn print(text: Str) { print_with(add => add(text)) }
 
 fn compare(requests: Trace, setup: Setup) {
-  print(report.comparison(summarize(requests, replay.run(requests, setup))))
+  print(report.comparison(summarize(requests, replay.run(requests, setup, :uncoordinated))))
 }
 
 fn generate(options: TrafficOptions) {

@@ -15,13 +15,16 @@ Command is cli.Cli
 
 pub data GroupOptions {
   servers: ServerCount = 8,              // how many servers there are
+  required: ServerCount?,                // how many have to stay available (all but one by default)
   workers: Positive = 64,                // how many requests each runs at once
   heap: Quantity = mebibytes(256),       // the space that each allocates in
   resident: Quantity = mebibytes(8),     // the part of that which never dies
   pause: PositiveTime = 2ms,             // how long a collection takes, apart from copying
   copy_rate: Quantity = mebibytes(256),  // how much a collection copies in a second
+  drain: PositiveTime = 100ms,           // the longest that a turn waits for requests to end
 }
-  where resident.bytes <= heap.bytes, "--resident is larger than --heap",
+  where (required else 1) <= servers, "--required is larger than --servers",
+    resident.bytes <= heap.bytes, "--resident is larger than --heap",
     copy_rate.bytes > 0, "--copy-rate can't be 0"
 
 GroupOptions is cli.Cli {
@@ -34,11 +37,13 @@ type PositiveTime = Duration where 1us <= it <= 1h, "must be from 1us to 1h"
 pub fn GroupOptions.setup(self) -> Setup {
   Setup {
     servers: @servers,
+    required: @required else max(@servers - 1, 1),
     workers: @workers,
     heap: @heap.bytes,
     resident: @resident.bytes,
     base_pause: @pause.micros(),
     copy_rate: @copy_rate.bytes,
+    drain_limit: @drain.micros(),
   }
 }
 

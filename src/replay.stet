@@ -1,8 +1,10 @@
 // Replays a trace against a group of servers, by jumping from one event to the next.
 //
-// Within one microsecond, running requests take their steps, oldest first, and then new requests
-// arrive.
+// Within one microsecond, pauses and drains end first. Then running requests take their steps,
+// oldest first, new requests arrive, and last the coordinator may begin turns.
+import ./coordinator { Coordinator }
 import ./ledger { Ledger, Outcome }
+import ./rota { Rota, is_draining, is_on_turn }
 import ./server { Server }
 import ./setup { Setup }
 import ./trace { Request, Trace }
@@ -13,11 +15,18 @@ const max_clock = 1 << 61
 
 pub data ClockOverflow {}
 
-pub data Collection { server: Size, paused_at: Int, pause: Int, copied: Bytes }
+pub type Policy = uncoordinated | coordinated
+pub type Cause = planned | forced
+
+pub data Collection { cause: Cause, server: Size, paused_at: Int, pause: Int, copied: Bytes }
+pub data Turn { server: Size, began_at: Int }
 
 pub data Replay {
   outcomes: List<Outcome>,  // One for each of the trace's requests, in the same order.
   collections: List<Collection>,
+  turns: List<Turn>,
+  called_off: Int,  // How many of those turns.
+  fewest_available: Int,
 }
 
 // When a worker next has something to do. A pause doesn't go looking for its server's steps. Each
@@ -29,42 +38,64 @@ fn is_earlier(a: Step, b: Step) -> Bool {
   a.due < b.due or (a.due == b.due and a.request < b.request)
 }
 
-// A server's pauses so far, including all of one that's under way.
-type Pauses { total: Int = 0, last_ends_at: Int = 0 }
+// The end of a server's drain or pause. It's ignored if the server's timing has moved on.
+type Alarm { due: Int, server: Size }
+
+fn rings_first(a: Alarm, b: Alarm) -> Bool { (a.due, a.server) < (b.due, b.server) }
+
+type Timing {
+  paused_for: Int = 0,  // In all, including the whole of a pause that's under way.
+  resumes_at: Int = 0,
+  turn_began_at: Int = 0,
+  alarm_due: Int? = none,
+}
 
 type Group {
   setup: Setup,
   requests: [Request],
   servers: List<Server>,
-  pauses: List<Pauses>,
+  timings: List<Timing>,
+  rota: Rota,
+  coordinator: Coordinator,
   ledger: Ledger,
-  now: Int = 0,
+  now: Int,
+  arrived: Size = 0,
   steps: Heap<Step> = Heap(),
+  alarms: Heap<Alarm> = Heap(),
   next_in_rotation: Size = 0,
   collections: List<Collection> = [],
+  turns: List<Turn> = [],
+  called_off: Int = 0,
+  fewest_available: Int,
 }
 
-pub fn run(trace: Trace, setup: Setup) -> Replay {
+pub fn run(trace: Trace, setup: Setup, policy: Policy) -> Replay {
+  start = trace.requests.first()?.arrival else 0
   var group = Group {
     setup,
     requests: trace.requests,
     servers: List.filled(setup.servers, Server.new(setup)),
-    pauses: List.filled(setup.servers, Pauses {}),
+    timings: List.filled(setup.servers, Timing {}),
+    rota: Rota.new(setup.servers, setup.required),
+    coordinator: Coordinator.new(setup, start),
     ledger: Ledger.new(trace.requests.size),
+    now: start,
+    fewest_available: setup.servers,
   }
 
-  var arrived = 0
-  while group.next_event(arrived) is some(now) {
-    group.now = now
-    if group.steps.peek()?.due == now {
-      group.take_step()
-    } else {
-      group.admit(arrived)
-      arrived += 1
-    }
+  while group.next_event() is some(due) {
+    // A new turn sets an alarm, which may ring before `due`.
+    if due > group.now and policy is :coordinated and group.begin_turns() { continue }
+    group.handle_event(due)
   }
 
-  Replay { outcomes: group.ledger.close(), collections: take group.collections }
+  Replay {
+    outcomes: group.ledger.close(),
+    collections: take group.collections,
+    turns: take group.turns,
+    called_off: group.called_off,
+    fewest_available: group.fewest_available,
+  }
 }
 
 fn earlier(a: Int?, b: Int?) -> Int? {
@@ -72,20 +103,37 @@ fn earlier(a: Int?, b: Int?) -> Int? {
   min(first, b else first)
 }
 
-fn Group.next_event(self, arrived: Int) -> Int? {
-  earlier(@steps.peek()?.due, @requests.get(arrived)?.arrival)
+// The replay ends with its last request, even if a server is still away.
+fn Group.next_event(self) -> Int? {
+  for_requests = try earlier(@steps.peek()?.due, @requests.get(@arrived)?.arrival)
+  earlier(for_requests, @alarms.peek()?.due)
 }
 
-// The balancer picks the server with the fewest unfinished requests, and rotates through ties. It
-// isn't told when a server stops without warning.
+fn Group.handle_event(edit self, due: Int) {
+  @now = due
+  if @alarms.peek()?.due == due {
+    @ring_alarm()
+  } else if @steps.peek()?.due == due {
+    @take_step()
+  } else {
+    @admit(@arrived)
+    @arrived += 1
+  }
+}
+
+// The balancer picks the server with the fewest unfinished requests, and rotates through ties.
 fn Group.choose_server(self) -> Size {
-  var best = @next_in_rotation, server = @next_in_rotation
+  var best: Size? = none, fewest = Int.max_value(), server = @next_in_rotation
   for _ in 0..@servers.size {
-    if @servers[server].unfinished < @servers[best].unfinished { best = server }
+    if @servers[server].unfinished < fewest and not is_on_turn(@rota.phases[server]) {
+      best = server
+      fewest = @servers[server].unfinished
+    }
+
     server = @server_after(server)
   }
 
-  best
+  best else panic("the rota never gives every server a turn at once")
 }
 
 fn Group.server_after(self, server: Size) -> Size {
@@ -99,16 +147,16 @@ fn Group.admit(edit self, request: Size) {
 }
 
 fn Group.schedule(edit self, server: Size, worker: Size, work: Int) {
-  pauses = @pauses[server]
-  due = max(@now, pauses.last_ends_at) + work
+  Timing { paused_for, resumes_at, .. } = @timings[server]
+  due = max(@now, resumes_at) + work
   request = @servers[server].request_of(worker)
-  @steps.push(Step { due, request, server, worker, paused_for: pauses.total }, is_earlier)
+  @steps.push(Step { due, request, server, worker, paused_for }, is_earlier)
 }
 
 fn Group.take_step(edit self) {
   step = @steps.pop(is_earlier) else panic("a step was due")
   Step { request, server, worker, .. } = step
-  paused_for = @pauses[server].total
+  paused_for = @timings[server].paused_for
   if paused_for > step.paused_for {
     @steps.push(Step { ..step, due: @now + paused_for - step.paused_for, paused_for }, is_earlier)
     return
@@ -117,21 +165,80 @@ fn Group.take_step(edit self) {
   match @servers[server].step(worker, @requests[request]) {
     :works_for(work) => @schedule(server, worker, work)
     :needs_collection => {
-      @collect(server)
+      if @rota.begin_forced_pause(server) { @called_off += 1 }
+      @count_available()
+      @collect(server, :forced)
       @schedule(server, worker, 0)
     }
     :ends(ending) => {
       @ledger.settle(request, Outcome { ending, server, ended_at: @now })
       if @servers[server].release(worker) { @schedule(server, worker, 0) }
+      @collect_if_drained(server)
     }
   }
 }
 
-fn Group.collect(edit self, server: Size) {
+// Returns whether any turn began.
+fn Group.begin_turns(edit self) -> Bool {
+  begun = @coordinator.look(@now, @servers, edit @rota)
+  for server in begun {
+    @turns.push(Turn { server, began_at: @now })
+    @timings[server].turn_began_at = @now
+    @set_alarm(server, @now + @setup.drain_limit)
+    @count_available()
+    @collect_if_drained(server)
+  }
+
+  not begun.is_empty()
+}
+
+fn Group.count_available(edit self) {
+  @fewest_available = min(@fewest_available, @rota.available())
+}
+
+fn Group.set_alarm(edit self, server: Size, due: Int) {
+  @timings[server].alarm_due = due
+  @alarms.push(Alarm { due, server }, rings_first)
+}
+
+fn Group.ring_alarm(edit self) {
+  Alarm { due, server } = @alarms.pop(rings_first) else panic("an alarm was due")
+  if @timings[server].alarm_due != due { return }
+
+  match @rota.phases[server] {
+    :serving => {}  // Its turn was called off, or this alarm was set twice.
+    :draining(_) => @collect_as_planned(server)
+    :stalled => @resume(server)
+    :collecting | :overrun => {
+      @coordinator.note_turn_ended(@now - @timings[server].turn_began_at)
+      @resume(server)
+    }
+  }
+}
+
+fn Group.resume(edit self, server: Size) {
+  @rota.end_pause(server)
+  @coordinator.note_pause_ended(@now, server, @servers[server].heap.used)
+}
+
+fn Group.collect_if_drained(edit self, server: Size) {
+  if @servers[server].unfinished == 0 and is_draining(@rota.phases[server]) {
+    @collect_as_planned(server)
+  }
+}
+
+fn Group.collect_as_planned(edit self, server: Size) {
+  @rota.begin_planned_pause(server)
+  @collect(server, :planned)
+}
+
+fn Group.collect(edit self, server: Size, cause: Cause) {
   copied = @servers[server].heap.collect()
   pause = @setup.pause_for(copied)
   if pause > max_clock - @now { fail ClockOverflow {} }
 
-  @pauses[server] = Pauses { total: @pauses[server].total + pause, last_ends_at: @now + pause }
-  @collections.push(Collection { server, paused_at: @now, pause, copied })
+  @timings[server].paused_for += pause
+  @timings[server].resumes_at = @now + pause
+  @set_alarm(server, @now + pause)
+  @collections.push(Collection { cause, server, paused_at: @now, pause, copied })
 }

@@ -5,11 +5,13 @@ import ./units { max_bytes }
 // A byte takes a microsecond to copy, so that pauses are easy to work out by hand.
 const one_server = Setup {
   servers: 1,
+  required: 1,
   workers: 4,
   heap: 500,
   resident: 100,
   base_pause: 10,
   copy_rate: 1_000_000,
+  drain_limit: 50,
 }
 
 // Each row is a request's arrival, work and bytes.
@@ -17,22 +19,26 @@ fn trace_of(rows: [(Int, Int, Int)]) -> Trace {
   Trace.new(rows.map(((arrival, work, bytes)) => Request { line: 0, arrival, work, bytes }))
 }
 
+fn run_alone(trace: Trace, setup: Setup) -> Replay { run(trace, setup, :uncoordinated) }
+
 fn end_times(replay: Replay) -> List<Int> { replay.outcomes.map(outcome => outcome.ended_at) }
 
 test "a request that exactly fills the heap doesn't wait" {
-  replay = run(trace_of([(5, 40, 400)]), one_server)
+  replay = run_alone(trace_of([(5, 40, 400)]), one_server)
   expect end_times(replay) == [45] and replay.collections.is_empty()
 }
 
 test "a pause holds up every request on its server, and copies only what's alive" {
   // The second request's third object doesn't fit. The last request arrives during the pause.
-  replay = run(trace_of([(0, 40, 200), (100, 40, 400), (110, 100, 0), (200, 5, 0)]), one_server)
-  expect replay.collections == [Collection { server: 0, paused_at: 120, pause: 310, copied: 300 }]
+  replay =
+    run_alone(trace_of([(0, 40, 200), (100, 40, 400), (110, 100, 0), (200, 5, 0)]), one_server)
+  expect replay.collections
+    == [Collection { cause: :forced, server: 0, paused_at: 120, pause: 310, copied: 300 }]
   expect end_times(replay) == [40, 450, 520, 435]
 }
 
 test "a request fails if a collection doesn't make room for it, and the next one is served" {
-  replay = run(trace_of([(0, 40, 2000), (500, 40, 400)]), one_server)
+  replay = run_alone(trace_of([(0, 40, 2000), (500, 40, 400)]), one_server)
   expect replay.outcomes == [
     Outcome { ending: :out_of_memory, server: 0, ended_at: 110 },
     Outcome { ending: :finished, server: 0, ended_at: 540 },
@@ -40,27 +46,31 @@ test "a request fails if a collection doesn't make room for it, and the next one
 }
 
 test "requests queue for a worker in order of arrival" {
-  replay = run(trace_of([(0, 10, 0), (1, 30, 0), (2, 5, 0)]), Setup { ..one_server, workers: 1 })
+  replay =
+    run_alone(trace_of([(0, 10, 0), (1, 30, 0), (2, 5, 0)]), Setup { ..one_server, workers: 1 })
   expect end_times(replay) == [10, 40, 45]
 }
 
 test "the balancer picks the least busy server, and rotates through ties" {
   trace = trace_of([(0, 99, 0), (1, 1, 0), (5, 1, 0), (10, 1, 0)])
-  replay = run(trace, Setup { ..one_server, servers: 3 })
+  replay = run_alone(trace, Setup { ..one_server, servers: 3 })
   expect replay.outcomes.map(outcome => outcome.server) == [0, 1, 2, 1]
 }
 
 test "pauses too long for the clock are refused" {
   setup = Setup { ..one_server, heap: max_bytes, resident: max_bytes, copy_rate: 1 }
-  expect run(trace_of([(0, 1, 4), (0, 1, 4), (0, 1, 4)]), setup) fails ClockOverflow {}
+  expect run_alone(trace_of([(0, 1, 4), (0, 1, 4), (0, 1, 4)]), setup) fails ClockOverflow {}
 }
 
 // A small, crowded group, with ties, queues, bursts and requests that can't fit.
 fn random_case(seed: u64) -> (Trace, Setup) {
   var rng = random.new(seed)
   resident = rng.below(40)
+  servers = rng.between(1, 5)
   setup = Setup {
-    servers: rng.between(1, 5),
+    servers,
+    required: rng.between(1, servers),
+    drain_limit: rng.between(1, 30),
     workers: rng.between(1, 4),
     heap: resident + rng.below(400),
     resident,
@@ -81,5 +91,46 @@ fn random_case(seed: u64) -> (Trace, Setup) {
 
 test "a replay agrees with the plain model" (seed: u64) {
   (trace, setup) = random_case(seed)
-  expect run(trace, setup) == model.run(trace.requests, setup)
+  expect run(trace, setup, :uncoordinated) == model.run(trace.requests, setup, [])
+
+  coordinated = run(trace, setup, :coordinated)
+  expect coordinated == model.run(trace.requests, setup, coordinated.turns)
+}
+
+test "the random cases reach every way that a turn or a request can end" {
+  var planned = 0, forced = 0, called_off = 0, cut_short = 0, failed = 0
+  for seed in 0..100 {
+    (trace, setup) = random_case(u64(seed))
+    replay = run(trace, setup, :coordinated)
+    planned += replay.collections.count(each => each.cause is :planned)
+    forced += replay.collections.count(each => each.cause is :forced)
+    cut_short += replay.collections.count(
+      each => each.cause is :planned and each.copied > setup.resident
+    )
+    called_off += replay.called_off
+    failed += replay.outcomes.count(each => each.ending is :out_of_memory)
+  }
+
+  expect [planned, forced, called_off, cut_short, failed].all(count => count >= 10)
+}
+
+// Four servers' heaps fill at the same moment, about every 16 ms, unless something is done.
+const steady_group = Setup { ..one_server, servers: 4, required: 3, heap: 16_000, drain_limit: 200 }
+
+fn steady_trace() -> Trace {
+  trace_of(List.filled_by(8000, index => (index * 25, 150, 100)))
+}
+
+test "under steady traffic, taking turns means that nobody waits and only resident data is copied" {
+  replay = run(steady_trace(), steady_group, :coordinated)
+  expect replay.collections.size > 40 and replay.fewest_available == 3
+  expect replay.collections.all(each => each.cause is :planned and each.copied == 100)
+  for index, outcome in replay.outcomes { expect outcome.ended_at == index * 25 + 150 }
+
+  expect run_alone(steady_trace(), steady_group).fewest_available == 0
+}
+
+test "a group that can spare nobody has only forced collections" {
+  setup = Setup { ..steady_group, required: 4 }
+  expect run(steady_trace(), setup, :coordinated) == run_alone(steady_trace(), setup)
 }

@@ -1,0 +1,48 @@
+const three_servers = Setup {
+  servers: 3,
+  required: 2,
+  workers: 1,
+  heap: 1000,
+  resident: 0,
+  base_pause: 50,
+  copy_rate: 1_000_000,
+  drain_limit: 50,
+}
+
+// Servers that have allocated these many bytes.
+fn servers_with(used: [Bytes]) -> List<Server> {
+  used.map(bytes => {
+    var server = Server.new(three_servers)
+    server.heap.add_root()
+    expect server.heap.allocate(0, bytes)
+    server
+  })
+}
+
+test "the server that will fill first goes first, though another's heap is fuller" {
+  var coordinator = Coordinator.new(three_servers, 0), rota = Rota.new(3, 2)
+  expect coordinator.look(10_000, servers_with([700, 10, 10]), edit rota) == []
+
+  // Server 0 has room for about 800 microseconds more, and server 2 for under 150.
+  expect coordinator.look(10_100, servers_with([800, 10, 790]), edit rota) == [2]
+}
+
+test "nobody is drained while there's plenty of room" {
+  var coordinator = Coordinator.new(three_servers, 0), rota = Rota.new(3, 2)
+  expect coordinator.look(100, servers_with([100, 100, 100]), edit rota) == []
+}
+
+test "as many go at once as the group can spare" {
+  var coordinator = Coordinator.new(three_servers, 0), rota = Rota.new(3, 1)
+  expect coordinator.look(100, servers_with([700, 900, 800]), edit rota) == [1, 2]
+}
+
+test "a heap that hasn't grown since it was collected gets no second turn" {
+  var coordinator = Coordinator.new(three_servers, 0), rota = Rota.new(3, 2)
+  servers = servers_with([990, 0, 0])
+  expect coordinator.look(100, servers, edit rota) == [0]
+  rota.begin_planned_pause(0)
+  rota.end_pause(0)
+  coordinator.note_pause_ended(200, 0, 990)
+  expect coordinator.look(200, servers, edit rota) == []
+}
