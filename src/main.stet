@@ -37,7 +37,9 @@ fn print_with(write: fn(fn([u8]) fails io.Error) fails io.Error) {
 fn print(text: Str) { print_with(add => add(text)) }
 
 fn compare(requests: Trace, setup: Setup) {
-  print(report.comparison(summarize(requests, replay.run(requests, setup, :uncoordinated))))
+  uncoordinated = summarize(requests, replay.run(requests, setup, :uncoordinated))
+  coordinated = summarize(requests, replay.run(requests, setup, :coordinated))
+  print(report.comparison(uncoordinated, coordinated))
 }
 
 fn generate(options: TrafficOptions) {

@@ -37,24 +37,28 @@ test "a reader that goes away ends the tool with 141" with scenarios {
   })
 }
 
-// The second request takes a pause of 1 ms, plus 500 bytes at a byte a microsecond.
+// The second request takes a pause of 1 ms, plus 500 bytes at a byte a microsecond. A lone
+// server can't be spared, so it makes no difference whether it's coordinated.
 test "compare prints each figure" with scenarios {
   expected = """
-                        uncoordinated
-    requests finished               2
-      of which waited               1
-    requests failed                 0
-    wait, mean               0.750 ms
-    wait, 99%                1.500 ms
-    wait, 99.9%              1.500 ms
-    wait, longest            1.500 ms
-    response, median         4.000 ms
-    response, 99%            5.500 ms
-    response, 99.9%          5.500 ms
-    forced collections              1
-    pause, mean              1.500 ms
-    pause, longest           1.500 ms
-    bytes copied                500 B
+                              uncoordinated  coordinated
+    requests finished                     2            2
+      of which waited                     1            1
+    requests failed                       0            0
+    wait, mean                     0.750 ms     0.750 ms
+    wait, 99%                      1.500 ms     1.500 ms
+    wait, 99.9%                    1.500 ms     1.500 ms
+    wait, longest                  1.500 ms     1.500 ms
+    response, median               4.000 ms     4.000 ms
+    response, 99%                  5.500 ms     5.500 ms
+    response, 99.9%                5.500 ms     5.500 ms
+    planned collections                   0            0
+    forced collections                    1            1
+    turns called off                      0            0
+    fewest servers available              0            0
+    pause, mean                    1.500 ms     1.500 ms
+    pause, longest                 1.500 ms     1.500 ms
+    bytes copied                      500 B        500 B
 
     """
   with_tool(() => {
@@ -65,6 +69,7 @@ test "compare prints each figure" with scenarios {
 
 table BadOption | option: Str     | message: Str {
   no_servers    | "--servers 0"   | "--servers"
+  too_few       | "--required 9"  | "--required is larger than --servers"
   no_workers    | "--workers 0"   | "--workers: must be at least 1"
   small_heap    | "--heap 1M"     | "--resident is larger than --heap"
   huge_heap     | "--heap 2T"     | "--heap must be a size up to 1T"
@@ -90,5 +95,24 @@ test "generate repeats for a seed, and compare can read what it prints" with sce
 
     extreme = run_command("generate --requests 30 --rate 1 --work 1h --bytes 1T").stdout
     expect run_command("compare", input: each(made, extreme)).exit_code == 0
+  })
+}
+
+// The uncoordinated and coordinated figures in one of compare's rows of counts.
+fn counts_in(report: Str, label: Str) -> (Int, Int) {
+  line = report.lines().first_where(each => each.starts_with(label)) else panic("no such row")
+  [.., left, right] = line.replace(",", "").words().filter_map(word => word.to_int())
+    else panic("not a row of counts")
+  (left, right)
+}
+
+test "with the defaults, taking turns spares nearly every shopper a wait" with scenarios {
+  with_tool(() => {
+    report = run_command("compare", input: run_command("generate --requests 9000").stdout).stdout
+    expect counts_in(report, "requests finished") == (9000, 9000)
+    expect counts_in(report, "planned collections") is (0, planned) and planned >= 16
+    expect counts_in(report, "forced collections") is (forced, 0) and forced >= 16
+    expect counts_in(report, "fewest servers available") is (fewest, 7) and fewest < 7
+    expect counts_in(report, "  of which waited") is (before, after) and after * 20 < before
   })
 }

@@ -17,7 +17,7 @@ pub data GroupOptions {
   servers: ServerCount = 8,              // how many servers there are
   required: ServerCount?,                // how many have to stay available (all but one by default)
   workers: Positive = 64,                // how many requests each runs at once
-  heap: Quantity = mebibytes(256),       // the space that each allocates in
+  heap: Quantity = mebibytes(512),       // the space that each allocates in
   resident: Quantity = mebibytes(8),     // the part of that which never dies
   pause: PositiveTime = 2ms,             // how long a collection takes, apart from copying
   copy_rate: Quantity = mebibytes(256),  // how much a collection copies in a second

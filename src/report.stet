@@ -18,15 +18,22 @@ fn figures(summary: Summary) -> List<(Text, Text)> {
     ("response, median", optional_time(responses.percentile(500_000))),
     ("response, 99%", optional_time(responses.percentile(990_000))),
     ("response, 99.9%", optional_time(responses.percentile(999_000))),
+    ("planned collections", summary.planned.with_commas()),
     ("forced collections", summary.forced.with_commas()),
+    ("turns called off", summary.called_off.with_commas()),
+    ("fewest servers available", summary.fewest_available.with_commas()),
     ("pause, mean", optional_time(pauses.mean())),
     ("pause, longest", optional_time(pauses.percentile(1_000_000))),
     ("bytes copied", bytes_text(summary.copied)),
   ]
 }
 
-pub fn comparison(uncoordinated: Summary) -> Text {
-  var rows: List<List<Text>> = [["", "uncoordinated"]]
-  for (label, figure) in figures(uncoordinated) { rows.push([label, figure]) }
-  unicode.format_table(rows, [:left, :right])
+pub fn comparison(uncoordinated: Summary, coordinated: Summary) -> Text {
+  var rows: List<List<Text>> = [["", "uncoordinated", "coordinated"]]
+  right_column = figures(coordinated)
+  for index, (label, left) in figures(uncoordinated) {
+    rows.push([label, left, right_column[index].1])
+  }
+
+  unicode.format_table(rows, [:left, :right, :right])
 }

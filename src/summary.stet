@@ -29,12 +29,20 @@ pub data Summary {
   waited: Int,       // How many of the finished requests waited at all.
   responses: Times,  // From arrival to finish. Failed requests are in neither this nor `waits`.
   waits: Times,      // The part of each response that was spent behind a pause or in a queue.
+  planned: Int,
   forced: Int,
+  called_off: Int,
+  fewest_available: Int,
   pauses: Times,
   copied: i128,
 }
 
 pub fn summarize(trace: Trace, replay: Replay) -> Summary {
+  // Each request is counted once, and so is each collection.
+  claim result.finished + result.failed == replay.outcomes.size
+  claim result.planned + result.forced == replay.collections.size
+  claim result.forced == replay.collections.count(collection => collection.cause is :forced)
+
   var responses = List<Int>(), waits = List<Int>()
   for index, outcome in replay.outcomes {
     if outcome.ending is :finished {
@@ -45,12 +53,15 @@ pub fn summarize(trace: Trace, replay: Replay) -> Summary {
   }
 
   Summary {
-    finished: responses.size,
+    finished: replay.outcomes.count(outcome => outcome.ending is :finished),
     failed: replay.outcomes.count(outcome => outcome.ending is :out_of_memory),
     waited: waits.count(wait => wait > 0),
     responses: Times.new(responses),
     waits: Times.new(waits),
-    forced: replay.collections.size,
+    planned: replay.collections.count(collection => collection.cause is :planned),
+    forced: replay.collections.count(collection => collection.cause is :forced),
+    called_off: replay.called_off,
+    fewest_available: replay.fewest_available,
     pauses: Times.new(replay.collections.map(collection => collection.pause)),
     copied: replay.collections.sum(collection => i128(collection.copied)),
   }
