@@ -3,7 +3,7 @@ import cli
 import io
 import system
 import ./options { Command, TrafficOptions }
-import ./replay { ClockOverflow }
+import ./replay { ClockOverflow, Policy }
 import ./report
 import ./setup { Setup }
 import ./summary { summarize }
@@ -36,10 +36,26 @@ fn print_with(write: fn(fn([u8]) fails io.Error) fails io.Error) {
 
 fn print(text: Str) { print_with(add => add(text)) }
 
-fn compare(requests: Trace, setup: Setup) {
-  uncoordinated = summarize(requests, replay.run(requests, setup, :uncoordinated))
-  coordinated = summarize(requests, replay.run(requests, setup, :coordinated))
+fn compare(input: Trace, setup: Setup) {
+  uncoordinated = summarize(input, replay.run(input, setup, :uncoordinated))
+  coordinated = summarize(input, replay.run(input, setup, :coordinated))
   print(report.comparison(uncoordinated, coordinated))
+}
+
+fn list_requests(input: Trace, setup: Setup, policy: Policy) {
+  outcomes = replay.run(input, setup, policy).outcomes
+  print_with(add => {
+    add(report.request_columns)
+    for index, request in input.requests { add(report.request_row(request, outcomes[index])) }
+  })
+}
+
+fn list_collections(input: Trace, setup: Setup, policy: Policy) {
+  collections = replay.run(input, setup, policy).collections
+  print_with(add => {
+    add(report.collection_columns)
+    for collection in collections { add(report.collection_row(collection)) }
+  })
 }
 
 fn generate(options: TrafficOptions) {
@@ -52,6 +68,9 @@ fn generate(options: TrafficOptions) {
 fn run(command: Command) {
   match command {
     :compare(file, group) => compare(read_trace(file), group.setup())
+    :requests(file, group, list) => list_requests(read_trace(file), group.setup(), list.policy)
+    :collections(file, group, list) =>
+      list_collections(read_trace(file), group.setup(), list.policy)
     :generate(options) => generate(options)
   }
 }

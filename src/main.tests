@@ -116,3 +116,27 @@ test "with the defaults, taking turns spares nearly every shopper a wait" with s
     expect counts_in(report, "  of which waited") is (before, after) and after * 20 < before
   })
 }
+
+const small_group = "--servers 2 --heap 1000 --resident 100 --pause 10us --copy-rate 1000000"
+
+test "requests lists each request once, by its line, whether it finished or failed" with scenarios {
+  input = "# out of order\n500 40 8\n0 40 4000\n"
+  with_tool(() => {
+    expect run_command("requests {small_group}", input: input) == CommandResult {
+      stdout: "line,server,arrived_us,ended_us,outcome\n3,0,0,110,out_of_memory\n2,1,500,540,finished\n",
+    }
+  })
+}
+
+// By 10 us, server 0 is filling fast. With a turn, its request ends first, and nothing of it is
+// copied. Without, it fills when the third request is half done.
+test "collections lists each collection and its cause, under either policy" with scenarios {
+  input = "0 40 600\n41 1 0\n45 40 600\n"
+  header = "server,paused_at_us,pause_us,copied_bytes,cause\n"
+  with_tool(() => {
+    expect run_command("collections {small_group}", input: input).stdout
+      == header + "0,40,110,100,planned\n"
+    expect run_command("collections {small_group} --policy uncoordinated", input: input).stdout
+      == header + "0,65,410,400,forced\n"
+  })
+}

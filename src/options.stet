@@ -1,6 +1,7 @@
 // The command line, and the checks on what it says.
 import cli
 import settings
+import ./replay { Policy }
 import ./setup { ServerCount, Setup }
 import ./traffic { Shape }
 import ./units { Bytes }
@@ -9,7 +10,10 @@ import ./units { Bytes }
 // A trace has a line "ARRIVAL WORK BYTES" for each request, with times in microseconds.
 pub type Command =
   | compare(trace: cli.FileOrDash?, GroupOptions)  // report waiting times and bytes copied
-  | generate(TrafficOptions)                       // print a made-up trace
+  // list how each request ended, as CSV
+  | requests(trace: cli.FileOrDash?, GroupOptions, ListOptions)
+  | collections(trace: cli.FileOrDash?, GroupOptions, ListOptions)  // list each collection, as CSV
+  | generate(TrafficOptions)                                        // print a made-up trace
 
 Command is cli.Cli
 
@@ -46,6 +50,12 @@ pub fn GroupOptions.setup(self) -> Setup {
     drain_limit: @drain.micros(),
   }
 }
+
+pub data ListOptions {
+  policy: Policy = :coordinated,  // which replay to list
+}
+
+ListOptions is cli.Cli { policy as "--policy" }
 
 pub data TrafficOptions {
   requests: Positive = 200_000,    // how many requests to make up

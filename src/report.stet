@@ -1,6 +1,9 @@
 // The text that the commands print.
 import unicode
+import ./ledger { Outcome }
+import ./replay { Collection }
 import ./summary { Summary }
+import ./trace { Request }
 import ./units { bytes_text, time_text }
 
 fn optional_time(time: Int?) -> Text { time_text(time else return "-") }
@@ -36,4 +39,17 @@ pub fn comparison(uncoordinated: Summary, coordinated: Summary) -> Text {
   }
 
   unicode.format_table(rows, [:left, :right, :right])
+}
+
+pub const request_columns = "line,server,arrived_us,ended_us,outcome\n"
+
+pub fn request_row(request: Request, outcome: Outcome) -> Text {
+  "{request.line},{outcome.server},{request.arrival},{outcome.ended_at},{outcome.ending.name}\n"
+}
+
+pub const collection_columns = "server,paused_at_us,pause_us,copied_bytes,cause\n"
+
+pub fn collection_row(collection: Collection) -> Text {
+  Collection { server, paused_at, pause, copied, cause } = collection
+  "{server},{paused_at},{pause},{copied},{cause.name}\n"
 }
