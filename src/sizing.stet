@@ -1,0 +1,64 @@
+// Finds how much spare heap keeps the slowest responses quick, by replaying at many sizes. Spare
+// heap is what a server has beyond its resident data.
+import ./replay { Policy }
+import ./setup { Setup }
+import ./summary { Share, Summary, summarize }
+import ./trace { Request, Trace }
+import ./units { Bytes, max_bytes }
+
+// This share of the responses have to take no longer than the target.
+pub data Goal { share: Share, target: Int }
+
+pub data Fit { spare: Bytes, heap: Bytes, summary: Summary }
+
+// Failing a request is never a way to make the rest look quick.
+fn Goal.is_met_by(self, summary: Summary) -> Bool {
+  summary.failed == 0 and summary.responses.percentile(@share) is some(time) and time <= @target
+}
+
+// The response time that this share would be within if no server ever collected.
+pub fn time_without_collections(trace: Trace, setup: Setup, share: Share) -> Int {
+  require trace.requests.size > 0
+
+  weightless = Trace.new(trace.requests.map(request => Request { ..request, bytes: 0 }))
+  summary = summarize(weightless, replay.run(weightless, setup, :uncoordinated))
+  summary.responses.percentile(share) else panic("a request that allocates nothing can't fail")
+}
+
+pub fn default_target(without_collections: Int) -> Int {
+  without_collections + without_collections / 10
+}
+
+// Returns none if even the largest heap misses the goal. The setup's own heap size isn't used.
+pub fn fit(trace: Trace, setup: Setup, policy: Policy, goal: Goal) -> Fit? {
+  var best: Fit? = none
+  descend(max_bytes - setup.resident, spare => {
+    heap = setup.resident + spare
+    summary = summarize(trace, replay.run(trace, Setup { ..setup, heap }, policy))
+    if not goal.is_met_by(summary) { return false }
+    best = Fit { spare, heap, summary }
+    true
+  })
+
+  best
+}
+
+// Tries smaller and smaller sizes: powers of two until one isn't enough, and then the eighths that
+// lie between that and the one before. A smaller heap is sometimes lucky, so this doesn't bisect,
+// and never goes below a size that wasn't enough.
+fn descend<E>(most: Bytes, is_enough: fn(Bytes) -> Bool fails E) {
+  if not is_enough(most) { return }
+
+  var enough = most, power = max_bytes
+  while power >= enough and power > 0 { power /= 2 }
+  while enough > 0 and is_enough(power) {
+    enough = power
+    power /= 2
+  }
+
+  step = max(power / 8, 1)
+  for count in reverse 1..8 {
+    size = power + count * step
+    if size < enough and not is_enough(size) { return }
+  }
+}

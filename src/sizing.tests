@@ -1,0 +1,73 @@
+// The last size that the search found to be enough.
+fn least_found(most: Bytes, is_enough: fn(Bytes) -> Bool) -> Int? {
+  var last: Int? = none
+  descend(most, size => {
+    if is_enough(size) { last = size }
+    is_enough(size)
+  })
+
+  last
+}
+
+test "the search ends within an eighth above what's needed" (most: Bytes, needed: Bytes) {
+  found = least_found(most, size => size >= needed)
+  if needed > most {
+    expect found is none
+  } else {
+    expect found is some(size) and needed <= size <= min(needed + needed / 8, most)
+  }
+}
+
+test "a lucky size below one that misses isn't recommended" {
+  expect least_found(4096, size => size >= 1500 or size <= 600) == 1536
+  expect least_found(4096, size => size != 1024 and size != 1792) == 1920
+}
+
+const group = Setup {
+  servers: 4,
+  required: 3,
+  workers: 4,
+  heap: 100,
+  resident: 100,
+  base_pause: 10,
+  copy_rate: 1_000_000,
+  drain_limit: 200,
+}
+
+fn steady_trace(count: Size) -> Trace {
+  Trace.new(List.filled_by(count, line => Request {
+    line,
+    arrival: line * 25,
+    work: 150,
+    bytes: 100,
+  }))
+}
+
+test "taking turns needs far less spare heap, and the size that's found meets the goal" {
+  trace = steady_trace(2000)
+  goal = Goal { share: 999_000, target: 165 }
+  alone = fit(trace, group, :uncoordinated, goal) else panic("no fit")
+  together = fit(trace, group, :coordinated, goal) else panic("no fit")
+  expect together.spare * 4 < alone.spare and together.heap == together.spare + 100
+
+  outcomes = replay.run(trace, Setup { ..group, heap: together.heap }, :coordinated).outcomes
+  expect outcomes.all(outcome => outcome.ending is :finished)
+  expect trace.requests.count(each => outcomes[each.line].ended_at - each.arrival > 165) <= 2
+}
+
+test "a heap that fails a request isn't enough, however quick the others are" {
+  trace =
+    Trace.new(steady_trace(9).requests + [Request { line: 9, arrival: 999, work: 4, bytes: 4096 }])
+  goal = Goal { share: 500_000, target: 1_000_000 }
+  expect fit(trace, group, each(Policy.all), goal)?.spare == 4096
+}
+
+test "no heap makes a response quicker than its own work and its time in a queue" {
+  expect time_without_collections(steady_trace(9), group, 1_000_000) == 150
+  expect time_without_collections(
+    steady_trace(2),
+    Setup { ..group, servers: 1, required: 1, workers: 1 },
+    1_000_000,
+  ) == 275
+  expect fit(steady_trace(9), group, each(Policy.all), Goal { share: 999_000, target: 149 }) is none
+}
