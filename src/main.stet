@@ -1,11 +1,13 @@
 // The command line. This is the only module that reads or writes anything.
 import cli
 import io
+import parallel
 import system
-import ./options { Command, TrafficOptions }
+import ./options { Command, GoalOptions, HeapTooSmall, TrafficOptions }
 import ./replay { ClockOverflow, Policy }
 import ./report
 import ./setup { Setup }
+import ./sizing { Goal }
 import ./summary { summarize }
 import ./trace { BadLine, Request, Trace }
 import ./traffic { Traffic }
@@ -36,13 +38,31 @@ fn print_with(write: fn(fn([u8]) fails io.Error) fails io.Error) {
 
 fn print(text: Str) { print_with(add => add(text)) }
 
-fn compare(input: Trace, setup: Setup) {
-  uncoordinated = summarize(input, replay.run(input, setup, :uncoordinated))
-  coordinated = summarize(input, replay.run(input, setup, :coordinated))
+// Works something out for the uncoordinated and the coordinated policy, on a core each.
+fn for_both_policies<T, E>(work: pure fn(Policy) -> T fails E) -> (T, T) {
+  var results = parallel.map([Policy.uncoordinated, Policy.coordinated], work)
+  (results.remove(0), results.remove(0))
+}
+
+fn compare(setup: Setup, input: Trace) {
+  (uncoordinated, coordinated) =
+    for_both_policies(policy => summarize(input, replay.run(input, setup, policy)))
   print(report.comparison(uncoordinated, coordinated))
 }
 
-fn list_requests(input: Trace, setup: Setup, policy: Policy) {
+fn find_sizes(setup: Setup, options: GoalOptions, input: Trace) {
+  share = options.share()
+  without_collections = sizing.time_without_collections(input, setup, share)
+  goal = Goal {
+    share,
+    target: options.target?.micros() else sizing.default_target(without_collections),
+  }
+
+  (uncoordinated, coordinated) = for_both_policies(policy => sizing.fit(input, setup, policy, goal))
+  print(report.sizes(goal, without_collections, setup.servers, uncoordinated, coordinated))
+}
+
+fn list_requests(setup: Setup, policy: Policy, input: Trace) {
   outcomes = replay.run(input, setup, policy).outcomes
   print_with(add => {
     add(report.request_columns)
@@ -50,7 +70,7 @@ fn list_requests(input: Trace, setup: Setup, policy: Policy) {
   })
 }
 
-fn list_collections(input: Trace, setup: Setup, policy: Policy) {
+fn list_collections(setup: Setup, policy: Policy, input: Trace) {
   collections = replay.run(input, setup, policy).collections
   print_with(add => {
     add(report.collection_columns)
@@ -67,10 +87,12 @@ fn generate(options: TrafficOptions) {
 
 fn run(command: Command) {
   match command {
-    :compare(file, group) => compare(read_trace(file), group.setup())
-    :requests(file, group, list) => list_requests(read_trace(file), group.setup(), list.policy)
-    :collections(file, group, list) =>
-      list_collections(read_trace(file), group.setup(), list.policy)
+    :compare(file, size, group) => compare(group.setup(size.heap), read_trace(file))
+    :size(file, goal, group) => find_sizes(group.setup(group.resident), goal, read_trace(file))
+    :requests(file, size, group, list) =>
+      list_requests(group.setup(size.heap), list.policy, read_trace(file))
+    :collections(file, size, group, list) =>
+      list_collections(group.setup(size.heap), list.policy, read_trace(file))
     :generate(options) => generate(options)
   }
 }
@@ -86,6 +108,7 @@ fn main() -> u8 {
       Failure(:bad_trace(message)) => report_error(1, message)
       Failure(:read_failed(message)) => report_error(2, message)
       Failure(:write_failed(message)) => report_error(3, message)
+      HeapTooSmall(_) => cli.report(cli.invalid("turns", "--resident is larger than --heap"))
       ClockOverflow(_) => report_error(1, "the pauses add up to more than the clock can count")
     }
   }

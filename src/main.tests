@@ -140,3 +140,56 @@ test "collections lists each collection and its cause, under either policy" with
       == header + "0,65,410,400,forced\n"
   })
 }
+
+// Any pause would miss the goal, so the heap has to hold all 800 bytes. The search goes from 1,024
+// down in steps of 64.
+test "size reports the spare heap, and warns when the trace is too short to tell" with scenarios {
+  expected = """
+    The goal is 99.9% of responses within 4.400 ms, and no failed request.
+    With no collections, 99.9% would be within 4.000 ms.
+
+                                uncoordinated  coordinated
+    spare heap for each server          832 B        832 B
+    spare heap for the group            832 B        832 B
+    --heap to use                        1032         1032
+    response, 99.9%                  4.000 ms     4.000 ms
+    planned collections                     0            0
+    forced collections                      0            0
+
+    At the uncoordinated size, not every server collects. A longer trace may need more.
+
+    At the coordinated size, not every server collects. A longer trace may need more.
+
+    """
+  with_tool(() => {
+    expect run_command("size trace --servers 1 --resident 200")
+      == CommandResult { stdout: expected }
+  })
+}
+
+test "size takes a goal, and says so if no heap meets it" with scenarios {
+  with_tool(() => {
+    report = run_command("size trace --percentile 50 --target 3ms --resident 1G").stdout
+    expect report.starts_with("The goal is 50% of responses within 3.000 ms")
+    expect report.contains("none is enough  none is enough")
+    expect run_command("size trace --percentile {each("0", "100.1", "nan")}").exit_code == 2
+  })
+}
+
+test "pauses that the clock can't count are an error" with scenarios {
+  with_tool(() => {
+    options = "--servers 1 --heap 1T --resident 1T --copy-rate 1"
+    expect run_command("compare {options}", input: "0 1 4\n".repeat(3)) == CommandResult {
+      exit_code: 1,
+      stderr: "turns: the pauses add up to more than the clock can count\n",
+    }
+  })
+}
+
+test "the help describes each command" with scenarios {
+  with_tool(() => {
+    help = run_command("--help").stdout
+    expect help.contains("size [TRACE]         find how much spare heap")
+    expect help.contains("requests [TRACE]     list how each request ended")
+  })
+}

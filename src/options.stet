@@ -3,17 +3,23 @@ import cli
 import settings
 import ./replay { Policy }
 import ./setup { ServerCount, Setup }
+import ./summary { Share }
 import ./traffic { Shape }
-import ./units { Bytes }
+import ./units { Bytes, exact_bytes_text }
 
 // Replays requests against a group of servers that take turns to collect garbage.
 // A trace has a line "ARRIVAL WORK BYTES" for each request, with times in microseconds.
 pub type Command =
-  | compare(trace: cli.FileOrDash?, GroupOptions)  // report waiting times and bytes copied
+  // report waiting times and bytes copied
+  | compare(trace: cli.FileOrDash?, HeapOption, GroupOptions)
+  // find how much spare heap keeps responses quick
+  | size(trace: cli.FileOrDash?, GoalOptions, GroupOptions)
   // list how each request ended, as CSV
-  | requests(trace: cli.FileOrDash?, GroupOptions, ListOptions)
-  | collections(trace: cli.FileOrDash?, GroupOptions, ListOptions)  // list each collection, as CSV
-  | generate(TrafficOptions)                                        // print a made-up trace
+  | requests(trace: cli.FileOrDash?, HeapOption, GroupOptions, ListOptions)
+  // list each collection, as CSV
+  | collections(trace: cli.FileOrDash?, HeapOption, GroupOptions, ListOptions)
+  // print a made-up trace
+  | generate(TrafficOptions)
 
 Command is cli.Cli
 
@@ -21,34 +27,55 @@ pub data GroupOptions {
   servers: ServerCount = 8,              // how many servers there are
   required: ServerCount?,                // how many have to stay available (all but one by default)
   workers: Positive = 64,                // how many requests each runs at once
-  heap: Quantity = mebibytes(512),       // the space that each allocates in
-  resident: Quantity = mebibytes(8),     // the part of that which never dies
+  resident: Quantity = mebibytes(8),     // the part of each heap that never dies
   pause: PositiveTime = 2ms,             // how long a collection takes, apart from copying
   copy_rate: Quantity = mebibytes(256),  // how much a collection copies in a second
   drain: PositiveTime = 100ms,           // the longest that a turn waits for requests to end
 }
   where (required else 1) <= servers, "--required is larger than --servers",
-    resident.bytes <= heap.bytes, "--resident is larger than --heap",
     copy_rate.bytes > 0, "--copy-rate can't be 0"
 
 GroupOptions is cli.Cli {
-  heap as "--heap SIZE", resident as "--resident SIZE", copy_rate as "--copy-rate SIZE"
+  resident as "--resident SIZE", copy_rate as "--copy-rate SIZE"
 }
 
 type Positive = Int where it >= 1, "must be at least 1"
 type PositiveTime = Duration where 1us <= it <= 1h, "must be from 1us to 1h"
 
-pub fn GroupOptions.setup(self) -> Setup {
+pub data HeapTooSmall {}
+
+pub fn GroupOptions.setup(self, heap: Quantity) -> Setup {
+  if @resident.bytes > heap.bytes { fail HeapTooSmall {} }
   Setup {
     servers: @servers,
     required: @required else max(@servers - 1, 1),
     workers: @workers,
-    heap: @heap.bytes,
+    heap: heap.bytes,
     resident: @resident.bytes,
     base_pause: @pause.micros(),
     copy_rate: @copy_rate.bytes,
     drain_limit: @drain.micros(),
   }
+}
+
+// This is apart from the group's other options because `size` doesn't take it.
+pub data HeapOption {
+  heap: Quantity = mebibytes(512),  // the space that each server allocates in
+}
+
+HeapOption is cli.Cli { heap as "--heap SIZE" }
+
+pub data GoalOptions {
+  percentile: Percent = 99.9,  // how many of the responses have to be quick
+  target: PositiveTime?,       // how quick (by default, 10% slower than with no collections)
+}
+
+GoalOptions is cli.Cli { percentile as "--percentile PERCENT" }
+
+type Percent = F64 where 0.0001 <= it <= 100.0, "must be from 0.0001 to 100"
+
+pub fn GoalOptions.share(self) -> Share {
+  (@percentile * 10_000.0).round().to_int() else panic("a percentage is finite")
 }
 
 pub data ListOptions {
@@ -77,11 +104,7 @@ pub data Quantity { bytes: Bytes }
 fn mebibytes(count: Int) -> Quantity { Quantity { bytes: count << 20 } }
 
 pub Quantity is Shown {
-  fn text(self) -> Text {
-    if @bytes > 0 and @bytes % (1 << 20) == 0 { return "{@bytes >> 20}M" }
-    if @bytes > 0 and @bytes % (1 << 10) == 0 { return "{@bytes >> 10}K" }
-    "{@bytes}"
-  }
+  fn text(self) -> Text { exact_bytes_text(@bytes) }
 }
 
 pub Quantity is FromText {

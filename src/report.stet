@@ -2,9 +2,10 @@
 import unicode
 import ./ledger { Outcome }
 import ./replay { Collection }
-import ./summary { Summary }
+import ./sizing { Fit, Goal }
+import ./summary { Share, Summary }
 import ./trace { Request }
-import ./units { bytes_text, time_text }
+import ./units { bytes_text, exact_bytes_text, time_text }
 
 fn optional_time(time: Int?) -> Text { time_text(time else return "-") }
 
@@ -31,14 +32,56 @@ fn figures(summary: Summary) -> List<(Text, Text)> {
   ]
 }
 
-pub fn comparison(uncoordinated: Summary, coordinated: Summary) -> Text {
+// Each row is a label and its figure under one policy.
+fn side_by_side(uncoordinated: [(Text, Text)], coordinated: [(Text, Text)]) -> Text {
   var rows: List<List<Text>> = [["", "uncoordinated", "coordinated"]]
-  right_column = figures(coordinated)
-  for index, (label, left) in figures(uncoordinated) {
-    rows.push([label, left, right_column[index].1])
-  }
-
+  for index, (label, figure) in uncoordinated { rows.push([label, figure, coordinated[index].1]) }
   unicode.format_table(rows, [:left, :right, :right])
+}
+
+pub fn comparison(uncoordinated: Summary, coordinated: Summary) -> Text {
+  side_by_side(figures(uncoordinated), figures(coordinated))
+}
+
+fn percent_text(share: Share) -> Text { "{F64(share) / 10_000.0}%" }
+
+fn fit_figures(fit: Fit?, servers: Int, share: Share) -> List<(Text, Text)> {
+  [
+    ("spare heap for each server", fit.map(found => bytes_text(found.spare)) else "none is enough"),
+    ("spare heap for the group", fit.map(found => bytes_text(found.spare * servers)) else "-"),
+    ("--heap to use", fit.map(found => exact_bytes_text(found.heap)) else "-"),
+    (
+      "response, {percent_text(share)}",
+      fit.map(found => optional_time(found.summary.responses.percentile(share))) else "-",
+    ),
+    ("planned collections", fit.map(found => found.summary.planned.with_commas()) else "-"),
+    ("forced collections", fit.map(found => found.summary.forced.with_commas()) else "-"),
+  ]
+}
+
+// A heap that outlasts the trace meets any goal, but wouldn't go on doing so.
+fn short_trace_warning(fit: Fit?, servers: Int, policy: Str) -> Text {
+  found = fit else return ""
+  if found.summary.planned + found.summary.forced >= servers { return "" }
+  "\nAt the {policy} size, not every server collects. A longer trace may need more.\n"
+}
+
+pub fn sizes(
+  goal: Goal,
+  without_collections: Int,
+  servers: Int,
+  uncoordinated: Fit?,
+  coordinated: Fit?,
+) -> Text {
+  percent = percent_text(goal.share)
+  "The goal is {percent} of responses within {time_text(goal.target)}, and no failed request.\n"
+    + "With no collections, {percent} would be within {time_text(without_collections)}.\n\n"
+    + side_by_side(
+      fit_figures(uncoordinated, servers, goal.share),
+      fit_figures(coordinated, servers, goal.share),
+    )
+    + short_trace_warning(uncoordinated, servers, "uncoordinated")
+    + short_trace_warning(coordinated, servers, "coordinated")
 }
 
 pub const request_columns = "line,server,arrived_us,ended_us,outcome\n"

@@ -28,6 +28,13 @@ pub fn bytes_text(bytes: i128) -> Text {
   "{tenths / 10}.{tenths % 10} {size_units[unit]}"
 }
 
+// Writes a size as an option takes it, with no rounding.
+pub fn exact_bytes_text(bytes: Bytes) -> Text {
+  if bytes > 0 and bytes % (1 << 20) == 0 { return "{bytes >> 20}M" }
+  if bytes > 0 and bytes % (1 << 10) == 0 { return "{bytes >> 10}K" }
+  "{bytes}"
+}
+
 // Writes a time exactly, in milliseconds.
 pub fn time_text(microseconds: Int) -> Text {
   require microseconds >= 0
@@ -37,4 +44,5 @@ pub fn time_text(microseconds: Int) -> Text {
 
 expect bytes_text(1023) == "1023 B" and bytes_text(1024) == "1.0 KiB"
 expect bytes_text(3 << 19) == "1.5 MiB" and bytes_text(i128(1) << 71) == "2048.0 EiB"
+expect [0, 1025, 1 << 19, 1 << 30].map(n => exact_bytes_text(n)) == ["0", "1025", "512K", "1024M"]
 expect time_text(7) == "0.007 ms" and time_text(12_340) == "12.340 ms"
