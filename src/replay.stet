@@ -2,6 +2,7 @@
 //
 // Within one microsecond, pauses and drains end first. Then running requests take their steps,
 // oldest first, new requests arrive, and last the coordinator may begin turns.
+import ./agenda { Agenda, Event }
 import ./coordinator { Coordinator }
 import ./ledger { Ledger, Outcome }
 import ./rota { Rota, is_draining, is_on_turn }
@@ -29,25 +30,20 @@ pub data Replay {
   fewest_available: Int,
 }
 
-// When a worker next has something to do. A pause doesn't go looking for its server's steps. Each
-// finds out as it comes due, since `paused_for` is then out of date, and is put off by the
-// difference.
-type Step { due: Int, request: Size, server: Size, worker: Size, paused_for: Int }
+// When a worker next has something to do, on its server's own clock. That clock stops during a
+// pause, which puts off all of the server's steps without touching them.
+type Step { due: Int, request: Size, worker: Size }
 
-fn is_earlier(a: Step, b: Step) -> Bool {
-  a.due < b.due or (a.due == b.due and a.request < b.request)
-}
+fn is_earlier(a: Step, b: Step) -> Bool { (a.due, a.request) < (b.due, b.request) }
 
-// The end of a server's drain or pause. It's ignored if the server's timing has moved on.
-type Alarm { due: Int, server: Size }
-
-fn rings_first(a: Alarm, b: Alarm) -> Bool { (a.due, a.server) < (b.due, b.server) }
+// A step's rank in the agenda is its request, so the end of a drain or a pause comes before any.
+const alarm_rank = -1
 
 type Timing {
-  paused_for: Int = 0,  // In all, including the whole of a pause that's under way.
+  steps: Heap<Step> = Heap(),
+  paused_for: Int = 0,  // How far the server's clock is behind, once its latest pause is over.
   resumes_at: Int = 0,
   turn_began_at: Int = 0,
-  alarm_due: Int? = none,
 }
 
 type Group {
@@ -60,8 +56,8 @@ type Group {
   ledger: Ledger,
   now: Int,
   arrived: Size = 0,
-  steps: Heap<Step> = Heap(),
-  alarms: Heap<Alarm> = Heap(),
+  ended: Size = 0,
+  agenda: Agenda,
   next_in_rotation: Size = 0,
   collections: List<Collection> = [],
   turns: List<Turn> = [],
@@ -80,11 +76,12 @@ pub fn run(trace: Trace, setup: Setup, policy: Policy) -> Replay {
     coordinator: Coordinator.new(setup, start),
     ledger: Ledger.new(trace.requests.size),
     now: start,
+    agenda: Agenda.new(setup.servers),
     fewest_available: setup.servers,
   }
 
   while group.next_event() is some(due) {
-    // A new turn sets an alarm, which may ring before `due`.
+    // A new turn may have an event before `due`.
     if due > group.now and policy is :coordinated and group.begin_turns() { continue }
     group.handle_event(due)
   }
@@ -98,27 +95,43 @@ pub fn run(trace: Trace, setup: Setup, policy: Policy) -> Replay {
   }
 }
 
-fn earlier(a: Int?, b: Int?) -> Int? {
-  first = a else return b
-  min(first, b else first)
-}
-
 // The replay ends with its last request, even if a server is still away.
 fn Group.next_event(self) -> Int? {
-  for_requests = try earlier(@steps.peek()?.due, @requests.get(@arrived)?.arrival)
-  earlier(for_requests, @alarms.peek()?.due)
+  if @ended == @requests.size { return none }
+  arrival = @requests.get(@arrived)?.arrival else return @agenda.first()?.due
+  min(arrival, @agenda.first()?.due else arrival)
 }
 
 fn Group.handle_event(edit self, due: Int) {
   @now = due
-  if @alarms.peek()?.due == due {
-    @ring_alarm()
-  } else if @steps.peek()?.due == due {
-    @take_step()
+  if @agenda.first() is some(event) and event.due == due {
+    if event.rank == alarm_rank { @end_phase(event.server) } else { @take_step(event.server) }
+    @update_agenda(event.server)
   } else {
     @admit(@arrived)
     @arrived += 1
   }
+}
+
+// This has to follow any change to a server's phase or steps.
+fn Group.update_agenda(edit self, server: Size) {
+  timing = @timings[server]
+  step = timing.steps.peek()
+    .map(first => Event { due: first.due + timing.paused_for, rank: first.request, server })
+  event = match @rota.phases[server] {
+    :serving => step
+    :draining(_) => {
+      limit = timing.turn_began_at + @setup.drain_limit
+      if step is some(next) and next.due < limit {
+        step
+      } else {
+        Event { due: limit, rank: alarm_rank, server }
+      }
+    }
+    :collecting | :overrun | :stalled => Event { due: timing.resumes_at, rank: alarm_rank, server }
+  }
+
+  if event is some(next) { @agenda.set(next) } else { @agenda.clear(server) }
 }
 
 // The balancer picks the server with the fewest unfinished requests, and rotates through ties.
@@ -143,35 +156,29 @@ fn Group.server_after(self, server: Size) -> Size {
 fn Group.admit(edit self, request: Size) {
   server = @choose_server()
   @next_in_rotation = @server_after(server)
-  if @servers[server].accept(request) is some(worker) { @schedule(server, worker, 0) }
+  worker = @servers[server].accept(request) else return
+  @schedule(server, worker, 0)
+  @update_agenda(server)
 }
 
 fn Group.schedule(edit self, server: Size, worker: Size, work: Int) {
-  Timing { paused_for, resumes_at, .. } = @timings[server]
-  due = max(@now, resumes_at) + work
   request = @servers[server].request_of(worker)
-  @steps.push(Step { due, request, server, worker, paused_for }, is_earlier)
+  edit timing = @timings[server]
+  due = max(@now, timing.resumes_at) - timing.paused_for + work
+  timing.steps.push(Step { due, request, worker }, is_earlier)
 }
 
-fn Group.take_step(edit self) {
-  step = @steps.pop(is_earlier) else panic("a step was due")
-  Step { request, server, worker, .. } = step
-  paused_for = @timings[server].paused_for
-  if paused_for > step.paused_for {
-    @steps.push(Step { ..step, due: @now + paused_for - step.paused_for, paused_for }, is_earlier)
-    return
-  }
-
+fn Group.take_step(edit self, server: Size) {
+  Step { request, worker, .. } = @timings[server].steps.pop(is_earlier) else panic("a step was due")
   match @servers[server].step(worker, @requests[request]) {
     :works_for(work) => @schedule(server, worker, work)
     :needs_collection => {
-      if @rota.begin_forced_pause(server) { @called_off += 1 }
-      @count_available()
-      @collect(server, :forced)
+      @collect_by_force(server)
       @schedule(server, worker, 0)
     }
     :ends(ending) => {
       @ledger.settle(request, Outcome { ending, server, ended_at: @now })
+      @ended += 1
       if @servers[server].release(worker) { @schedule(server, worker, 0) }
       @collect_if_drained(server)
     }
@@ -184,9 +191,9 @@ fn Group.begin_turns(edit self) -> Bool {
   for server in begun {
     @turns.push(Turn { server, began_at: @now })
     @timings[server].turn_began_at = @now
-    @set_alarm(server, @now + @setup.drain_limit)
     @count_available()
     @collect_if_drained(server)
+    @update_agenda(server)
   }
 
   not begun.is_empty()
@@ -196,17 +203,9 @@ fn Group.count_available(edit self) {
   @fewest_available = min(@fewest_available, @rota.available())
 }
 
-fn Group.set_alarm(edit self, server: Size, due: Int) {
-  @timings[server].alarm_due = due
-  @alarms.push(Alarm { due, server }, rings_first)
-}
-
-fn Group.ring_alarm(edit self) {
-  Alarm { due, server } = @alarms.pop(rings_first) else panic("an alarm was due")
-  if @timings[server].alarm_due != due { return }
-
+fn Group.end_phase(edit self, server: Size) {
   match @rota.phases[server] {
-    :serving => {}  // Its turn was called off, or this alarm was set twice.
+    :serving => panic("only a drain or a pause has an end")
     :draining(_) => @collect_as_planned(server)
     :stalled => @resume(server)
     :collecting | :overrun => {
@@ -232,6 +231,16 @@ fn Group.collect_as_planned(edit self, server: Size) {
   @collect(server, :planned)
 }
 
+fn Group.collect_by_force(edit self, server: Size) {
+  if @rota.begin_forced_pause(server) is some(recalled) {
+    @called_off += 1
+    @update_agenda(recalled)
+  }
+
+  @count_available()
+  @collect(server, :forced)
+}
+
 fn Group.collect(edit self, server: Size, cause: Cause) {
   copied = @servers[server].heap.collect()
   pause = @setup.pause_for(copied)
@@ -239,6 +248,5 @@ fn Group.collect(edit self, server: Size, cause: Cause) {
 
   @timings[server].paused_for += pause
   @timings[server].resumes_at = @now + pause
-  @set_alarm(server, @now + pause)
   @collections.push(Collection { cause, server, paused_at: @now, pause, copied })
 }

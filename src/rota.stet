@@ -66,17 +66,17 @@ pub fn Rota.begin_planned_pause(edit self, server: Size) {
 }
 
 // Nothing can refuse a forced pause. If it leaves the group short, the draining server that began
-// last goes back to work, since it was the least urgent. Returns whether that happened.
-pub fn Rota.begin_forced_pause(edit self, server: Size) -> Bool {
+// last goes back to work, since it was the least urgent. Returns that server.
+pub fn Rota.begin_forced_pause(edit self, server: Size) -> Size? {
   require 0 <= server < @phases.size and @phases[server] is :serving | :draining(_)
   claim @required == old @required
 
   @phases[server] = if @phases[server] is :serving { :stalled } else { :overrun }
-  if @phases.count(is_available) >= @required or @phases.count(is_draining) == 0 { return false }
+  if @phases.count(is_available) >= @required or @phases.count(is_draining) == 0 { return none }
 
   latest = @phases.find_max_by(turn_number) else panic("a server is draining")
   @phases[latest] = :serving
-  true
+  latest
 }
 
 // Sorts every server that isn't draining before those that are.

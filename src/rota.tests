@@ -17,14 +17,14 @@ test "turns go to those that fill first, for as long as the group can spare one"
 
 test "a stalled server isn't available" {
   var rota = Rota.new(3, 2)
-  expect not rota.begin_forced_pause(0)
+  expect rota.begin_forced_pause(0) is none
   expect rota.begin_turn(waiting([(1, 5)])) is none
 }
 
 test "a stall that leaves the group short calls off the latest turn" {
   var rota = Rota.new(4, 2)
   expect rota.begin_turn(waiting([(2, 5)])) == 2 and rota.begin_turn(waiting([(1, 5)])) == 1
-  expect rota.begin_forced_pause(3)
+  expect rota.begin_forced_pause(3) == 1
   expect rota.phases == [:serving, :serving, :draining(0), :stalled]
 }
 
@@ -32,13 +32,13 @@ test "a planned pause can't be called off" {
   var rota = Rota.new(2, 1)
   expect rota.begin_turn(waiting([(0, 5)])) == 0
   rota.begin_planned_pause(0)
-  expect not rota.begin_forced_pause(1)
+  expect rota.begin_forced_pause(1) is none
   expect rota.phases == [:collecting, :stalled]
 }
 
 test "a server that fills as it drains stays away from the balancer" {
   var rota = Rota.new(2, 1)
   expect rota.begin_turn(waiting([(0, 5)])) == 0
-  expect not rota.begin_forced_pause(0)
+  expect rota.begin_forced_pause(0) is none
   expect rota.phases == [:overrun, :serving] and is_on_turn(rota.phases[0])
 }

@@ -1,0 +1,22 @@
+type Count = Int where 1 <= it <= 7
+type Few = Int where 0 <= it < 3
+
+test "the first event is the least of a plain list" (
+  servers: Count,
+  changes: List<(u8, (Few, Few)?)>,
+) {
+  var agenda = Agenda.new(servers), plain = Map<Int, (Int, Int, Int)>()
+  for (choice, change) in changes {
+    server = Int(choice) % servers
+    if change is some((due, rank)) {
+      agenda.set(Event { due, rank, server })
+      plain[server] = (due, rank, server)
+    } else {
+      agenda.clear(server)
+      _ = plain.swap_remove(server)
+    }
+
+    expect agenda.first()
+      == plain.values().min().map(((due, rank, first)) => Event { due, rank, server: first })
+  }
+}
