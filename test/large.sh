@@ -1,0 +1,53 @@
+#!/bin/sh
+# Runs long traces, and the options' extremes, through the built program.
+set -eu
+
+# Prints a report's figure for a label and a column, where 1 is uncoordinated and 2 is coordinated.
+figure() {
+  sed -n "s/^ *$1   *//p" report | sed 's/   */|/' | cut -d '|' -f "$2" | tr -d ,
+}
+
+check() {
+  test "$@" || { echo "expected $*, in:"; cat report; exit 1; }
+}
+
+check_all_accounted_for() {
+  for column in 1 2; do
+    check $(($(figure 'requests finished' $column) + $(figure 'requests failed' $column))) -eq "$1"
+  done
+}
+
+# Taking turns spares nearly every shopper a wait, and copies less.
+"$PROGRAM" generate --requests 1000000 > long
+"$PROGRAM" compare long > report
+check_all_accounted_for 1000000
+check $(($(figure 'of which waited' 2) * 100)) -lt "$(figure 'of which waited' 1)"
+check $(($(figure 'forced collections' 2) * 100)) -lt "$(figure 'planned collections' 2)"
+check "$(figure 'bytes copied' 2 | sed 's/\..* GiB//')" -lt "$(figure 'bytes copied' 1 | sed 's/\..* GiB//')"
+
+# Each request is listed exactly once, in a heap so small that some fail.
+head -n 100000 long > medium
+"$PROGRAM" requests medium --heap 64M > rows
+grep -q out_of_memory rows
+seq 100000 > lines
+tail -n +2 rows | cut -d , -f 1 | cmp - lines
+
+# The heap that size recommends gives the response time that it promised.
+"$PROGRAM" size medium > report
+heap=$(figure '--heap to use' 2)
+promised=$(figure 'response, 99.9%' 2)
+"$PROGRAM" compare medium --heap "$heap" > report
+check "$(figure 'response, 99.9%' 2)" = "$promised"
+check "$(figure 'requests failed' 2)" -eq 0
+
+# Thousands of requests are stuck on each server, behind one pause after another.
+"$PROGRAM" compare medium --heap 32M --workers 1000000 > report
+check_all_accounted_for 100000
+
+"$PROGRAM" compare medium --servers 1024 --required 500 --heap 32M > report
+check_all_accounted_for 100000
+
+"$PROGRAM" generate --requests 50000 --rate 1 --work 1h --bytes 1T > heavy
+echo '100000000000000000 3600000000 1099511627776' >> heavy
+"$PROGRAM" compare heavy --heap 1T --pause 1h --drain 1h > report
+check_all_accounted_for 50001
