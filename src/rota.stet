@@ -69,6 +69,15 @@ pub fn Rota.begin_planned_pause(edit self, server: Size) {
 // last goes back to work, since it was the least urgent. Returns that server.
 pub fn Rota.begin_forced_pause(edit self, server: Size) -> Size? {
   require 0 <= server < @phases.size and @phases[server] is :serving | :draining(_)
+  claim @phases[server] is :stalled | :overrun
+
+  // A turn is only called off if the group needs that server back.
+  claim if result is some(recalled) {
+    (old @phases)[recalled] is :draining(_)
+      and @phases[recalled] is :serving
+      and @phases.count(phase => phase is :serving) == @required
+  }
+
   claim @required == old @required
 
   @phases[server] = if @phases[server] is :serving { :stalled } else { :overrun }
