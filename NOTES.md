@@ -16,3 +16,26 @@
 5. A server that's taking its turn gets no new requests.
 6. A collection copies all that's still in use and nothing else, and no heap holds more than its size.
 7. A heap size is only recommended if a replay at that size met the target with no failed request.
+
+## Other rules
+- A request allocates its bytes as four objects: one as it starts, and one after each of the first
+  three quarters of its work. Requests on a server don't slow each other down.
+- Both policies have the same balancer. It rotates through ties, and isn't told of a forced pause,
+  so it may send a request to a server that's stopped. A server that fills during its own drain gets
+  none until that pause ends, and its collection counts as forced.
+- A draining server still works through its queue.
+- If a forced pause calls off a turn, it's the draining one that began last.
+- A prediction only uses how fast that heap has lately filled, and never looks ahead in the trace.
+- A server waits for a turn once it, or one that will fill later, has no more than one and a half
+  times the time that the turns up to its own should take. One whose heap hasn't grown since its last
+  collection doesn't wait.
+- `--required` is at least 1. If it's all the servers, nobody gets a turn.
+- The replay ends with its last request. A pause that has begun by then counts in full.
+- Waits and response times leave out failed requests. A percentile is the least time that covers
+  that share of them.
+- `size` halves the spare heap until it misses the goal, and then comes down from the last good size
+  in eighths of the one that missed. It reports the last size before a miss, so a smaller one might
+  also pass. It warns if there were fewer collections than servers at that size.
+- So that arithmetic can't overflow, a size is at most 1 TiB, a length of time an hour, an arrival
+  10^17 microseconds, and a group 1,024 servers. K, M, G and T are powers of 1,024.
+- A trace with no requests is refused.
