@@ -71,8 +71,7 @@ These are about the rota (src/rota.stet), which grants every turn.
   available. No server is left draining while the group is short. A forced collection can still
   leave it short.
 - If a server is waiting and the group can spare one, a turn is granted, and it goes to the waiting
-  server that's predicted to fill first. No server is counted as waiting while another that's
-  forecast to fill sooner is left out.
+  server that's predicted to fill first. Working out who is waiting is only tested.
 
 The summary also counts each outcome once, as finished or failed, and each collection once, as
 planned or forced.
