@@ -22,6 +22,10 @@ pub type Rota { pub readonly phases: List<Phase>, pub readonly required: Int, tu
   claim @phases.count(is_on_turn) <= @phases.size - @required
   // Nobody is left draining while the group is short, whatever made it so.
   claim @phases.count(is_draining) == 0 or @phases.count(is_available) >= @required
+  // A turn that begins has a higher number than any before it.
+  claim every phase in @phases {
+    if phase is :draining(turn) { turn < @turns }
+  }
 
 pub fn Rota.new(servers: Size, required: Int) -> Rota {
   require required <= servers
@@ -44,7 +48,11 @@ pub fn Rota.begin_turn(edit self, waiting: [Waiting]) -> Size? {
   }
 
   claim if result is some(server) {
-    @phases[server] is :draining(_) and @phases.count(phase => phase is :serving) >= @required
+    (old @phases)[server] is :serving
+      and @phases == (old @phases).with_item_at(server, :draining(old @turns))
+      and @phases.count(phase => phase is :serving) >= @required
+  } else {
+    @phases == old @phases
   }
 
   claim @required == old @required
@@ -59,7 +67,8 @@ pub fn Rota.begin_turn(edit self, waiting: [Waiting]) -> Size? {
 
 pub fn Rota.begin_planned_pause(edit self, server: Size) {
   require 0 <= server < @phases.size and @phases[server] is :draining(_)
-  claim @phases[server] is :collecting and @phases.count(phase => phase is :serving) >= @required
+  claim @phases == (old @phases).with_item_at(server, :collecting)
+  claim @phases.count(phase => phase is :serving) >= @required
   claim @required == old @required
 
   @phases[server] = :collecting
@@ -69,13 +78,24 @@ pub fn Rota.begin_planned_pause(edit self, server: Size) {
 // last goes back to work, since it was the least urgent. Returns that server.
 pub fn Rota.begin_forced_pause(edit self, server: Size) -> Size? {
   require 0 <= server < @phases.size and @phases[server] is :serving | :draining(_)
-  claim @phases[server] is :stalled | :overrun
+  claim @phases[server] == if (old @phases)[server] is :serving { :stalled } else { :overrun }
+  claim @phases.size == (old @phases).size
+  claim every other, phase in old @phases {
+    other == server or result == other or @phases[other] == phase
+  }
 
   // A turn is only called off if the group needs that server back.
   claim if result is some(recalled) {
     (old @phases)[recalled] is :draining(_)
       and @phases[recalled] is :serving
       and @phases.count(phase => phase is :serving) == @required
+  }
+
+  // It's the one that began last.
+  claim if result is some(recalled) and (old @phases)[recalled] is :draining(last) {
+    every phase in @phases {
+      if phase is :draining(turn) { turn <= last }
+    }
   }
 
   claim @required == old @required
@@ -95,7 +115,7 @@ fn turn_number(phase: Phase) -> (Bool, Int) {
 
 pub fn Rota.end_pause(edit self, server: Size) {
   require 0 <= server < @phases.size and @phases[server] is :collecting | :overrun | :stalled
-  claim @phases[server] is :serving and @required == old @required
+  claim @phases == (old @phases).with_item_at(server, :serving) and @required == old @required
 
   @phases[server] = :serving
 }
