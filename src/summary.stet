@@ -1,20 +1,37 @@
 // The figures that describe a replay.
+import ./ledger { Outcome }
 import ./replay { Replay }
-import ./trace { Trace }
+import ./trace { Request, Trace }
 
 // A share of the requests, in millionths.
 pub type Share = Int where 1 <= it <= 1_000_000
 
+pub spec fn covers(part: Int, whole: Int, share: Share) -> Bool {
+  part * 1_000_000 >= whole * share
+}
+
 // A set of times, in ascending order.
-pub type Times { sorted: List<Int> }
+pub type Times { pub readonly sorted: List<Int> }
+  claim every later in 0..@sorted.size {
+    every earlier in 0..later { @sorted[earlier] <= @sorted[later] }
+  }
 
 pub fn Times.new(take times: List<Int>) -> Times {
+  claim is_permutation(result.sorted, old times)
+
   times.sort_by_int(time => time)
   Times { sorted: times }
 }
 
 // The least time that this share of them are within. It's none if there are no times.
 pub fn Times.percentile(self, share: Share) -> Int? {
+  claim (result is none) == @sorted.is_empty()
+  claim every limit: Int {
+    if result is some(time) {
+      (time <= limit) == covers(@sorted.count(each => each <= limit), @sorted.size, share)
+    }
+  }
+
   @sorted.get((@sorted.size * share).ceil_div(1_000_000) - 1)
 }
 
@@ -37,11 +54,27 @@ pub data Summary {
   copied: i128,
 }
 
+// How many requests finished within this time of their arrival.
+pub spec fn finished_within(requests: [Request], outcomes: [Outcome], limit: Int) -> Int {
+  range_list(0, min(requests.size, outcomes.size)).count(index => {
+    outcomes[index].ending is :finished
+      and outcomes[index].ended_at - requests[index].arrival <= limit
+  })
+}
+
 pub fn summarize(trace: Trace, replay: Replay) -> Summary {
   // Each request is counted once, and so is each collection.
   claim result.finished + result.failed == replay.outcomes.size
+  claim result.failed == replay.outcomes.count(outcome => outcome.ending is not :finished)
   claim result.planned + result.forced == replay.collections.size
   claim result.forced == replay.collections.count(collection => collection.cause is :forced)
+
+  // The response times are those of the finished requests.
+  claim result.responses.sorted.size == result.finished
+  claim every limit: Int {
+    result.responses.sorted.count(time => time <= limit)
+      == finished_within(trace.requests, replay.outcomes, limit)
+  }
 
   var responses = List<Int>(), waits = List<Int>()
   for index, outcome in replay.outcomes {

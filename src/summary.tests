@@ -1,3 +1,6 @@
+import ./ledger { Ending }
+import ./replay { Cause, Collection }
+
 test "a percentile is the least time that covers its share" (times: List<u16>, share: Share) {
   found = Times.new(times.map(time => Int(time))).percentile(share)
   covering = times.filter(limit => {
@@ -16,4 +19,38 @@ test "one slow time in a thousand is just past the 99.9th percentile" {
 test "a mean doesn't overflow, and no times have none" {
   expect Times.new(List.filled(9, 1 << 61)).mean() == 1 << 61
   expect Times.new([]).mean() is none
+}
+
+test "a summary keeps failed requests out of its times, and each cause in its own count" {
+  trace = Trace.new(List.filled_by(4, line => Request { line, arrival: line, work: 10, bytes: 0 }))
+  ends: List<(Ending, Int)> = [
+    (:finished, 17),
+    (:out_of_memory, 900),
+    (:finished, 12),
+    (:finished, 14),
+  ]
+  pauses: List<(Cause, Int)> = [(:forced, 30), (:planned, 5), (:forced, 20)]
+  replay = Replay {
+    outcomes: ends.map(((ending, ended_at)) => Outcome { ending, server: 0, ended_at }),
+    collections: pauses.map(((cause, pause)) => {
+      Collection { cause, server: 0, paused_at: 0, pause, copied: 100 * pause }
+    }),
+    turns: [],
+    called_off: 6,
+    fewest_available: 7,
+  }
+
+  expect summarize(trace, replay) == Summary {
+    finished: 3,
+    failed: 1,
+    waited: 2,
+    responses: Times.new([10, 11, 17]),
+    waits: Times.new([0, 1, 7]),
+    planned: 1,
+    forced: 2,
+    called_off: 6,
+    fewest_available: 7,
+    pauses: Times.new([5, 20, 30]),
+    copied: 5500,
+  }
 }
