@@ -114,3 +114,8 @@ pub Quantity is FromText {
     Quantity { bytes: try Bytes.of(try settings.SizeBase.binary.parse_size(text)) }
   }
 }
+
+test "a size that's printed for --heap reads back exactly" (bytes: Bytes) {
+  rounded = bytes - bytes % each(1, 1 << 10, 1 << 20)
+  expect Quantity.read(exact_bytes_text(rounded))?.bytes == rounded
+}

@@ -66,6 +66,8 @@ type Group {
 }
 
 pub fn run(trace: Trace, setup: Setup, policy: Policy) -> Replay {
+  claim if succeeds { result.outcomes.size == trace.requests.size }
+
   start = trace.requests.first()?.arrival else 0
   var group = Group {
     setup,

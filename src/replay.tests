@@ -1,4 +1,4 @@
-import random
+import ./cases { random_case, trace_of }
 import ./model
 import ./units { max_bytes }
 
@@ -12,11 +12,6 @@ const one_server = Setup {
   base_pause: 10,
   copy_rate: 1_000_000,
   drain_limit: 50,
-}
-
-// Each row is a request's arrival, work and bytes.
-fn trace_of(rows: [(Int, Int, Int)]) -> Trace {
-  Trace.new(rows.map(((arrival, work, bytes)) => Request { line: 0, arrival, work, bytes }))
 }
 
 fn run_alone(trace: Trace, setup: Setup) -> Replay { run(trace, setup, :uncoordinated) }
@@ -60,33 +55,6 @@ test "the balancer picks the least busy server, and rotates through ties" {
 test "pauses too long for the clock are refused" {
   setup = Setup { ..one_server, heap: max_bytes, resident: max_bytes, copy_rate: 1 }
   expect run_alone(trace_of([(0, 1, 4), (0, 1, 4), (0, 1, 4)]), setup) fails ClockOverflow {}
-}
-
-// A small, crowded group, with ties, queues, bursts and requests that can't fit.
-fn random_case(seed: u64) -> (Trace, Setup) {
-  var rng = random.new(seed)
-  resident = rng.below(40)
-  servers = rng.between(1, 5)
-  setup = Setup {
-    servers,
-    required: rng.between(1, servers),
-    drain_limit: rng.between(1, 30),
-    workers: rng.between(1, 4),
-    heap: resident + rng.below(400),
-    resident,
-    base_pause: rng.between(1, 6),
-    copy_rate: rng.between(3_000_000, 30_000_000),
-  }
-
-  gap = rng.between(2, 12)
-  var rows = List<(Int, Int, Int)>(), arrival = 0
-  for _ in 0..rng.below(80) {
-    arrival += rng.below(gap)
-    bytes = rng.below(if rng.chance(0.05) { 500 } else { 50 })
-    rows.push((arrival, rng.between(1, 30), bytes))
-  }
-
-  (trace_of(rows), setup)
 }
 
 test "a replay agrees with the plain model" (seed: u64) {

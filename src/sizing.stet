@@ -1,8 +1,9 @@
 // Finds how much spare heap keeps the slowest responses quick, by replaying at many sizes. Spare
 // heap is what a server has beyond its resident data.
+import ./ledger { Outcome }
 import ./replay { Policy }
 import ./setup { Setup }
-import ./summary { Share, Summary, summarize }
+import ./summary { Share, Summary, covers, finished_within, summarize }
 import ./trace { Request, Trace }
 import ./units { Bytes, max_bytes }
 
@@ -10,6 +11,13 @@ import ./units { Bytes, max_bytes }
 pub data Goal { share: Share, target: Int }
 
 pub data Fit { spare: Bytes, heap: Bytes, summary: Summary }
+
+// No request failed, and enough of them were quick. This is the goal as a shopper sees it, without
+// the summary or its percentiles.
+spec fn is_good_enough(requests: [Request], outcomes: [Outcome], goal: Goal) -> Bool {
+  outcomes.all(outcome => outcome.ending is :finished)
+    and covers(finished_within(requests, outcomes, goal.target), outcomes.size, goal.share)
+}
 
 // Failing a request is never a way to make the rest look quick.
 fn Goal.is_met_by(self, summary: Summary) -> Bool {
@@ -31,6 +39,20 @@ pub fn default_target(without_collections: Int) -> Int {
 
 // Returns none if even the largest heap misses the goal. The setup's own heap size isn't used.
 pub fn fit(trace: Trace, setup: Setup, policy: Policy, goal: Goal) -> Fit? {
+  // A replay at the size that's recommended meets the goal, and the figures are that replay's.
+  claim if succeeds and result is some(found) {
+    spec replayed = replay.run(trace, Setup { ..setup, heap: setup.resident + found.spare }, policy)
+    found.heap == setup.resident + found.spare
+      and is_good_enough(trace.requests, replayed.outcomes, goal)
+      and found.summary == summarize(trace, replayed)
+  }
+
+  // It only gives up if the largest heap misses the goal.
+  claim if succeeds and result is none and trace.requests.size > 0 {
+    spec replayed = replay.run(trace, Setup { ..setup, heap: max_bytes }, policy)
+    not is_good_enough(trace.requests, replayed.outcomes, goal)
+  }
+
   var best: Fit? = none
   descend(max_bytes - setup.resident, spare => {
     heap = setup.resident + spare

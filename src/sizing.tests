@@ -1,3 +1,6 @@
+import ./cases { random_case }
+import ./model
+
 // The last size that the search found to be enough.
 fn least_found(most: Bytes, is_enough: fn(Bytes) -> Bool) -> Int? {
   var last: Int? = none
@@ -70,4 +73,34 @@ test "no heap makes a response quicker than its own work and its time in a queue
     1_000_000,
   ) == 275
   expect fit(steady_trace(9), group, each(Policy.all), Goal { share: 999_000, target: 149 }) is none
+}
+
+// Whether the plain model meets the goal with this heap.
+fn model_meets(goal: Goal, trace: Trace, setup: Setup, policy: Policy) -> Bool {
+  outcomes = model.run(trace.requests, setup, replay.run(trace, setup, policy).turns).outcomes
+  var quick = 0
+  for index, outcome in outcomes {
+    if outcome.ending is not :finished { return false }
+    if outcome.ended_at - trace.requests[index].arrival <= goal.target { quick += 1 }
+  }
+
+  quick * 1_000_000 >= outcomes.size * goal.share
+}
+
+test "on any trace, the plain model meets the goal at the size that's found, and only just" (
+  seed: u64,
+  share: Share,
+  policy: Policy,
+) {
+  (trace, setup) = random_case(seed)
+  if trace.requests.is_empty() { return }
+  goal = Goal { share, target: default_target(time_without_collections(trace, setup, share)) }
+  found = fit(trace, setup, policy, goal) else panic("a heap that never fills meets this goal")
+  expect model_meets(goal, trace, Setup { ..setup, heap: found.heap }, policy)
+
+  // Some size within an eighth below it misses the goal.
+  least = max(found.spare - found.spare / 8 - 1, 0)
+  expect found.spare == 0 or any spare in least..found.spare {
+    not model_meets(goal, trace, Setup { ..setup, heap: setup.resident + spare }, policy)
+  }
 }
