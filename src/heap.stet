@@ -5,6 +5,8 @@
 
 import ./units { Bytes }
 
+part proofs/heap
+
 // A position in a space's list of headers.
 type Address = Size
 
@@ -22,43 +24,111 @@ pub type CopyingHeap {
   space: List<Header>,
   reserve: List<Header> = [],  // Empty between collections, and kept for its memory.
   roots: List<Address> = [],
+  pub readonly resident: ProofOnly<Bytes>,
+  // For each root, the sizes of the objects that were allocated for it since it was last cleared.
+  pub readonly in_use: ProofOnly<List<List<Bytes>>> = proof_only([]),
+  labels: ProofOnly<List<Label>>,
 } where used <= capacity
+  claim @used == @space.sum(size_of) and @reserve.is_empty()
+  // Following the pointers from a root finds just the objects that it has in use.
+  claim is_labeled(@space, @labels, @resident)
+  claim @roots.size == @in_use.size
+  claim every root, address in @roots { leads_to(@labels, address, root, @in_use[root]) }
 
 pub fn CopyingHeap.new(capacity: Bytes, resident: Bytes) -> CopyingHeap {
   require resident <= capacity
+  claim result.capacity == capacity and result.resident == resident and result.used == resident
+  claim result.in_use == []
 
-  CopyingHeap { capacity, used: resident, space: [:object(resident, resident_address)] }
+  CopyingHeap {
+    capacity,
+    used: resident,
+    space: [:object(resident, resident_address)],
+    resident: proof_only(resident),
+    labels: proof_only([Label { root: no_root, chain: [] }]),
+  }
 }
 
 pub fn CopyingHeap.free(self) -> Bytes { @capacity - @used }
 
 // Roots are numbered from 0, in the order that they're added.
-pub fn CopyingHeap.add_root(edit self) { @roots.push(resident_address) }
+pub fn CopyingHeap.add_root(edit self) {
+  claim @in_use == old @in_use + [[]]
+
+  @roots.push(resident_address)
+  @in_use = proof_only(@in_use + [[]])
+}
 
 // Adds an object to those that the root keeps alive. Returns false if there's no room for it.
 pub fn CopyingHeap.allocate(edit self, root: Size, bytes: Bytes) -> Bool {
   claim result == (old @used + bytes <= @capacity)
   claim @used == old @used + if result { bytes } else { 0 }
+  claim @in_use
+    == if result {
+      (old @in_use).with_item_at(root, (old @in_use)[root] + [bytes])
+    } else {
+      old @in_use
+    }
 
   if bytes > @free() { return false }
   @space.push(:object(bytes, @roots[root]))
   @roots[root] = @space.size - 1
   @used += bytes
+  @in_use = proof_only(@in_use.with_item_at(root, @in_use[root] + [bytes]))
+  @labels = proof_only(@labels + [Label { root, chain: @in_use[root] }])
   true
 }
 
 // Lets the root's objects die. Their room only comes back at the next collection.
-pub fn CopyingHeap.clear_root(edit self, root: Size) { @roots[root] = resident_address }
+pub fn CopyingHeap.clear_root(edit self, root: Size) {
+  claim @in_use == (old @in_use).with_item_at(root, [])
+
+  @roots[root] = resident_address
+  @in_use = proof_only(@in_use.with_item_at(root, []))
+}
 
 // Copies everything that's reachable to the other space, and returns how many bytes that was.
 pub fn CopyingHeap.collect(edit self) -> Bytes {
+  // What's copied is the resident data and the objects in use, once each, and nothing else.
+  claim result == @resident + @in_use.sum(sizes => sizes.sum()) and @used == result
+  claim @in_use == old @in_use
+
+  spec was = @space
+  spec old_roots = @roots
+  spec var copies = Copies { origins: [resident_address], labels: [@labels[resident_address]] }
+
   _ = evacuate(resident_address, edit @space, edit @reserve)
-  for edit root in @roots { root = evacuate(root, edit @space, edit @reserve) }
+  for index, edit root in @roots {
+    invariant is_copying(was, @labels, @space, @reserve, copies, 0)
+    invariant every label in copies.labels { label.root < index }
+    invariant @roots.size == old_roots.size
+    invariant every later in index..@roots.size { @roots[later] == old_roots[later] }
+    invariant every done in 0..index { leads_to(copies.labels, @roots[done], done, @in_use[done]) }
+    invariant copies.labels.sum(chain_bytes) == @in_use[..index].sum(sizes => sizes.sum())
+
+    spec copies = copies.with_copy_of(root, @labels)
+    root = evacuate(root, edit @space, edit @reserve)
+  }
 
   // The copies past `scanned` still point into the old space, and serve as the work queue.
   var scanned = 0, copied = 0
   while scanned < @reserve.size {
+    invariant is_copying(was, @labels, @space, @reserve, copies, scanned)
+    invariant every root, address in @roots {
+      leads_to(copies.labels, address, root, @in_use[root])
+    }
+
+    invariant copied == @reserve[..scanned].sum(size_of)
+    invariant copied + copies.labels[scanned..].sum(chain_bytes)
+      == @in_use.sum(sizes => sizes.sum()) + if scanned > 0 { @resident } else { 0 }
+
     :object(bytes, points_to) = @reserve[scanned] else panic("only the old space has moved objects")
+    spec pending = copies.labels[scanned..]
+    spec copies = copies.with_copy_of(points_to, @labels)
+    prove copies.labels[scanned + 1..]
+      == pending[1..] + if points_to == resident_address { [] } else { [@labels[points_to]] }
+    prove chain_bytes(pending[0])
+      == if scanned > 0 { chain_bytes(@labels[points_to]) + bytes } else { 0 }
     new_address = evacuate(points_to, edit @space, edit @reserve)
     @reserve[scanned] = :object(bytes, new_address)
     copied += bytes
@@ -67,6 +137,7 @@ pub fn CopyingHeap.collect(edit self) -> Bytes {
 
   swap(edit @space, edit @reserve)
   @reserve.clear()
+  @labels = proof_only(copies.labels)
   @used = copied
   copied
 }
