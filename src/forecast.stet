@@ -3,8 +3,10 @@
 import ./rota { Waiting }
 import ./units { Bytes }
 
+part proofs/forecast
+
 // How much sooner than strictly needed a server asks for its turn, since predictions are noisy.
-const safety_margin = 1.5
+const safety_percent = 150
 
 // Measures how fast one heap fills while its server is serving.
 pub type Meter {
@@ -46,18 +48,43 @@ pub fn TurnLength.record(edit self, length: Int) {
 }
 
 // How fast the line for turns moves. `slots` servers can be away at once, and `away` are now.
-pub data Line { slots: Int where it >= 1, away: Int, turn_length: Int }
+pub data Line { slots: Int where it >= 1, away: Size, turn_length: Int where it >= 0 }
 
-// How long before it fills a server has to join the line, if `ahead` others will go first.
-fn Line.notice(self, ahead: Int) -> F64 {
+// Whether a server can stay out of the line for now, if `ahead` others will go first.
+fn Line.can_put_off(self, fills_in: Int, ahead: Size) -> Bool {
+  claim result == not is_too_soon(fills_in, ahead + 1, self)
+
   rounds = (@away + ahead) / @slots + 1
-  safety_margin * F64(rounds) * F64(@turn_length)
+  100 * i128(fills_in) > safety_percent * i128(rounds) * @turn_length
+}
+
+// Whether this is at most one and a half times what these many turns should take, after those of
+// the servers that are away.
+pub spec fn is_too_soon(fills_in: Int, turns: Int, line: Line) -> Bool {
+  2 * fills_in <= 3 * ((line.away + turns - 1) / line.slots + 1) * line.turn_length
+}
+
+pub spec fn filling_by(forecasts: [Waiting], time: Int) -> Int {
+  forecasts.count(forecast => forecast.fills_in <= time)
+}
+
+// It, or one that fills later, is short of time for the turns up to its own.
+pub spec fn has_to_wait(forecast: Waiting, forecasts: [Waiting], line: Line) -> Bool {
+  any later in forecasts {
+    later.fills_in >= forecast.fills_in
+      and is_too_soon(later.fills_in, filling_by(forecasts, later.fills_in), line)
+  }
 }
 
 // Returns the servers that can't put off their turns. A balancer fills heaps evenly, so several
 // often come due together. If one of them is short of time, all that fill before it have to go too,
 // however much room they have.
 pub fn waiting_servers(take forecasts: List<Waiting>, line: Line) -> List<Waiting> {
+  claim every waiting in result { (old forecasts).has(waiting) }
+  claim every forecast in old forecasts {
+    result.has(forecast) == has_to_wait(forecast, old forecasts, line)
+  }
+
   // Nobody waits while a server that would fill sooner is left out.
   claim every waiting in result {
     every other in old forecasts { other.fills_in >= waiting.fills_in or result.has(other) }
@@ -65,7 +92,15 @@ pub fn waiting_servers(take forecasts: List<Waiting>, line: Line) -> List<Waitin
 
   forecasts.sort_by(each => each.fills_in)
   var count = forecasts.size
-  while count > 0 and F64(forecasts[count - 1].fills_in) > line.notice(count - 1) { count -= 1 }
+  while count > 0 and line.can_put_off(forecasts[count - 1].fills_in, count - 1) {
+    invariant every at in count..forecasts.size {
+      not is_too_soon(forecasts[at].fills_in, at + 1, line)
+    }
+
+    count -= 1
+  }
+
+  proof cuts_off_the_waiting(old forecasts, forecasts, count, line)
   forecasts.truncate(count)
   forecasts
 }
