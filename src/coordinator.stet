@@ -1,6 +1,6 @@
 // Watches the heaps, and asks the rota for turns.
-import ./forecast { Line, Meter, TurnLength, waiting_servers }
-import ./rota { Rota, Waiting, is_available }
+import ./forecast { Line, Meter, TurnLength, has_to_wait, waiting_servers }
+import ./rota { Phase, Rota, Waiting, is_available, is_draining }
 import ./server { Server }
 import ./setup { Setup }
 import ./units { Bytes }
@@ -29,8 +29,77 @@ pub fn Coordinator.new(setup: Setup, now: Int) -> Coordinator {
   }
 }
 
+// In how many microseconds a server is predicted to fill, if it could be given a turn.
+pub spec fn Coordinator.prediction(self, servers: [Server], phases: [Phase], server: Int) -> Int? {
+  watch = try @watches.get(server)
+  heap = (try servers.get(server)).heap
+  if phases.get(server) != :serving or heap.used == watch.survived { return none }
+  watch.meter.fills_in(heap.capacity - heap.used)
+}
+
+// The same for the first `count` servers, leaving out those that have none.
+spec fn Coordinator.predictions(self, servers: [Server], phases: [Phase], count: Int) -> [Waiting] {
+  claim every each in result {
+    each.server < count and @prediction(servers, phases, each.server) == each.fills_in
+  }
+
+  claim every server in 0..count {
+    if @prediction(servers, phases, server) is some(fills_in) {
+      result.has(Waiting { server, fills_in })
+    }
+  }
+
+  if count <= 0 { return [] }
+  before = @predictions(servers, phases, count - 1)
+  fills_in = @prediction(servers, phases, count - 1) else return before
+  before + [Waiting { server: count - 1, fills_in }]
+}
+
+// Each of these servers fills no later than any that isn't listed before it.
+spec fn goes_by_urgency(servers: [Size], forecasts: [Waiting]) -> Bool {
+  every place, server in servers {
+    any chosen in forecasts {
+      chosen.server == server and every other in forecasts {
+        chosen.fills_in <= other.fills_in or servers[..place].has(other.server)
+      }
+    }
+  }
+}
+
 // Begins every turn that's due and that the rota allows, and returns those servers.
 pub fn Coordinator.look(edit self, now: Int, servers: [Server], edit rota: Rota) -> List<Size> {
+  spec phases = old rota.phases
+
+  // Each turn goes to the server that's predicted to fill first, of all that are still serving.
+  claim goes_by_urgency(result, @predictions(servers, phases, @watches.size))
+
+  // If a look is due, a server that has to wait gets its turn, unless the group can spare no more.
+  // No other server gets one.
+  claim if now >= old @next_look and phases.count(is_available) > rota.required {
+    spec predicted = @predictions(servers, phases, @watches.size)
+    spec line = Line {
+      slots: servers.size - rota.required,
+      away: servers.size - phases.count(is_available),
+      turn_length: @turn_length.expected,
+    }
+
+    every each in predicted {
+      if has_to_wait(each, predicted, line) {
+        result.has(each.server) or rota.phases.count(is_available) == rota.required
+      } else {
+        not result.has(each.server)
+      }
+    }
+  } else {
+    result.is_empty()
+  }
+
+  // Those servers begin to drain, and the rest are left alone.
+  claim rota.phases.size == phases.size and rota.required == old rota.required
+  claim every server, phase in rota.phases {
+    if result.has(server) { is_draining(phase) } else { phase == phases[server] }
+  }
+
   if now < @next_look { return [] }
   @next_look = now + @look_interval
   @read_meters(now, servers, rota)
@@ -44,7 +113,19 @@ pub fn Coordinator.look(edit self, now: Int, servers: [Server], edit rota: Rota)
   }
 
   var waiting = waiting_servers(@forecasts(servers, rota), line), begun = List<Size>()
+  spec before = rota
+  spec all_waiting = waiting
   while rota.begin_turn(waiting) is some(server) {
+    invariant rota.phases.size == before.phases.size and rota.required == before.required
+    invariant rota.phases.count(is_available) >= rota.required
+    invariant every each in waiting { all_waiting.has(each) and not begun.has(each.server) }
+    invariant every each in all_waiting { waiting.has(each) or begun.has(each.server) }
+    invariant every other, phase in rota.phases {
+      if begun.has(other) { is_draining(phase) } else { phase == before.phases[other] }
+    }
+
+    invariant goes_by_urgency(begun, all_waiting)
+
     waiting.retain(each => each.server != server)
     begun.push(server)
   }
@@ -67,8 +148,12 @@ fn Coordinator.read_meters(edit self, now: Int, servers: [Server], rota: Rota) {
 // A heap that hasn't grown since its last collection is left out, or an idle server with little
 // room would collect over and over.
 fn Coordinator.forecasts(self, servers: [Server], rota: Rota) -> List<Waiting> {
+  claim result == @predictions(servers, rota.phases, @watches.size)
+
   var forecasts = List<Waiting>()
   for server, watch in @watches {
+    invariant forecasts == @predictions(servers, rota.phases, server)
+
     heap = servers[server].heap
     if not is_available(rota.phases[server]) or heap.used == watch.survived { continue }
     if watch.meter.fills_in(heap.free()) is some(fills_in) {
