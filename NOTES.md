@@ -28,7 +28,9 @@
 - A prediction only uses how fast that heap has lately filled, and never looks ahead in the trace.
 - A server waits for a turn once it, or one that will fill later, has no more than one and a half
   times the time that the turns up to its own should take. One whose heap hasn't grown since its last
-  collection doesn't wait.
+  collection doesn't wait. Of two that are predicted to fill together, the lower-numbered goes first.
+- The coordinator only looks after something has happened on a server, and at most 32 times in the
+  length of the shortest pause. It always looks when a pause ends.
 - `--required` is at least 1. If it's all the servers, nobody gets a turn.
 - The replay ends with its last request. A pause that has begun by then counts in full.
 - Waits and response times leave out failed requests. A percentile is the least time that covers

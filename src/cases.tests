@@ -8,7 +8,7 @@ pub fn trace_of(rows: [(Int, Int, Int)]) -> Trace {
   Trace.new(rows.map(((arrival, work, bytes)) => Request { line: 0, arrival, work, bytes }))
 }
 
-// A small, crowded group, with ties, queues, bursts and requests that can't fit.
+// A small, crowded group, with ties, queues, bursts, lulls and requests that can't fit.
 pub fn random_case(seed: u64) -> (Trace, Setup) {
   var rng = random.new(seed)
   resident = rng.below(40)
@@ -20,14 +20,14 @@ pub fn random_case(seed: u64) -> (Trace, Setup) {
     workers: rng.between(1, 4),
     heap: resident + rng.below(400),
     resident,
-    base_pause: rng.between(1, 6),
+    base_pause: rng.between(1, if rng.chance(0.2) { 100 } else { 6 }),
     copy_rate: rng.between(3_000_000, 30_000_000),
   }
 
   gap = rng.between(2, 12)
   var rows = List<(Int, Int, Int)>(), arrival = 0
   for _ in 0..rng.below(80) {
-    arrival += rng.below(gap)
+    arrival += rng.below(if rng.chance(0.02) { 300 } else { gap })
     bytes = rng.below(if rng.chance(0.05) { 500 } else { 50 })
     rows.push((arrival, rng.between(1, 30), bytes))
   }

@@ -1,9 +1,9 @@
 // A slow and plain replay, to check the real one against. It visits every microsecond, and counts
 // bytes where the real one traces objects. It shares only the real one's types.
 //
-// It doesn't forecast. It's told when each turn began, and checks that the rules allowed it.
+// It makes its own predictions, and so decides for itself who gets a turn, and when.
 import ./ledger { Outcome }
-import ./replay { Cause, Collection, Replay, Turn }
+import ./replay { Cause, Collection, Policy, Replay, Turn }
 import ./setup { Setup }
 import ./trace { Request }
 
@@ -20,12 +20,17 @@ type PlainServer {
   pause_left: Int = 0,
   turn: Size? = none,            // Its place in the list of turns, while it's away for one.
   requests: List<Running> = [],  // Oldest first. Those past the number of workers are queued.
+  survived: Int,
+  // What the coordinator last saw of its heap, and how fast it has been filling.
+  seen_at: Int,
+  seen_used: Int,
+  seen_for: Int = 0,
+  rate: F64 = 0.0,
 }
 
 type Model {
   setup: Setup,
   requests: List<Request>,
-  turns: List<Turn>,
   servers: List<PlainServer>,
   fewest_available: Int,
   called_off: Int = 0,
@@ -33,11 +38,29 @@ type Model {
   last_chosen: Int = -1,
   outcomes: Map<Int, Outcome> = Map(),
   collections: List<Collection> = [],
+  turns: List<Turn> = [],
+  turn_length: Int,
+  turns_ended: Int = 0,
+  last_event: Int = -1,
+  next_look: Int = 0,
 }
 
-pub fn run(requests: [Request], setup: Setup, turns: [Turn]) -> Replay {
-  servers = List.filled(setup.servers, PlainServer { used: setup.resident })
-  var model = Model { setup, requests, turns, servers, fewest_available: setup.servers }
+pub fn run(requests: [Request], setup: Setup, policy: Policy) -> Replay {
+  used = setup.resident
+  seen_at = requests.first()?.arrival else 0
+  var model = Model {
+    setup,
+    requests,
+    servers: List.filled(setup.servers, PlainServer {
+      used,
+      survived: used,
+      seen_at,
+      seen_used: used,
+    }),
+    fewest_available: setup.servers,
+    turn_length: setup.drain_limit + pause_to_copy(setup.resident, setup),
+  }
+
   while model.outcomes.size < requests.size {
     model.end_long_drains()
     model.take_steps()
@@ -45,15 +68,12 @@ pub fn run(requests: [Request], setup: Setup, turns: [Turn]) -> Replay {
       if request.arrival == model.now { model.arrive(index) }
     }
 
-    for index, turn in turns {
-      if turn.began_at == model.now { model.begin_turn(index) }
-    }
-
+    if policy is :coordinated and model.is_look_due() { model.look() }
     model.pass_a_microsecond()
   }
 
   outcomes = List.filled_by(requests.size, index => model.outcomes.get(index) else panic("lost"))
-  Model { collections, called_off, fewest_available, .. } = model
+  Model { collections, turns, called_off, fewest_available, .. } = model
   Replay { outcomes, collections, turns, called_off, fewest_available }
 }
 
@@ -61,10 +81,62 @@ fn PlainServer.is_available(self) -> Bool { @turn is none and @pause_left == 0 }
 fn PlainServer.is_draining(self) -> Bool { @turn is not none and @pause_left == 0 }
 fn Model.available(self) -> Int { @servers.count(server => server.is_available()) }
 
-fn Model.begin_turn(edit self, turn: Size) {
-  server = @turns[turn].server
+fn pause_to_copy(bytes: Int, setup: Setup) -> Int {
+  setup.base_pause + (bytes * 1_000_000 + setup.copy_rate - 1) / setup.copy_rate
+}
+
+fn Model.is_look_due(self) -> Bool {
+  @last_event == @now and @now >= @next_look and @outcomes.size < @requests.size
+}
+
+fn Model.look(edit self) {
+  @next_look = @now + (pause_to_copy(@setup.resident, @setup) + 31) / 32
+  for edit server in @servers {
+    if server.is_available() {
+      // A rate takes some time to measure, so these bytes are left for the next look.
+      if server.seen_at == @now { continue }
+      past = min(server.seen_for, 4 * @turn_length)
+      server.seen_for = past + @now - server.seen_at
+      server.rate =
+        (server.rate * F64(past) + F64(server.used - server.seen_used)) / F64(server.seen_for)
+    }
+
+    server.seen_at = @now
+    server.seen_used = server.used
+  }
+
+  while @available() > @setup.required and @next_to_go() is some(server) { @begin_turn(server) }
+}
+
+// The server that will fill first goes, if it or any other is short of time.
+fn Model.next_to_go(self) -> Size? {
+  var line = List<(Int, Size)>()
+  for index, server in @servers {
+    if server.is_available() and server.used > server.survived {
+      fills_in = (F64(@setup.heap - server.used) / server.rate).to_int() else continue
+      line.push((fills_in, index))
+    }
+  }
+
+  line.sort()
+  var rounds = 1, away = @servers.size - @available()
+  for (fills_in, _) in line {
+    if away == @servers.size - @setup.required {
+      rounds += 1
+      away = 0
+    }
+
+    if fills_in <= rounds * @turn_length * 3 / 2 { return line[0].1 }
+    away += 1
+  }
+
+  none
+}
+
+fn Model.begin_turn(edit self, server: Size) {
   expect @servers[server].is_available()
-  @servers[server].turn = turn
+  @servers[server].turn = @turns.size
+  @turns.push(Turn { server, began_at: @now })
   expect @available() >= @setup.required
   @fewest_available = min(@fewest_available, @available())
   if @servers[server].requests.is_empty() { @collect(server, :planned) }
@@ -74,6 +146,7 @@ fn Model.end_long_drains(edit self) {
   for server in 0..@servers.size {
     turn = @servers[server].turn else continue
     if @servers[server].is_draining() and @now == @turns[turn].began_at + @setup.drain_limit {
+      @last_event = @now
       @collect(server, :planned)
     }
   }
@@ -93,6 +166,7 @@ fn Model.arrive(edit self, request: Size) {
   open = rotation.filter(each => @servers[each].turn is none)
   server = open.min_by(each => @servers[each].requests.size) else panic("no server")
   @last_chosen = server
+  @last_event = @now
   @servers[server].requests.push(Running { request })
   @take_steps()
 }
@@ -100,14 +174,28 @@ fn Model.arrive(edit self, request: Size) {
 fn Model.pass_a_microsecond(edit self) {
   @now += 1
   workers = @setup.workers
-  for edit server in @servers {
-    if server.pause_left > 0 {
-      server.pause_left -= 1
-      if server.pause_left == 0 { server.turn = none }
+  for server in 0..@servers.size {
+    if @servers[server].pause_left > 0 {
+      @servers[server].pause_left -= 1
+      if @servers[server].pause_left == 0 { @end_pause(server) }
     } else {
-      for edit running in server.requests.first_items(workers) { running.worked += 1 }
+      for edit running in @servers[server].requests.first_items(workers) { running.worked += 1 }
     }
   }
+}
+
+fn Model.end_pause(edit self, index: Size) {
+  edit server = @servers[index]
+  if server.turn.take() is some(turn) {
+    @turns_ended += 1
+    @turn_length += (@now - @turns[turn].began_at - @turn_length) / min(@turns_ended, 8)
+  }
+
+  server.survived = server.used
+  server.seen_at = @now
+  server.seen_used = server.used
+  @last_event = @now
+  @next_look = @now
 }
 
 fn Model.take_steps(edit self) {
@@ -128,6 +216,7 @@ fn Model.take_steps(edit self) {
 }
 
 fn Model.take_step(edit self, server: Size, place: Size) {
+  @last_event = @now
   Running { request, objects, held, retries, .. } = @servers[server].requests[place]
   wanted = @requests[request].bytes * (objects + 1) / 4 - held
   if objects < 4 and @servers[server].used + wanted <= @setup.heap {
@@ -156,7 +245,7 @@ fn Model.take_step(edit self, server: Size, place: Size) {
 fn Model.collect(edit self, server: Size, cause: Cause) {
   if cause is :planned { expect @available() >= @setup.required }
   copied = @setup.resident + @servers[server].requests.sum(running => running.held)
-  pause = @setup.base_pause + (copied * 1_000_000 + @setup.copy_rate - 1) / @setup.copy_rate
+  pause = pause_to_copy(copied, @setup)
   @servers[server].used = copied
   @servers[server].pause_left = pause
   @collections.push(Collection { cause, server, paused_at: @now, pause, copied })

@@ -57,17 +57,23 @@ test "pauses too long for the clock are refused" {
   expect run_alone(trace_of([(0, 1, 4), (0, 1, 4), (0, 1, 4)]), setup) fails ClockOverflow {}
 }
 
-test "a replay agrees with the plain model" (seed: u64) {
+fn expect_agreement(seed: u64) {
   (trace, setup) = random_case(seed)
-  expect run(trace, setup, :uncoordinated) == model.run(trace.requests, setup, [])
+  for policy in Policy.all {
+    expect run(trace, setup, policy) == model.run(trace.requests, setup, policy)
+  }
+}
 
-  coordinated = run(trace, setup, :coordinated)
-  expect coordinated == model.run(trace.requests, setup, coordinated.turns)
+test "a replay agrees with the plain model" (seed: u64) { expect_agreement(seed) }
+
+// Ties between predictions, and events in the same microsecond, take more cases to come up.
+test "a replay agrees with the plain model on a thousand fixed cases" {
+  for seed in 0..1000 { expect_agreement(u64(seed)) }
 }
 
 test "the random cases reach every way that a turn or a request can end" {
-  var planned = 0, forced = 0, called_off = 0, cut_short = 0, failed = 0
-  for seed in 0..100 {
+  var planned = 0, forced = 0, called_off = 0, cut_short = 0, failed = 0, overtook = 0
+  for seed in 0..1000 {
     (trace, setup) = random_case(u64(seed))
     replay = run(trace, setup, :coordinated)
     planned += replay.collections.count(each => each.cause is :planned)
@@ -76,10 +82,18 @@ test "the random cases reach every way that a turn or a request can end" {
       each => each.cause is :planned and each.copied > setup.resident
     )
     called_off += replay.called_off
+    for index in 1..replay.turns.size {
+      (first, second) = (replay.turns[index - 1], replay.turns[index])
+      if first.began_at == second.began_at and first.server > second.server { overtook += 1 }
+    }
+
     failed += replay.outcomes.count(each => each.ending is :out_of_memory)
   }
 
-  expect [planned, forced, called_off, cut_short, failed].all(count => count >= 10)
+  expect [planned, forced, called_off, cut_short, failed].all(count => count >= 100)
+
+  // Two turns began at one look, and not in the order of their servers. That's much rarer.
+  expect overtook >= 10
 }
 
 // Four servers' heaps fill at the same moment, about every 16 ms, unless something is done.

@@ -77,7 +77,7 @@ test "no heap makes a response quicker than its own work and its time in a queue
 
 // Whether the plain model meets the goal with this heap.
 fn model_meets(goal: Goal, trace: Trace, setup: Setup, policy: Policy) -> Bool {
-  outcomes = model.run(trace.requests, setup, replay.run(trace, setup, policy).turns).outcomes
+  outcomes = model.run(trace.requests, setup, policy).outcomes
   var quick = 0
   for index, outcome in outcomes {
     if outcome.ending is not :finished { return false }
