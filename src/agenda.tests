@@ -20,3 +20,10 @@ test "the first event is the least of a plain list" (
       == plain.values().min().map(((due, rank, first)) => Event { due, rank, server: first })
   }
 }
+
+test "an event that's due at the last possible time isn't taken for no event" {
+  var agenda = Agenda.new(2)
+  event = Event { due: Int.max_value(), rank: 5, server: 1 }
+  agenda.set(event)
+  expect agenda.first() == event
+}
