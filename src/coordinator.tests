@@ -1,3 +1,5 @@
+import ./trace { Request }
+
 const three_servers = Setup {
   servers: 3,
   required: 2,
@@ -13,8 +15,9 @@ const three_servers = Setup {
 fn servers_with(used: [Bytes]) -> List<Server> {
   used.map(bytes => {
     var server = Server.new(three_servers)
-    server.heap.add_root()
-    expect server.heap.allocate(0, bytes)
+    request = Request { line: 0, arrival: 0, work: 4, bytes }
+    expect server.accept(0) == 0
+    for _ in 0..4 { expect server.step(0, request) is :works_for(_) }
     server
   })
 }

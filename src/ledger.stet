@@ -1,11 +1,11 @@
-// What became of each request. A replay's outcomes can only come from here, so a bug that ended a
-// request twice, or lost one, would stop the program and not skew its report.
+// What became of each request. A replay's outcomes can only come from here, and it has to prove
+// that it ends each request exactly once. The panics are for builds and tests that skip the proofs.
 
 pub type Ending = finished | out_of_memory
 
 pub data Outcome { ending: Ending, server: Size, ended_at: Int }
 
-pub type Ledger { outcomes: List<Outcome?> }
+pub type Ledger { pub readonly outcomes: List<Outcome?> }
 
 pub fn Ledger.new(request_count: Size) -> Ledger {
   claim result.outcomes.size == request_count
@@ -15,19 +15,17 @@ pub fn Ledger.new(request_count: Size) -> Ledger {
 }
 
 pub fn Ledger.settle(edit self, request: Size, outcome: Outcome) {
-  // This only returns for a request that was still open, and it leaves the others alone.
-  claim (old @outcomes)[request] is none and @outcomes[request] == outcome
-  claim @outcomes.size == (old @outcomes).size
-  claim every other in 0..@outcomes.size {
-    other == request or @outcomes[other] == (old @outcomes)[other]
-  }
+  // No request ends twice.
+  proved require request < @outcomes.size and @outcomes[request] is none
+  claim @outcomes == (old @outcomes).with_item_at(request, outcome)
 
   if @outcomes[request] is not none { panic("a request ended twice") }
   @outcomes[request] = outcome
 }
 
 pub fn Ledger.close(self) -> List<Outcome> {
-  // This only returns once every request is settled.
+  // No request is left without an end.
+  proved require every outcome in @outcomes { outcome is not none }
   claim result.size == @outcomes.size
   claim every request, outcome in result { @outcomes[request] == outcome }
 

@@ -6,10 +6,12 @@ import ./agenda { Agenda, Event }
 import ./coordinator { Coordinator }
 import ./ledger { Ledger, Outcome }
 import ./rota { Rota, is_draining, is_on_turn }
-import ./server { Server }
+import ./server { Server, an_idle_server_holds_nothing }
 import ./setup { Setup }
 import ./trace { Request, Trace }
 import ./units { Bytes }
+
+part proofs/replay
 
 // Only pauses can take the clock this far, which is some 73,000 years.
 const max_clock = 1 << 61
@@ -83,11 +85,14 @@ pub fn run(trace: Trace, setup: Setup, policy: Policy) -> Replay {
   }
 
   while group.next_event() is some(due) {
+    invariant group.is_in_order() and group.requests.size == trace.requests.size
+
     // A new turn may have an event before `due`.
     if due > group.now and policy is :coordinated and group.begin_turns() { continue }
     group.handle_event(due)
   }
 
+  proof nothing_is_left(group)
   Replay {
     outcomes: group.ledger.close(),
     collections: take group.collections,
@@ -99,24 +104,40 @@ pub fn run(trace: Trace, setup: Setup, policy: Policy) -> Replay {
 
 // The replay ends with its last request, even if a server is still away.
 fn Group.next_event(self) -> Int? {
+  claim if result is none {
+    @ended == @requests.size
+      or (@arrived >= @requests.size and every event in @agenda.events() { event is none })
+  }
+
+  claim if result is some(due) { @arrived < @requests.size or @agenda.first()?.due == due }
+
   if @ended == @requests.size { return none }
   arrival = @requests.get(@arrived)?.arrival else return @agenda.first()?.due
   min(arrival, @agenda.first()?.due else arrival)
 }
 
 fn Group.handle_event(edit self, due: Int) {
+  proved require @is_in_order() and (@arrived < @requests.size or @agenda.first()?.due == due)
+  claim if succeeds { @is_in_order() }
+
   @now = due
   if @agenda.first() is some(event) and event.due == due {
     if event.rank == alarm_rank { @end_phase(event.server) } else { @take_step(event.server) }
     @update_agenda(event.server)
   } else {
-    @admit(@arrived)
-    @arrived += 1
+    @admit_next()
   }
 }
 
 // This has to follow any change to a server's phase or steps.
 fn Group.update_agenda(edit self, server: Size) {
+  proved require @agenda.events().size == @timings.size
+  claim @agenda.events().size == @timings.size and server < @timings.size
+  claim @is_on_agenda(server)
+  claim every other, event in @agenda.events() {
+    other == server or event == (old @agenda).events()[other]
+  }
+
   timing = @timings[server]
   step = timing.steps.peek()
     .map(first => Event { due: first.due + timing.paused_for, rank: first.request, server })
@@ -155,7 +176,12 @@ fn Group.server_after(self, server: Size) -> Size {
   if server + 1 == @servers.size { 0 } else { server + 1 }
 }
 
-fn Group.admit(edit self, request: Size) {
+fn Group.admit_next(edit self) {
+  proved require @is_in_order() and @arrived < @requests.size
+  claim @is_in_order()
+
+  request = @arrived
+  @arrived += 1
   server = @choose_server()
   @next_in_rotation = @server_after(server)
   worker = @servers[server].accept(request) else return
@@ -164,6 +190,15 @@ fn Group.admit(edit self, request: Size) {
 }
 
 fn Group.schedule(edit self, server: Size, worker: Size, work: Int) {
+  proved require @servers.size == @timings.size and server < @servers.size
+  proved require @servers[server].running_on(worker) is not none
+  proved require has_steps(@servers[server], @timings[server].steps.items(), worker)
+  claim @timings.size == (old @timings).size
+  claim has_steps(@servers[server], @timings[server].steps.items(), none)
+  claim every other, timing in @timings {
+    other == server or timing.steps.items() == (old @timings)[other].steps.items()
+  }
+
   request = @servers[server].request_of(worker)
   edit timing = @timings[server]
   due = max(@now, timing.resumes_at) - timing.paused_for + work
@@ -171,7 +206,20 @@ fn Group.schedule(edit self, server: Size, worker: Size, work: Int) {
 }
 
 fn Group.take_step(edit self, server: Size) {
-  Step { request, worker, .. } = @timings[server].steps.pop(is_earlier) else panic("a step was due")
+  proved require @is_in_order()
+  claim if succeeds {
+    @is_balanced() and @are_scheduled() and @are_on_agenda(server)
+  }
+
+  spec timings = @timings
+  step = @timings[server].steps.pop(is_earlier) else panic("a step was due")
+  proof taking_a_step(
+    @servers[server],
+    timings[server].steps.items(),
+    step,
+    @timings[server].steps.items(),
+  )
+  Step { request, worker, .. } = step
   match @servers[server].step(worker, @requests[request]) {
     :works_for(work) => @schedule(server, worker, work)
     :needs_collection => {
@@ -189,8 +237,14 @@ fn Group.take_step(edit self, server: Size) {
 
 // Returns whether any turn began.
 fn Group.begin_turns(edit self) -> Bool {
+  proved require @is_in_order()
+  claim if succeeds { @is_in_order() }
+  claim if succeeds and not result { @agenda.first() == (old @agenda).first() }
+
   begun = @coordinator.look(@now, @servers, edit @rota)
   for server in begun {
+    invariant @is_in_order()
+
     @turns.push(Turn { server, began_at: @now })
     @timings[server].turn_began_at = @now
     @count_available()
@@ -234,6 +288,9 @@ fn Group.collect_as_planned(edit self, server: Size) {
 }
 
 fn Group.collect_by_force(edit self, server: Size) {
+  proved require @are_on_agenda(server)
+  claim @moves_no_request(old self) and @are_on_agenda(server)
+
   if @rota.begin_forced_pause(server) is some(recalled) {
     @called_off += 1
     @update_agenda(recalled)
@@ -244,7 +301,9 @@ fn Group.collect_by_force(edit self, server: Size) {
 }
 
 fn Group.collect(edit self, server: Size, cause: Cause) {
-  copied = @servers[server].heap.collect()
+  claim @moves_no_request(old self)
+
+  copied = @servers[server].collect()
   pause = @setup.pause_for(copied)
   if pause > max_clock - @now { fail ClockOverflow {} }
 

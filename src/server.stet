@@ -3,6 +3,7 @@ import ./heap { CopyingHeap }
 import ./ledger { Ending }
 import ./setup { Setup }
 import ./trace { Request }
+import ./units { Bytes }
 
 // A request allocates its bytes as this many objects, at even intervals from its start.
 const objects_per_request = 4
@@ -19,25 +20,79 @@ pub type Progress =
   | ends(Ending)
 
 pub type Server {
-  pub heap: CopyingHeap,
-  max_workers: Int,
+  pub readonly heap: CopyingHeap,
+  max_workers: Int where it >= 1,
   jobs: List<Job> = [],  // Each worker's latest. A worker's number is also its root in the heap.
   idle_workers: List<Size> = [],
   queue: Deque<Size> = Deque(),
   pub readonly unfinished: Size = 0,
+  // The request that each worker is running, or none if it's idle.
+  pub readonly running: ProofOnly<List<Size?>> = proof_only([]),
+}
+  claim @running.size == @jobs.size == @heap.in_use.size
+  // What's in use in the heap is the objects that running requests have allocated.
+  claim every worker, job in @jobs {
+    if @running[worker] is some(request) {
+      request == job.request and @heap.in_use[worker].size == job.objects
+    } else {
+      @heap.in_use[worker] == []
+    }
+  }
+  claim every worker in @idle_workers { worker < @jobs.size }
+  claim every worker, request in @running { @idle_workers.count_of(worker) == Int(request is none) }
+  // A request only queues behind one that's running.
+  claim @queue.items().size == 0 or (@idle_workers.is_empty() and @jobs.size > 0)
+  claim @unfinished == @running.count(request => request is not none) + @queue.items().size
+
+// How many times the request is running or queued here.
+pub spec fn Server.holds(self, request: Size) -> Int {
+  claim result >= 0
+
+  @running.count_of(request) + @queue.items().count_of(request)
+}
+
+pub spec fn Server.running_on(self, worker: Int) -> Size? {
+  if 0 <= worker < @running.size { @running[worker] } else { none }
+}
+
+// A queue can't be stranded, with no worker to come back for it.
+pub proof fn an_idle_server_holds_nothing(server: Server, request: Size) {
+  require every worker in 0..server.running.size { server.running_on(worker) is none }
+  claim server.holds(request) == 0
+
+  if server.jobs.size > 0 {
+    prove server.running_on(0) is none and server.idle_workers.count_of(0) == 1
+  }
 }
 
 pub fn Server.new(setup: Setup) -> Server {
+  claim result.running == [] and every request: Size { result.holds(request) == 0 }
+  claim result.heap.capacity == setup.heap and result.heap.resident == setup.resident
+
   Server { heap: CopyingHeap.new(setup.heap, setup.resident), max_workers: setup.workers }
 }
 
-pub fn Server.request_of(self, worker: Size) -> Size { @jobs[worker].request }
+pub fn Server.request_of(self, worker: Size) -> Size {
+  claim if @running_on(worker) is some(request) { result == request }
+
+  @jobs[worker].request
+}
 
 // Returns the worker that starts on the request, or none if it has to queue.
 pub fn Server.accept(edit self, request: Size) -> Size? {
+  claim every other: Size {
+    @holds(other) == (old self).holds(other) + Int(other == request)
+  }
+
+  claim if result is some(worker) { (old self).running_on(worker) is none }
+  claim every worker: Size {
+    @running_on(worker) == if result == worker { request } else { (old self).running_on(worker) }
+  }
+
   @unfinished += 1
   if @idle_workers.pop() is some(worker) {
     @jobs[worker] = Job { request }
+    @running = proof_only(@running.with_item_at(worker, request))
     return worker
   }
 
@@ -47,12 +102,30 @@ pub fn Server.accept(edit self, request: Size) -> Size? {
   }
 
   @jobs.push(Job { request })
+  @running = proof_only(@running + [request])
   @heap.add_root()
   @jobs.size - 1
 }
 
 // Takes a worker's next step, which is to allocate an object or to finish.
 pub fn Server.step(edit self, worker: Size, request: Request) -> Progress {
+  proved require @running_on(worker) is not none
+  spec objects = (old @heap.in_use)[worker]
+  claim @running == old @running and every other: Size { @holds(other) == (old self).holds(other) }
+
+  // A request finishes once it has all its objects, and only fails if the next one doesn't fit.
+  claim (result is :ends(:finished)) == (objects.size == objects_per_request)
+  claim if result is :ends(:out_of_memory) | :needs_collection {
+    @heap.used + share(request.bytes, objects.size) > @heap.capacity
+  }
+
+  claim @heap.in_use
+    == if result is :works_for(_) {
+      (old @heap.in_use).with_item_at(worker, objects + [share(request.bytes, objects.size)])
+    } else {
+      old @heap.in_use
+    }
+
   edit job = @jobs[worker]
   if job.objects == objects_per_request { return :ends(:finished) }
 
@@ -70,15 +143,39 @@ pub fn Server.step(edit self, worker: Size, request: Request) -> Progress {
 
 // Lets go of a request that has ended. Returns whether its worker took another from the queue.
 pub fn Server.release(edit self, worker: Size) -> Bool {
+  proved require @running_on(worker) is not none
+  claim every request: Size {
+    @holds(request) == (old self).holds(request) - Int((old self).running_on(worker) == request)
+  }
+
+  claim result == (@running_on(worker) is not none)
+  claim every other: Size {
+    other == worker or @running_on(other) == (old self).running_on(other)
+  }
+
+  claim @heap.in_use == (old @heap.in_use).with_item_at(worker, [])
+
   @heap.clear_root(worker)
   @unfinished -= 1
   request = @queue.pop_front() else {
     @idle_workers.push(worker)
+    @running = proof_only(@running.with_item_at(worker, none))
     return false
   }
 
   @jobs[worker] = Job { request }
+  @running = proof_only(@running.with_item_at(worker, request))
   true
+}
+
+// Returns how many bytes were copied.
+pub fn Server.collect(edit self) -> Bytes {
+  claim result == @heap.resident + @heap.in_use.sum(sizes => sizes.sum())
+  claim @heap.in_use == old @heap.in_use
+  claim @running == old @running
+    and every request: Size { @holds(request) == (old self).holds(request) }
+
+  @heap.collect()
 }
 
 // One object's part of a request's bytes or work. The parts add up to exactly the total.

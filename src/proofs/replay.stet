@@ -1,0 +1,85 @@
+// Why every request ends exactly once. Between two events, a request that has arrived and not ended
+// is in just one place, each running one has just one step to come, and the agenda knows of it.
+part of replay
+
+spec fn Group.is_in_order(self) -> Bool {
+  @is_balanced() and @are_scheduled() and @are_on_agenda(none)
+}
+
+spec fn Group.is_open(self, request: Size) -> Bool {
+  request < @arrived and request < @ledger.outcomes.size and @ledger.outcomes[request] is none
+}
+
+spec fn copies_of(request: Size, servers: [Server]) -> Int {
+  servers.sum(server => server.holds(request))
+}
+
+spec fn Group.is_balanced(self) -> Bool {
+  @arrived <= @requests.size == @ledger.outcomes.size
+    and @ended == @ledger.outcomes.count(outcome => outcome is not none)
+    and (every request in @arrived..@requests.size { @ledger.outcomes[request] is none })
+    and every request: Size { copies_of(request, @servers) == Int(@is_open(request)) }
+}
+
+// Each running request has one step, apart from the one whose step is being taken.
+spec fn has_steps(server: Server, steps: [Step], taking: Size?) -> Bool {
+  (every step in steps { server.running_on(step.worker) == step.request }) and every worker: Size {
+    steps.count(step => step.worker == worker)
+      == Int(server.running_on(worker) is not none and taking != worker)
+  }
+}
+
+spec fn Group.are_scheduled(self) -> Bool {
+  @timings.size == @servers.size
+    and every server, timing in @timings { has_steps(@servers[server], timing.steps.items(), none) }
+}
+
+spec fn Group.is_on_agenda(self, server: Size) -> Bool {
+  server < @timings.size
+    and server < @agenda.events().size
+    and (@timings[server].steps.items().size == 0 or @agenda.events()[server] is not none)
+}
+
+spec fn Group.are_on_agenda(self, changing: Size?) -> Bool {
+  @agenda.events().size == @timings.size
+    and every server in 0..@timings.size { changing == server or @is_on_agenda(server) }
+}
+
+spec fn Group.moves_no_request(self, before: Group) -> Bool {
+  @servers.size == before.servers.size
+    and @timings.size == before.timings.size
+    and (every index, server in @servers { server.running == before.servers[index].running })
+    and (every index, timing in @timings {
+      timing.steps.items() == before.timings[index].steps.items()
+    })
+    and every request: Size {
+      copies_of(request, @servers) == copies_of(request, before.servers)
+    }
+}
+
+proof fn nothing_is_left(group: Group) {
+  require group.is_in_order()
+  require group.ended == group.requests.size
+    or (group.arrived >= group.requests.size
+      and every event in group.agenda.events() { event is none })
+  claim every outcome in group.ledger.outcomes { outcome is not none }
+
+  if group.ended != group.requests.size {
+    prove every index in 0..group.servers.size {
+      group.is_on_agenda(index) and group.timings[index].steps.items().size == 0
+    }
+
+    prove every request in 0..group.requests.size { copies_of(request, group.servers) == 0 } by {
+      prove every index, server in group.servers { server.holds(request) == 0 } by {
+        prove has_steps(server, group.timings[index].steps.items(), none)
+        an_idle_server_holds_nothing(server, request)
+      }
+    }
+  }
+}
+
+proof fn taking_a_step(server: Server, before: [Step], step: Step, after: [Step]) {
+  require has_steps(server, before, none) and is_permutation(after + [step], before)
+  claim has_steps(server, after, step.worker) and server.running_on(step.worker) == step.request
+  claim every other in after { other.worker != step.worker }
+}
