@@ -5,7 +5,7 @@
 import ./agenda { Agenda, Event }
 import ./coordinator { Coordinator }
 import ./ledger { Ledger, Outcome }
-import ./rota { Rota, is_draining, is_on_turn }
+import ./rota { Rota, is_draining, is_on_turn, only_a_stall_leaves_it_short }
 import ./server { Server, an_idle_server_holds_nothing }
 import ./setup { Setup }
 import ./trace { Request, Trace }
@@ -66,9 +66,25 @@ type Group {
   called_off: Int = 0,
   fewest_available: Int,
 }
+  // The rota and the heaps have the limits that the user gave.
+  claim @rota.required == @setup.required and @rota.phases.size == @setup.servers
+  claim @servers.size == @setup.servers and @timings.size == @setup.servers
+  claim every server in @servers {
+    server.heap.capacity == @setup.heap and server.heap.resident == @setup.resident
+  }
 
 pub fn run(trace: Trace, setup: Setup, policy: Policy) -> Replay {
   claim if succeeds { result.outcomes.size == trace.requests.size }
+
+  // Only a forced collection can leave the group short.
+  claim if succeeds and result.fewest_available < setup.required {
+    result.collections.any(collection => collection.cause is :forced)
+  }
+
+  // Each of these has one caller, whose claims say when it's called.
+  claim never uses Rota.begin_turn except [Coordinator.look]
+  claim never uses Server.accept except [Group.admit_next]
+  claim never uses Server.collect except [Group.collect]
 
   start = trace.requests.first()?.arrival else 0
   var group = Group {
@@ -85,7 +101,7 @@ pub fn run(trace: Trace, setup: Setup, policy: Policy) -> Replay {
   }
 
   while group.next_event() is some(due) {
-    invariant group.is_in_order() and group.requests.size == trace.requests.size
+    invariant group.is_in_order() and group.setup == setup and group.requests == trace.requests
 
     // A new turn may have an event before `due`.
     if due > group.now and policy is :coordinated and group.begin_turns() { continue }
@@ -159,6 +175,8 @@ fn Group.update_agenda(edit self, server: Size) {
 
 // The balancer picks the server with the fewest unfinished requests, and rotates through ties.
 fn Group.choose_server(self) -> Size {
+  claim result < @servers.size and @rota.phases[result] is :serving | :stalled
+
   var best: Size? = none, fewest = Int.max_value(), server = @next_in_rotation
   for _ in 0..@servers.size {
     if @servers[server].unfinished < fewest and not is_on_turn(@rota.phases[server]) {
@@ -180,6 +198,13 @@ fn Group.admit_next(edit self) {
   proved require @is_in_order() and @arrived < @requests.size
   claim @is_in_order()
 
+  // A server that's taking its turn gets no new requests.
+  claim every server, phase in @rota.phases {
+    if phase is :draining(_) | :collecting | :overrun {
+      identical(@servers[server], (old @servers)[server])
+    }
+  }
+
   request = @arrived
   @arrived += 1
   server = @choose_server()
@@ -190,10 +215,9 @@ fn Group.admit_next(edit self) {
 }
 
 fn Group.schedule(edit self, server: Size, worker: Size, work: Int) {
-  proved require @servers.size == @timings.size and server < @servers.size
+  proved require server < @servers.size
   proved require @servers[server].running_on(worker) is not none
   proved require has_steps(@servers[server], @timings[server].steps.items(), worker)
-  claim @timings.size == (old @timings).size
   claim has_steps(@servers[server], @timings[server].steps.items(), none)
   claim every other, timing in @timings {
     other == server or timing.steps.items() == (old @timings)[other].steps.items()
@@ -208,7 +232,7 @@ fn Group.schedule(edit self, server: Size, worker: Size, work: Int) {
 fn Group.take_step(edit self, server: Size) {
   proved require @is_in_order()
   claim if succeeds {
-    @is_balanced() and @are_scheduled() and @are_on_agenda(server)
+    @is_balanced() and @are_scheduled() and @are_on_agenda(server) and @is_only_short_by_force()
   }
 
   spec timings = @timings
@@ -256,6 +280,12 @@ fn Group.begin_turns(edit self) -> Bool {
 }
 
 fn Group.count_available(edit self) {
+  claim if (old self).is_only_short_by_force() { @is_only_short_by_force() }
+
+  proof if every phase in @rota.phases { phase is not :stalled } {
+    only_a_stall_leaves_it_short(@rota)
+  }
+
   @fewest_available = min(@fewest_available, @rota.available())
 }
 
@@ -277,6 +307,9 @@ fn Group.resume(edit self, server: Size) {
 }
 
 fn Group.collect_if_drained(edit self, server: Size) {
+  claim @moves_no_request(old self)
+  claim if (old self).is_only_short_by_force() { @is_only_short_by_force() }
+
   if @servers[server].unfinished == 0 and is_draining(@rota.phases[server]) {
     @collect_as_planned(server)
   }
@@ -290,6 +323,7 @@ fn Group.collect_as_planned(edit self, server: Size) {
 fn Group.collect_by_force(edit self, server: Size) {
   proved require @are_on_agenda(server)
   claim @moves_no_request(old self) and @are_on_agenda(server)
+  claim if succeeds { @has_forced_collection() }
 
   if @rota.begin_forced_pause(server) is some(recalled) {
     @called_off += 1
@@ -301,6 +335,21 @@ fn Group.collect_by_force(edit self, server: Size) {
 }
 
 fn Group.collect(edit self, server: Size, cause: Cause) {
+  // A pause is only counted as planned if it's the server's turn, and enough others are available.
+  proved require @rota.phases.get(server) is some(phase) and match cause {
+    :planned =>
+      phase is :collecting and @rota.phases.count(each => each is :serving) >= @setup.required
+    :forced => phase is :stalled | :overrun
+  }
+
+  // It's listed once, with the bytes of the resident data and of the running requests' objects.
+  claim if succeeds {
+    @collections.last() is some(last)
+      and @collections == old @collections + [last]
+      and (last.cause, last.server, last.paused_at) == (cause, server, @now)
+      and last.copied == @setup.resident + @servers[server].heap.in_use.sum(sizes => sizes.sum())
+  }
+
   claim @moves_no_request(old self)
 
   copied = @servers[server].collect()

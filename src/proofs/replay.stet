@@ -3,7 +3,7 @@
 part of replay
 
 spec fn Group.is_in_order(self) -> Bool {
-  @is_balanced() and @are_scheduled() and @are_on_agenda(none)
+  @is_balanced() and @are_scheduled() and @are_on_agenda(none) and @is_only_short_by_force()
 }
 
 spec fn Group.is_open(self, request: Size) -> Bool {
@@ -82,4 +82,14 @@ proof fn taking_a_step(server: Server, before: [Step], step: Step, after: [Step]
   require has_steps(server, before, none) and is_permutation(after + [step], before)
   claim has_steps(server, after, step.worker) and server.running_on(step.worker) == step.request
   claim every other in after { other.worker != step.worker }
+}
+
+spec fn Group.has_forced_collection(self) -> Bool {
+  @collections.any(collection => collection.cause is :forced)
+}
+
+spec fn Group.is_only_short_by_force(self) -> Bool {
+  @has_forced_collection()
+    or (@fewest_available >= @setup.required
+      and every phase in @rota.phases { phase is not :stalled })
 }
