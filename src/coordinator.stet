@@ -29,6 +29,9 @@ pub fn Coordinator.new(setup: Setup, now: Int) -> Coordinator {
   }
 }
 
+// How many bytes each server's heap held at the end of its last pause.
+pub spec fn Coordinator.survivors(self) -> [Bytes] { @watches.map(watch => watch.survived) }
+
 // In how many microseconds a server is predicted to fill, if it could be given a turn.
 pub spec fn Coordinator.prediction(self, servers: [Server], phases: [Phase], server: Int) -> Int? {
   watch = try @watches.get(server)
@@ -94,6 +97,17 @@ pub fn Coordinator.look(edit self, now: Int, servers: [Server], edit rota: Rota)
     result.is_empty()
   }
 
+  // A heap that hasn't grown gets no turn.
+  claim @survivors() == (old self).survivors()
+  claim every server in result {
+    server < servers.size
+      and server < @survivors().size
+      and phases.get(server) == :serving
+      and servers[server].heap.used != @survivors()[server]
+  }
+
+  claim terminates
+
   // Those servers begin to drain, and the rest are left alone.
   claim rota.phases.size == phases.size and rota.required == old rota.required
   claim every server, phase in rota.phases {
@@ -125,6 +139,7 @@ pub fn Coordinator.look(edit self, now: Int, servers: [Server], edit rota: Rota)
     }
 
     invariant goes_by_urgency(begun, all_waiting)
+    decreases rota.phases.count(is_available)
 
     waiting.retain(each => each.server != server)
     begun.push(server)
@@ -134,6 +149,8 @@ pub fn Coordinator.look(edit self, now: Int, servers: [Server], edit rota: Rota)
 }
 
 fn Coordinator.read_meters(edit self, now: Int, servers: [Server], rota: Rota) {
+  claim @survivors() == (old self).survivors()
+
   memory = turns_remembered * @turn_length.expected
   for index, server in servers {
     edit watch = @watches[index]
@@ -168,6 +185,8 @@ pub fn Coordinator.note_turn_ended(edit self, length: Int) { @turn_length.record
 
 // The next look isn't put off, since somebody may be waiting for this server to come back.
 pub fn Coordinator.note_pause_ended(edit self, now: Int, server: Size, survived: Bytes) {
+  claim @survivors() == (old self).survivors().with_item_at(server, survived)
+
   edit watch = @watches[server]
   watch.meter.skip_to(now, survived)
   watch.survived = survived

@@ -92,6 +92,7 @@ pub fn CopyingHeap.collect(edit self) -> Bytes {
   // What's copied is the resident data and the objects in use, once each, and nothing else.
   claim result == @resident + @in_use.sum(sizes => sizes.sum()) and @used == result
   claim @in_use == old @in_use
+  claim terminates
 
   spec was = @space
   spec old_roots = @roots
@@ -121,6 +122,7 @@ pub fn CopyingHeap.collect(edit self) -> Bytes {
     invariant copied == @reserve[..scanned].sum(size_of)
     invariant copied + copies.labels[scanned..].sum(chain_bytes)
       == @in_use.sum(sizes => sizes.sum()) + if scanned > 0 { @resident } else { 0 }
+    decreases @space.count(header => header is :object(_, _)) + @reserve.size - scanned
 
     :object(bytes, points_to) = @reserve[scanned] else panic("only the old space has moved objects")
     spec pending = copies.labels[scanned..]

@@ -75,6 +75,7 @@ type Group {
 
 pub fn run(trace: Trace, setup: Setup, policy: Policy) -> Replay {
   claim if succeeds { result.outcomes.size == trace.requests.size }
+  claim terminates
 
   // Only a forced collection can leave the group short.
   claim if succeeds and result.fewest_available < setup.required {
@@ -102,6 +103,12 @@ pub fn run(trace: Trace, setup: Setup, policy: Policy) -> Replay {
 
   while group.next_event() is some(due) {
     invariant group.is_in_order() and group.setup == setup and group.requests == trace.requests
+    decreases (
+      group.requests.size - group.arrived,
+      group.requests.size - group.ended,
+      group.steps_left(),
+      group.phases_left(),
+    )
 
     // A new turn may have an event before `due`.
     if due > group.now and policy is :coordinated and group.begin_turns() { continue }
@@ -134,7 +141,7 @@ fn Group.next_event(self) -> Int? {
 
 fn Group.handle_event(edit self, due: Int) {
   proved require @is_in_order() and (@arrived < @requests.size or @agenda.first()?.due == due)
-  claim if succeeds { @is_in_order() }
+  claim if succeeds { @is_in_order() and @is_further_on(old self) }
 
   @now = due
   if @agenda.first() is some(event) and event.due == due {
@@ -196,7 +203,7 @@ fn Group.server_after(self, server: Size) -> Size {
 
 fn Group.admit_next(edit self) {
   proved require @is_in_order() and @arrived < @requests.size
-  claim @is_in_order()
+  claim @is_in_order() and @arrived == old @arrived + 1
 
   // A server that's taking its turn gets no new requests.
   claim every server, phase in @rota.phases {
@@ -235,6 +242,10 @@ fn Group.take_step(edit self, server: Size) {
     @is_balanced() and @are_scheduled() and @are_on_agenda(server) and @is_only_short_by_force()
   }
 
+  claim if succeeds {
+    @ended > old @ended or (@ended == old @ended and @steps_left() < (old self).steps_left())
+  }
+
   spec timings = @timings
   step = @timings[server].steps.pop(is_earlier) else panic("a step was due")
   proof taking_a_step(
@@ -263,11 +274,23 @@ fn Group.take_step(edit self, server: Size) {
 fn Group.begin_turns(edit self) -> Bool {
   proved require @is_in_order()
   claim if succeeds { @is_in_order() }
-  claim if succeeds and not result { @agenda.first() == (old @agenda).first() }
+  claim if succeeds { @steps_left() == (old self).steps_left() }
+  claim if succeeds and result { @phases_left() < (old self).phases_left() }
+  claim if succeeds and not result {
+    @agenda.first() == (old @agenda).first() and @phases_left() == (old self).phases_left()
+  }
 
   begun = @coordinator.look(@now, @servers, edit @rota)
+  prove every server in 0..@servers.size {
+    @phases_left_for(server) == (old self).phases_left_for(server) - Int(begun.has(server))
+  }
+
+  proof if begun.first() is some(first) { fewer_phases_left(old self, self, first) }
+  spec looked = self
   for server in begun {
     invariant @is_in_order()
+      and @steps_left() == looked.steps_left()
+      and @phases_left() <= looked.phases_left()
 
     @turns.push(Turn { server, began_at: @now })
     @timings[server].turn_began_at = @now
@@ -290,6 +313,10 @@ fn Group.count_available(edit self) {
 }
 
 fn Group.end_phase(edit self, server: Size) {
+  claim @moves_no_request(old self)
+  claim if succeeds and (old self).is_only_short_by_force() { @is_only_short_by_force() }
+  claim if succeeds { @phases_left() < (old self).phases_left() }
+
   match @rota.phases[server] {
     :serving => panic("only a drain or a pause has an end")
     :draining(_) => @collect_as_planned(server)
@@ -302,13 +329,17 @@ fn Group.end_phase(edit self, server: Size) {
 }
 
 fn Group.resume(edit self, server: Size) {
+  claim @phases_left() < (old self).phases_left()
+
   @rota.end_pause(server)
   @coordinator.note_pause_ended(@now, server, @servers[server].heap.used)
+  proof fewer_phases_left(old self, self, server)
 }
 
 fn Group.collect_if_drained(edit self, server: Size) {
   claim @moves_no_request(old self)
   claim if (old self).is_only_short_by_force() { @is_only_short_by_force() }
+  claim if succeeds { @phases_left() <= (old self).phases_left() }
 
   if @servers[server].unfinished == 0 and is_draining(@rota.phases[server]) {
     @collect_as_planned(server)
@@ -316,8 +347,11 @@ fn Group.collect_if_drained(edit self, server: Size) {
 }
 
 fn Group.collect_as_planned(edit self, server: Size) {
+  claim if succeeds { @phases_left() < (old self).phases_left() }
+
   @rota.begin_planned_pause(server)
   @collect(server, :planned)
+  proof fewer_phases_left(old self, self, server)
 }
 
 fn Group.collect_by_force(edit self, server: Size) {
@@ -351,6 +385,9 @@ fn Group.collect(edit self, server: Size, cause: Cause) {
   }
 
   claim @moves_no_request(old self)
+  claim every other, each in @servers {
+    other == server or each.heap.used == (old @servers)[other].heap.used
+  }
 
   copied = @servers[server].collect()
   pause = @setup.pause_for(copied)

@@ -65,6 +65,14 @@ pub proof fn an_idle_server_holds_nothing(server: Server, request: Size) {
   }
 }
 
+// No fewer than the steps that its running requests have to take before one ends. Each object may
+// take two tries.
+pub spec fn Server.steps_left(self) -> Int {
+  claim result >= 0
+
+  @jobs.sum(job => 2 * (objects_per_request - job.objects) + Int(not job.has_forced_collection))
+}
+
 pub fn Server.new(setup: Setup) -> Server {
   claim result.running == [] and every request: Size { result.holds(request) == 0 }
   claim result.heap.capacity == setup.heap and result.heap.resident == setup.resident
@@ -112,6 +120,8 @@ pub fn Server.step(edit self, worker: Size, request: Request) -> Progress {
   proved require @running_on(worker) is not none
   spec objects = (old @heap.in_use)[worker]
   claim @running == old @running and every other: Size { @holds(other) == (old self).holds(other) }
+
+  claim result is :ends(_) or @steps_left() < (old self).steps_left()
 
   // A request finishes once it has all its objects, and only fails if the next one doesn't fit.
   claim (result is :ends(:finished)) == (objects.size == objects_per_request)
@@ -171,7 +181,7 @@ pub fn Server.release(edit self, worker: Size) -> Bool {
 // Returns how many bytes were copied.
 pub fn Server.collect(edit self) -> Bytes {
   claim result == @heap.resident + @heap.in_use.sum(sizes => sizes.sum())
-  claim @heap.in_use == old @heap.in_use
+  claim @heap.in_use == old @heap.in_use and @steps_left() == (old self).steps_left()
   claim @running == old @running
     and every request: Size { @holds(request) == (old self).holds(request) }
 

@@ -47,6 +47,7 @@ spec fn Group.are_on_agenda(self, changing: Size?) -> Bool {
 
 spec fn Group.moves_no_request(self, before: Group) -> Bool {
   @servers.size == before.servers.size
+    and @steps_left() == before.steps_left()
     and @timings.size == before.timings.size
     and (every index, server in @servers { server.running == before.servers[index].running })
     and (every index, timing in @timings {
@@ -92,4 +93,48 @@ spec fn Group.is_only_short_by_force(self) -> Bool {
   @has_forced_collection()
     or (@fewest_available >= @setup.required
       and every phase in @rota.phases { phase is not :stalled })
+}
+
+// Why a replay comes to an end. Each event admits a request, ends one, takes one a step further, or
+// uses up a phase of a turn. A server only gets more of those when a step grows its heap.
+spec fn Group.is_further_on(self, before: Group) -> Bool {
+  (before.arrived, before.ended, @steps_left(), @phases_left())
+    < (@arrived, @ended, before.steps_left(), before.phases_left())
+}
+
+spec fn Group.steps_left(self) -> Int {
+  claim result >= 0
+
+  @servers.sum(server => server.steps_left())
+}
+
+spec fn Group.phases_left_for(self, server: Int) -> Int {
+  claim result >= 0
+
+  phase = @rota.phases.get(server) else return 0
+  match phase {
+    :serving => if @servers.get(server)?.heap.used == @coordinator.survivors().get(server) {
+      0
+    } else {
+      3
+    }
+    :draining(_) => 2
+    :collecting | :overrun | :stalled => 1
+  }
+}
+
+spec fn Group.phases_left(self) -> Int {
+  claim result >= 0
+
+  range_list(0, @servers.size).sum(server => @phases_left_for(server))
+}
+
+proof fn fewer_phases_left(before: Group, after: Group, server: Int) {
+  require before.servers.size == after.servers.size and 0 <= server < after.servers.size
+  require every other in 0..after.servers.size {
+    after.phases_left_for(other) <= before.phases_left_for(other)
+  }
+
+  require after.phases_left_for(server) < before.phases_left_for(server)
+  claim after.phases_left() < before.phases_left()
 }
