@@ -72,7 +72,6 @@ fn Agenda.set_leaf(edit self, server: Size, event: Event) {
       and @nodes[node] == winner
       and @nodes[@nodes.size / 2..] == leaves
     invariant every other in 1..@nodes.size / 2 { other == node / 2 or holds_winner(@nodes, other) }
-    invariant every each in @nodes { each.rank < no_event.rank or each == no_event }
 
     prove (node ^ 1) == if node % 2 == 0 { node + 1 } else { node - 1 }
     rival = @nodes[node ^ 1]

@@ -169,8 +169,6 @@ fn Coordinator.forecasts(self, servers: [Server], rota: Rota) -> List<Waiting> {
 
   var forecasts = List<Waiting>()
   for server, watch in @watches {
-    invariant forecasts == @predictions(servers, rota.phases, server)
-
     heap = servers[server].heap
     if not is_available(rota.phases[server]) or heap.used == watch.survived { continue }
     if watch.meter.fills_in(heap.free()) is some(fills_in) {

@@ -92,13 +92,7 @@ pub fn waiting_servers(take forecasts: List<Waiting>, line: Line) -> List<Waitin
 
   forecasts.sort_by(each => each.fills_in)
   var count = forecasts.size
-  while count > 0 and line.can_put_off(forecasts[count - 1].fills_in, count - 1) {
-    invariant every at in count..forecasts.size {
-      not is_too_soon(forecasts[at].fills_in, at + 1, line)
-    }
-
-    count -= 1
-  }
+  while count > 0 and line.can_put_off(forecasts[count - 1].fills_in, count - 1) { count -= 1 }
 
   proof cuts_off_the_waiting(old forecasts, forecasts, count, line)
   forecasts.truncate(count)

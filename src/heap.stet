@@ -115,10 +115,13 @@ pub fn CopyingHeap.collect(edit self) -> Bytes {
   var scanned = 0, copied = 0
   while scanned < @reserve.size {
     invariant is_copying(was, @labels, @space, @reserve, copies, scanned)
+
+    // The roots were all moved above, and stay as they are.
     invariant every root, address in @roots {
       leads_to(copies.labels, address, root, @in_use[root])
     }
 
+    // What's been scanned, and the chains that hang from the queue, are all that's in use.
     invariant copied == @reserve[..scanned].sum(size_of)
     invariant copied + copies.labels[scanned..].sum(chain_bytes)
       == @in_use.sum(sizes => sizes.sum()) + if scanned > 0 { @resident } else { 0 }

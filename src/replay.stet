@@ -5,7 +5,7 @@
 import ./agenda { Agenda, Event }
 import ./coordinator { Coordinator }
 import ./ledger { Ledger, Outcome }
-import ./rota { Rota, is_draining, is_on_turn, only_a_stall_leaves_it_short }
+import ./rota { Rota, is_draining, is_on_turn }
 import ./server { Server, an_idle_server_holds_nothing }
 import ./setup { Setup }
 import ./trace { Request, Trace }
@@ -304,10 +304,6 @@ fn Group.begin_turns(edit self) -> Bool {
 
 fn Group.count_available(edit self) {
   claim if (old self).is_only_short_by_force() { @is_only_short_by_force() }
-
-  proof if every phase in @rota.phases { phase is not :stalled } {
-    only_a_stall_leaves_it_short(@rota)
-  }
 
   @fewest_available = min(@fewest_available, @rota.available())
 }

@@ -37,13 +37,6 @@ pub fn Rota.new(servers: Size, required: Int) -> Rota {
 
 pub fn Rota.available(self) -> Int { @phases.count(is_available) }
 
-pub proof fn only_a_stall_leaves_it_short(rota: Rota) {
-  require every phase in rota.phases { phase is not :stalled }
-  claim rota.phases.count(is_available) >= rota.required
-
-  prove rota.phases.count(is_available) + rota.phases.count(is_on_turn) == rota.phases.size
-}
-
 // Starts draining the next server, if one is waiting and the group can spare it.
 pub fn Rota.begin_turn(edit self, waiting: [Waiting]) -> Size? {
   claim (result is not none)

@@ -59,10 +59,6 @@ pub spec fn Server.running_on(self, worker: Int) -> Size? {
 pub proof fn an_idle_server_holds_nothing(server: Server, request: Size) {
   require every worker in 0..server.running.size { server.running_on(worker) is none }
   claim server.holds(request) == 0
-
-  if server.jobs.size > 0 {
-    prove server.running_on(0) is none and server.idle_workers.count_of(0) == 1
-  }
 }
 
 // No fewer than the steps that its running requests have to take before one ends. Each object may

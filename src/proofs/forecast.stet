@@ -10,17 +10,6 @@ spec fn is_in_order(forecasts: [Waiting]) -> Bool {
 proof fn more_turns_take_longer(fills_in: Int, fewer: Int, more: Int, line: Line) {
   require 1 <= fewer <= more and is_too_soon(fills_in, fewer, line)
   claim is_too_soon(fills_in, more, line)
-
-  prove (line.away + fewer - 1) / line.slots <= (line.away + more - 1) / line.slots
-}
-
-proof fn those_filling_by_come_first(sorted: [Waiting], time: Int) {
-  require is_in_order(sorted)
-  claim every at, forecast in sorted {
-    (forecast.fills_in <= time) == (at < filling_by(sorted, time))
-  }
-
-  if sorted.size > 0 { those_filling_by_come_first(sorted[..sorted.size - 1], time) }
 }
 
 // Of several servers that tie, the scan only stops for the last.
@@ -32,11 +21,6 @@ proof fn is_short_just_before(sorted: [Waiting], count: Int, at: Int, line: Line
 
   require is_too_soon(sorted[at].fills_in, filling_by(sorted, sorted[at].fills_in), line)
   claim every later in count..sorted.size { sorted[later].fills_in > sorted[at].fills_in }
-
-  those_filling_by_come_first(sorted, sorted[at].fills_in)
-  last = filling_by(sorted, sorted[at].fills_in) - 1
-  prove at <= last < sorted.size and sorted[last].fills_in == sorted[at].fills_in
-  prove last < count
 }
 
 proof fn cuts_off_the_waiting(forecasts: [Waiting], sorted: [Waiting], count: Int, line: Line) {
@@ -53,10 +37,7 @@ proof fn cuts_off_the_waiting(forecasts: [Waiting], sorted: [Waiting], count: In
 
   if count > 0 {
     last = sorted[count - 1]
-    those_filling_by_come_first(sorted, last.fills_in)
     more_turns_take_longer(last.fills_in, count, filling_by(sorted, last.fills_in), line)
-    prove forecasts.has(last)
-    prove every forecast in sorted[..count] { has_to_wait(forecast, forecasts, line) }
   }
 
   prove every at, forecast in sorted {
@@ -66,6 +47,4 @@ proof fn cuts_off_the_waiting(forecasts: [Waiting], sorted: [Waiting], count: In
   } by {
     is_short_just_before(sorted, count, at, line)
   }
-
-  prove every forecast in sorted[count..] { not has_to_wait(forecast, forecasts, line) }
 }

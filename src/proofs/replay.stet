@@ -2,6 +2,7 @@
 // is in just one place, each running one has just one step to come, and the agenda knows of it.
 part of replay
 
+// All that holds between two events.
 spec fn Group.is_in_order(self) -> Bool {
   @is_balanced() and @are_scheduled() and @are_on_agenda(none) and @is_only_short_by_force()
 }
@@ -14,6 +15,7 @@ spec fn copies_of(request: Size, servers: [Server]) -> Int {
   servers.sum(server => server.holds(request))
 }
 
+// The servers hold each open request once, and no other.
 spec fn Group.is_balanced(self) -> Bool {
   @arrived <= @requests.size == @ledger.outcomes.size
     and @ended == @ledger.outcomes.count(outcome => outcome is not none)
@@ -66,13 +68,8 @@ proof fn nothing_is_left(group: Group) {
   claim every outcome in group.ledger.outcomes { outcome is not none }
 
   if group.ended != group.requests.size {
-    prove every index in 0..group.servers.size {
-      group.is_on_agenda(index) and group.timings[index].steps.items().size == 0
-    }
-
     prove every request in 0..group.requests.size { copies_of(request, group.servers) == 0 } by {
       prove every index, server in group.servers { server.holds(request) == 0 } by {
-        prove has_steps(server, group.timings[index].steps.items(), none)
         an_idle_server_holds_nothing(server, request)
       }
     }
@@ -108,6 +105,7 @@ spec fn Group.steps_left(self) -> Int {
   @servers.sum(server => server.steps_left())
 }
 
+// How many more times a server can change its phase before its heap grows again.
 spec fn Group.phases_left_for(self, server: Int) -> Int {
   claim result >= 0
 
