@@ -1,5 +1,5 @@
-// What became of each request. A replay's outcomes can only come from here, and it has to prove
-// that it ends each request exactly once. The panics are for builds and tests that skip the proofs.
+// What became of each request. A replay's outcomes can only come from here. `replay.run` is proved
+// never to reach the panics, which are for builds and tests that skip the proofs.
 
 pub type Ending = finished | out_of_memory
 
@@ -15,8 +15,8 @@ pub fn Ledger.new(request_count: Size) -> Ledger {
 }
 
 pub fn Ledger.settle(edit self, request: Size, outcome: Outcome) {
-  // No request ends twice.
-  proved require request < @outcomes.size and @outcomes[request] is none
+  // This only returns for a request that was still open, and it leaves the others alone.
+  claim (old @outcomes)[request] is none
   claim @outcomes == (old @outcomes).with_item_at(request, outcome)
 
   if @outcomes[request] is not none { panic("a request ended twice") }
@@ -24,8 +24,7 @@ pub fn Ledger.settle(edit self, request: Size, outcome: Outcome) {
 }
 
 pub fn Ledger.close(self) -> List<Outcome> {
-  // No request is left without an end.
-  proved require every outcome in @outcomes { outcome is not none }
+  // This only returns once every request is settled.
   claim result.size == @outcomes.size
   claim every request, outcome in result { @outcomes[request] == outcome }
 

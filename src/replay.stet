@@ -74,6 +74,15 @@ type Group {
   }
 
 pub fn run(trace: Trace, setup: Setup, policy: Policy) -> Replay {
+  // Every request ends exactly once: none ends twice, and none is left without an end.
+  claim before Ledger.settle(ledger, request, _) {
+    request < ledger.outcomes.size and ledger.outcomes[request] is none
+  }
+
+  claim before Ledger.close(ledger) {
+    every outcome in ledger.outcomes { outcome is not none }
+  }
+
   claim if succeeds { result.outcomes.size == trace.requests.size }
   claim terminates
 
