@@ -1,5 +1,7 @@
 // These tests run the real main on a simulated machine.
 import server/scenarios { CommandResult, run_command, start_command }
+import ./cases { random_case }
+import ./model
 
 const two_requests = "# arrival work bytes\n0 4000 400\n1000 4000 400\n"
 
@@ -191,5 +193,69 @@ test "the help describes each command" with scenarios {
     help = run_command("--help").stdout
     expect help.contains("size [TRACE]         find how much spare heap")
     expect help.contains("requests [TRACE]     list how each request ended")
+  })
+}
+
+// Every option that describes this group, apart from its heap's size.
+fn options_for(setup: Setup) -> Text {
+  "--servers {setup.servers} --required {setup.required} --workers {setup.workers}"
+    + " --resident {setup.resident} --pause {setup.base_pause}us --copy-rate {setup.copy_rate}"
+    + " --drain {setup.drain_limit}us"
+}
+
+fn text_of(input: Trace) -> Text { input.requests.map(request => request.to_line()).join("") }
+
+test "with any options, what's listed is what the plain model does" with scenarios {
+  (input, setup) = random_case(u64(each(0..20)))
+  policy = each(Policy.all)
+  if input.requests.is_empty() { return }
+
+  expected = model.run(input.requests, setup, policy)
+  var requests = "line,server,arrived_us,ended_us,outcome\n"
+  for index, outcome in expected.outcomes {
+    requests.add("{index + 1},{outcome.server},{input.requests[index].arrival},")
+    requests.add("{outcome.ended_at},{outcome.ending.name}\n")
+  }
+
+  var collections = "server,paused_at_us,pause_us,copied_bytes,cause\n"
+  for row in expected.collections {
+    collections.add("{row.server},{row.paused_at},{row.pause},{row.copied},{row.cause.name}\n")
+  }
+
+  options = "{options_for(setup)} --heap {setup.heap} --policy {policy.name}"
+  with_tool(() => {
+    expect run_command("requests {options}", input: text_of(input))
+      == CommandResult { stdout: requests }
+    expect run_command("collections {options}", input: text_of(input))
+      == CommandResult { stdout: collections }
+  })
+}
+
+// The two figures in a row, as they're printed.
+fn figures_in(report: Str, label: Str) -> List<Text> {
+  line = report.lines().first_where(each => each.starts_with(label)) else panic("no such row")
+  line.split_text("  ").filter(cell => not cell.is_blank())[1..].map(cell => copy cell.trim())
+}
+
+test "each heap that size prints meets the goal under its own policy" with scenarios {
+  group = "--servers 4 --resident 100 --pause 10us --copy-rate 1000000 --drain 200us"
+  input = List.filled_by(1000, index => "{index * 25} 150 100\n").join("")
+  with_tool(() => {
+    report = run_command("size {group} --percentile 99 --target 160us", input: input).stdout
+    heaps = figures_in(report, "--heap to use")
+    expect heaps[0] != heaps[1]
+
+    for column, policy in [Policy.uncoordinated, :coordinated] {
+      options = "{group} --heap {heaps[column]} --policy {policy.name}"
+      var quick = 0
+      for row in run_command("requests {options}", input: input).stdout.lines()[1..] {
+        expect row.ends_with(",finished")
+        [_, _, arrived, ended] =
+          row.split(',').filter_map(cell => cell.to_int()) else panic("not a row of requests")
+        if ended - arrived <= 160 { quick += 1 }
+      }
+
+      expect quick >= 990
+    }
   })
 }
