@@ -66,23 +66,52 @@ read, and 3 if output was lost.
   resident data. A real copying collector also needs room to copy into, which isn't counted.
 
 ## What's proved
-These are about the rota (src/rota.stet), which grants every turn.
-- A turn, and later its planned pause, only begins if that leaves the required number of servers
-  available. No server is left draining while the group is short. A forced collection can still
-  leave it short.
-- If a server is waiting and the group can spare one, a turn is granted, and it goes to the waiting
-  server that's predicted to fill first. Working out who is waiting is only tested.
+These hold for every trace and group. None of them says that the program can't stop with a panic,
+as it would if the clock overflowed, but it then prints no report.
 
-The summary also counts each outcome once, as finished or failed, and each collection once, as
-planned or forced.
+**Enough servers stay available** (src/rota.stet, src/replay.stet). A turn, and later its planned
+pause, only begins if that leaves the required number available. No server is left draining while
+the group is short. A forced collection can still leave it short, and then calls off the draining
+turn that began last. Apart from that, no server's turn or pause changes another's. A server gets no
+new request while it's on its turn.
+
+**The server that's predicted to fill first goes next** (src/coordinator.stet, src/forecast.stet).
+Whenever the coordinator looks, each turn goes to the one that's predicted to fill first, of all
+that are available and whose heaps have grown. Every server that has to wait, by the rule in
+NOTES.md, gets a turn unless the group can spare no more, and no other server gets one. The
+predictions themselves, the expected length of a turn, and when the coordinator looks are only
+tested.
+
+**Every request ends exactly once** (src/replay.stet). No request ends twice, none is left without
+an end, and a replay can't run for ever. A server only finishes a request that has allocated all its
+objects, and only fails one whose next object doesn't fit. That the replay records the right ending,
+server and time for it is only tested.
+
+**Forced collections are counted apart** (src/replay.stet, src/summary.stet). Each collection is
+listed as planned or forced, to match the pause that the rota has its server in. The summary's
+counts of planned and forced collections, and of finished and failed requests, are exactly those in
+the replay's lists. That a pause begins at the right moment is only tested.
+
+**A collection copies all that's in use and nothing else** (src/heap.stet, src/server.stet). The
+bytes that it reports, and that the heap holds afterward, are the resident data plus the objects of
+running requests. Each of those requests can still reach all its objects. How a request's bytes are
+split into objects is only tested.
+
+**A recommended heap size met the goal** (src/sizing.stet). The search checks each size by replaying
+at it. It's proved that the size which it returns had no failed request and enough quick responses,
+and that the figures beside it are that replay's. It only says that none is enough if the largest
+heap misses. That the size is near the least is only tested. A percentile is proved to be the least
+time that covers its share.
 
 ## What's checked as it runs
-Every request ends exactly once, and no heap holds more than its size. If either broke, the program
-would stop and print no report.
+No heap holds more than its size. The rota also refuses a step that's out of order, such as a turn
+for a server that's paused. If either broke, the program would stop and print no report.
 
 ## What's only tested
-- The replay itself: that it obeys the rota, sends nothing to a server on its turn, and gets each
-  time, cause and number of bytes right. It's compared with a plain model that visits every
-  microsecond and counts bytes in place of tracing objects (src/model.tests).
-- The predictions, and how early a server starts to wait. The model takes those as given.
-- The search for a heap size, the percentiles, and reading and printing.
+- The timing of a replay, the balancer's choices, the predictions, and whether turns come in time.
+  Whole replays are compared with a plain model that visits every microsecond, counts bytes in place
+  of tracing objects, and chooses its own turns (src/model.tests). It predicts by the same formula,
+  so that shows that the formula is followed, and not that it's a good one. A few steady and
+  generated traces check that turns do spare shoppers their waits.
+- The summary's waits, means, pauses and bytes, and the default goal.
+- Reading a trace and the options, printing the reports, and `generate`.
