@@ -73,7 +73,6 @@ fn Agenda.set_leaf(edit self, server: Size, event: Event) {
       and @nodes[@nodes.size / 2..] == leaves
     invariant every other in 1..@nodes.size / 2 { other == node / 2 or holds_winner(@nodes, other) }
 
-    prove (node ^ 1) == if node % 2 == 0 { node + 1 } else { node - 1 }
     rival = @nodes[node ^ 1]
     if (rival.due, rival.rank, rival.server) < (winner.due, winner.rank, winner.server) {
       winner = rival

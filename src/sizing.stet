@@ -56,8 +56,12 @@ pub fn fit(trace: Trace, setup: Setup, policy: Policy, goal: Goal) -> Fit? {
   var best: Fit? = none
   descend(max_bytes - setup.resident, spare => {
     heap = setup.resident + spare
-    summary = summarize(trace, replay.run(trace, Setup { ..setup, heap }, policy))
+    replayed = replay.run(trace, Setup { ..setup, heap }, policy)
+    summary = summarize(trace, replayed)
     if not goal.is_met_by(summary) { return false }
+
+    // The summary's test of the goal agrees with the shopper's.
+    prove is_good_enough(trace.requests, replayed.outcomes, goal)
     best = Fit { spare, heap, summary }
     true
   })
