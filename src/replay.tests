@@ -116,3 +116,11 @@ test "a group that can spare nobody has only forced collections" {
   setup = Setup { ..steady_group, required: 4 }
   expect run(steady_trace(), setup, :coordinated) == run_alone(steady_trace(), setup)
 }
+
+// A request comes every 10 ms, so the other servers are always idle, and a turn takes 260 us.
+test "under light traffic, a server takes its turn before the request that wouldn't fit" {
+  trace = trace_of(List.filled_by(400, index => (index * 10_000, 150, 1000)))
+  replay = run(trace, steady_group, :coordinated)
+  expect replay.collections.count(each => each.cause is :forced) == 0
+  for index, outcome in replay.outcomes { expect outcome.ended_at == index * 10_000 + 150 }
+}
