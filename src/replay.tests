@@ -1,3 +1,4 @@
+import random
 import ./cases { random_case, trace_of }
 import ./model
 import ./units { max_bytes }
@@ -123,4 +124,33 @@ test "under light traffic, a server takes its turn before the request that would
   replay = run(trace, steady_group, :coordinated)
   expect replay.collections.count(each => each.cause is :forced) == 0
   for index, outcome in replay.outcomes { expect outcome.ended_at == index * 10_000 + 150 }
+}
+
+// This says nothing of how a heap's filling is predicted. The largest request comes first, and
+// often after that, so nothing here could take a coordinator by surprise.
+test "if there's time for turns between requests, no shopper waits behind a pause" (seed: u64) {
+  var rng = random.new(seed)
+  largest = rng.between(1, 1 << rng.below(30))
+  sizes = [largest] + List.filled_by(rng.below(8), _ => rng.between(0, largest))
+  longest = rng.between(1, 1 << rng.below(20))
+  servers = rng.between(2, 8)
+  setup = Setup {
+    ..one_server,
+    servers,
+    required: rng.between(1, servers - 1),
+    heap: one_server.resident + rng.between(2 * largest, 20 * largest),
+    base_pause: rng.between(1, 1 << rng.below(20)),
+    drain_limit: longest + rng.between(1, 10 * longest),
+  }
+
+  time_for_turns = (servers + 1) * (longest + setup.pause_for(setup.resident))
+  var rows = List<(Int, Int, Int)>(), arrival = 0
+  for index in 0..300 {
+    rows.push((arrival, rng.between(1, longest), sizes[index % sizes.size]))
+    arrival += time_for_turns << rng.below(10)
+  }
+
+  replay = run(trace_of(rows), setup, :coordinated)
+  expect replay.collections.count(each => each.cause is :forced) == 0
+  expect end_times(replay) == rows.map(row => row.0 + row.1)
 }
