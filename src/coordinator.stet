@@ -1,5 +1,5 @@
 // Watches the heaps, and asks the rota for turns.
-import ./forecast { Line, Meter, TurnLength, has_to_wait, waiting_servers }
+import ./forecast { LargestRequest, Line, Meter, TurnLength, has_to_wait, predict, waiting_servers }
 import ./rota { Phase, Rota, Waiting, is_available, is_draining }
 import ./server { Server }
 import ./setup { Setup }
@@ -14,6 +14,8 @@ type Watch { meter: Meter, survived: Bytes }
 pub type Coordinator {
   watches: List<Watch>,
   turn_length: TurnLength,
+  largest_request: LargestRequest,
+  max_headroom: Bytes,  // So that one huge request can't have heaps collected while they're empty.
   look_interval: Int,
   next_look: Int,
 }
@@ -24,10 +26,15 @@ pub fn Coordinator.new(setup: Setup, now: Int) -> Coordinator {
   Coordinator {
     watches: List.filled(setup.servers, watch),
     turn_length: TurnLength.new(setup.drain_limit + shortest_pause),
+    largest_request: LargestRequest.new(),
+    max_headroom: (setup.heap - setup.resident) / 2,
     look_interval: shortest_pause.ceil_div(looks_per_pause),
     next_look: now,
   }
 }
+
+// How much a heap needs to have free, to be safe from its next request.
+fn Coordinator.headroom(self) -> Bytes { min(@largest_request.bytes(), @max_headroom) }
 
 // How many bytes each server's heap held at the end of its last pause.
 pub spec fn Coordinator.survivors(self) -> [Bytes] { @watches.map(watch => watch.survived) }
@@ -37,7 +44,7 @@ pub spec fn Coordinator.prediction(self, servers: [Server], phases: [Phase], ser
   watch = try @watches.get(server)
   heap = (try servers.get(server)).heap
   if phases.get(server) != :serving or heap.used == watch.survived { return none }
-  watch.meter.fills_in(heap.capacity - heap.used)
+  predict(watch.meter, heap.capacity - heap.used, @headroom(), @turn_length.expected)
 }
 
 // The same for the first `count` servers, leaving out those that have none.
@@ -171,13 +178,15 @@ fn Coordinator.forecasts(self, servers: [Server], rota: Rota) -> List<Waiting> {
   for server, watch in @watches {
     heap = servers[server].heap
     if not is_available(rota.phases[server]) or heap.used == watch.survived { continue }
-    if watch.meter.fills_in(heap.free()) is some(fills_in) {
+    if predict(watch.meter, heap.free(), @headroom(), @turn_length.expected) is some(fills_in) {
       forecasts.push(Waiting { server, fills_in })
     }
   }
 
   forecasts
 }
+
+pub fn Coordinator.note_request_finished(edit self, bytes: Bytes) { @largest_request.record(bytes) }
 
 pub fn Coordinator.note_turn_ended(edit self, length: Int) { @turn_length.record(length) }
 

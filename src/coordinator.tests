@@ -49,3 +49,9 @@ test "a heap that hasn't grown since it was collected gets no second turn" {
   coordinator.note_pause_ended(200, 0, 990)
   expect coordinator.look(200, servers, edit rota) == []
 }
+
+test "a huge request doesn't have a heap collected until it's over half full" {
+  var coordinator = Coordinator.new(three_servers, 0), rota = Rota.new(3, 1)
+  coordinator.note_request_finished(990)
+  expect coordinator.look(1_000_000, servers_with([10, 500, 501]), edit rota) == [2]
+}

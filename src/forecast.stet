@@ -8,6 +8,9 @@ part proofs/forecast
 // How much sooner than strictly needed a server asks for its turn, since predictions are noisy.
 const safety_percent = 150
 
+// Requests are remembered in batches of this many: the one that's under way, and the one before.
+const requests_per_batch = 64
+
 // Measures how fast one heap fills while its server is serving.
 pub type Meter {
   read_at: Int,
@@ -35,6 +38,31 @@ pub fn Meter.skip_to(edit self, now: Int, used: Bytes) {
 
 // Returns none if the heap isn't filling, or so slowly that an Int can't hold the answer.
 pub fn Meter.fills_in(self, free: Bytes) -> Int? { (F64(free) / @rate).to_int() }
+
+// The most that a recent request allocated, on any server.
+pub type LargestRequest { in_last_batch: Bytes = 0, in_this_batch: Bytes = 0, count: Int = 0 }
+
+pub fn LargestRequest.new() -> LargestRequest { LargestRequest {} }
+
+pub fn LargestRequest.bytes(self) -> Bytes { max(@in_last_batch, @in_this_batch) }
+
+pub fn LargestRequest.record(edit self, bytes: Bytes) {
+  @in_this_batch = max(@in_this_batch, bytes)
+  @count += 1
+  if @count == requests_per_batch { self = LargestRequest { in_last_batch: @in_this_batch } }
+}
+
+// In how many microseconds a heap should fill. With less free than the `headroom` that one request
+// may need, the next could fill it, however slowly it has been filling. It's then taken to fill
+// within a turn's length, and the sooner the less it has free.
+pub fn predict(meter: Meter, free: Bytes, headroom: Bytes, turn_length: Int) -> Int? {
+  claim if free < headroom and turn_length >= 0 { result is some(time) and time <= turn_length }
+
+  at_its_rate = meter.fills_in(free)
+  if free >= headroom { return at_its_rate }
+  by_one_request = Int(i128(turn_length) * free / headroom)
+  min(by_one_request, at_its_rate else by_one_request)
+}
 
 // A running mean of how long a turn takes, from the start of its drain to the end of its pause.
 pub type TurnLength { pub readonly expected: Int, weight: Int = 0 }

@@ -42,3 +42,22 @@ test "servers that fill together start early enough for all to have a turn" {
   expect who_waits([450, 440, 9000, 445], slots: 1, away: 0) == [1, 3, 0]
   expect who_waits([450, 440, 9000, 445], slots: 2, away: 0) == []
 }
+
+test "a heap that one request could fill is predicted to fill within a turn" {
+  var idle = Meter.new(0, 0), busy = Meter.new(0, 0)
+  idle.read(100, 0, 400)
+  busy.read(100, 1000, 400)
+  expect [0, 100, 399, 400].map(free => predict(idle, free, 400, 80)) == [0, 20, 79, none]
+  expect [0, 100, 399, 400].map(free => predict(busy, free, 400, 80)) == [0, 10, 39, 40]
+}
+
+test "a large request is remembered for the next 63 at least, and forgotten after 127" {
+  var largest = LargestRequest.new()
+  for _ in 0..each(0, 1, 63, 64) { largest.record(10) }
+  largest.record(500)
+  for _ in 0..63 { largest.record(10) }
+  expect largest.bytes() == 500
+
+  for _ in 0..64 { largest.record(10) }
+  expect largest.bytes() == 10
+}

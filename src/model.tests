@@ -41,6 +41,7 @@ type Model {
   turns: List<Turn> = [],
   turn_length: Int,
   turns_ended: Int = 0,
+  finished_bytes: List<Int> = [],  // What each finished request allocated, in order.
   last_event: Int = -1,
   next_look: Int = 0,
 }
@@ -108,13 +109,22 @@ fn Model.look(edit self) {
   while @available() > @setup.required and @next_to_go() is some(server) { @begin_turn(server) }
 }
 
+fn Model.fills_in(self, server: PlainServer) -> Int? {
+  free = @setup.heap - server.used
+  recent = @finished_bytes.last_items(64 + @finished_bytes.size % 64)
+  headroom = min(recent.max() else 0, (@setup.heap - @setup.resident) / 2)
+  var times = List<Int>()
+  if (F64(free) / server.rate).to_int() is some(time) { times.push(time) }
+  if free < headroom { times.push(@turn_length * free / headroom) }
+  times.min()
+}
+
 // The server that will fill first goes, if it or any other is short of time.
 fn Model.next_to_go(self) -> Size? {
   var line = List<(Int, Size)>()
   for index, server in @servers {
     if server.is_available() and server.used > server.survived {
-      fills_in = (F64(@setup.heap - server.used) / server.rate).to_int() else continue
-      line.push((fills_in, index))
+      if @fills_in(server) is some(fills_in) { line.push((fills_in, index)) }
     }
   }
 
@@ -230,6 +240,7 @@ fn Model.take_step(edit self, server: Size, place: Size) {
     @fewest_available = min(@fewest_available, @available())
   } else {
     _ = @servers[server].requests.remove(place)
+    if objects == 4 { @finished_bytes.push(held) }
     @outcomes[request] = Outcome {
       ending: if objects == 4 { :finished } else { :out_of_memory },
       server,
