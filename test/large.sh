@@ -11,6 +11,11 @@ check() {
   test "$@" || { echo "expected $*, in:"; cat report; exit 1; }
 }
 
+# Runs a command, and stops it if it uses more than this many seconds of processor time.
+within() {
+  (ulimit -t "$1"; shift; exec "$@") || { echo "failed, or was too slow: $*" >&2; exit 1; }
+}
+
 check_all_accounted_for() {
   for column in 1 2; do
     check $(($(figure 'requests finished' $column) + $(figure 'requests failed' $column))) -eq "$1"
@@ -43,6 +48,10 @@ check "$(figure 'requests failed' 2)" -eq 0
 # Thousands of requests are stuck on each server, behind one pause after another.
 "$PROGRAM" compare medium --heap 32M --workers 1000000 > report
 check_all_accounted_for 100000
+
+# With ten times as many, it should still take a second or two, and not minutes.
+within 30 "$PROGRAM" compare long --heap 32M --workers 1000000 > report
+check_all_accounted_for 1000000
 
 "$PROGRAM" compare medium --servers 1024 --required 500 --heap 32M > report
 check_all_accounted_for 100000
