@@ -23,7 +23,11 @@ pub type CopyingHeap {
   pub readonly used: Bytes,
   space: List<Header>,
   reserve: List<Header> = [],  // Empty between collections, and kept for its memory.
-  roots: List<Address> = [],
+  // A root is none until something is allocated for it, and again once a collection finds it empty.
+  roots: List<Address?> = [],
+  // The roots that aren't none. A collection only visits these, since there may be far more others.
+  active_roots: List<Size> = [],
+  has_garbage: Bool = false,
   pub readonly resident: ProofOnly<Bytes>,
   // For each root, the sizes of the objects that were allocated for it since it was last cleared.
   pub readonly in_use: ProofOnly<List<List<Bytes>>> = proof_only([]),
@@ -33,7 +37,11 @@ pub type CopyingHeap {
   // Following the pointers from a root finds just the objects that it has in use.
   claim is_labeled(@space, @labels, @resident)
   claim @roots.size == @in_use.size
-  claim every root, address in @roots { leads_to(@labels, address, root, @in_use[root]) }
+  claim every root, address in @roots {
+    leads_to(@labels, address else resident_address, root, @in_use[root])
+  }
+  claim lists_active(@active_roots, @roots)
+  claim @has_garbage or @used == @resident + @in_use.sum(sizes => sizes.sum())
 
 pub fn CopyingHeap.new(capacity: Bytes, resident: Bytes) -> CopyingHeap {
   require resident <= capacity
@@ -55,7 +63,7 @@ pub fn CopyingHeap.free(self) -> Bytes { @capacity - @used }
 pub fn CopyingHeap.add_root(edit self) {
   claim @in_use == old @in_use + [[]]
 
-  @roots.push(resident_address)
+  @roots.push(none)
   @in_use = proof_only(@in_use + [[]])
 }
 
@@ -71,7 +79,8 @@ pub fn CopyingHeap.allocate(edit self, root: Size, bytes: Bytes) -> Bool {
     }
 
   if bytes > @free() { return false }
-  @space.push(:object(bytes, @roots[root]))
+  if @roots[root] is none { @active_roots.push(root) }
+  @space.push(:object(bytes, @roots[root] else resident_address))
   @roots[root] = @space.size - 1
   @used += bytes
   @in_use = proof_only(@in_use.with_item_at(root, @in_use[root] + [bytes]))
@@ -83,7 +92,11 @@ pub fn CopyingHeap.allocate(edit self, root: Size, bytes: Bytes) -> Bool {
 pub fn CopyingHeap.clear_root(edit self, root: Size) {
   claim @in_use == (old @in_use).with_item_at(root, [])
 
-  @roots[root] = resident_address
+  if @roots[root] is not none {
+    @roots[root] = resident_address
+    @has_garbage = true
+  }
+
   @in_use = proof_only(@in_use.with_item_at(root, []))
 }
 
@@ -94,21 +107,49 @@ pub fn CopyingHeap.collect(edit self) -> Bytes {
   claim @in_use == old @in_use
   claim terminates
 
+  // A full heap can be collected again and again with nothing to free, and each copy is the same.
+  if not @has_garbage { return @used }
+
+  @retire_empty_roots()
   spec was = @space
+  spec var left = @in_use
+  spec var is_moved = @roots.map(_ => false)
   spec old_roots = @roots
   spec var copies = Copies { origins: [resident_address], labels: [@labels[resident_address]] }
 
   _ = evacuate(resident_address, edit @space, edit @reserve)
-  for index, edit root in @roots {
+  for index, root in @active_roots {
     invariant is_copying(was, @labels, @space, @reserve, copies, 0)
-    invariant every label in copies.labels { label.root < index }
-    invariant @roots.size == old_roots.size
-    invariant every later in index..@roots.size { @roots[later] == old_roots[later] }
-    invariant every done in 0..index { leads_to(copies.labels, @roots[done], done, @in_use[done]) }
-    invariant copies.labels.sum(chain_bytes) == @in_use[..index].sum(sizes => sizes.sum())
+    invariant @roots.size == old_roots.size == left.size == is_moved.size
+    invariant every label in copies.labels {
+      label.root == no_root or (0 <= label.root < is_moved.size and is_moved[label.root])
+    }
 
-    spec copies = copies.with_copy_of(root, @labels)
-    root = evacuate(root, edit @space, edit @reserve)
+    invariant every other, moved in is_moved { moved == @active_roots[..index].has(other) }
+    invariant every other, address in @roots {
+      if is_moved[other] {
+        address is some(to) and leads_to(copies.labels, to, other, @in_use[other])
+      } else {
+        address == old_roots[other]
+      }
+    }
+
+    invariant every other, sizes in left {
+      sizes == if is_moved[other] { [] } else { @in_use[other] }
+    }
+
+    invariant copies.labels.sum(chain_bytes) + left.sum(sizes => sizes.sum())
+      == @in_use.sum(sizes => sizes.sum())
+
+    prove @active_roots == @active_roots[..index] + [root] + @active_roots[index + 1..]
+    prove @active_roots.count_of(root) == 1
+    prove @active_roots[..index].count_of(root) == 0
+    prove not is_moved[root]
+    spec is_moved = is_moved.with_item_at(root, true)
+    address = @roots[root] else panic("an active root has an address")
+    spec copies = copies.with_copy_of(address, @labels)
+    spec left = left.with_item_at(root, [])
+    @roots[root] = evacuate(address, edit @space, edit @reserve)
   }
 
   // The copies past `scanned` still point into the old space, and serve as the work queue.
@@ -118,7 +159,7 @@ pub fn CopyingHeap.collect(edit self) -> Bytes {
 
     // The roots were all moved above, and stay as they are.
     invariant every root, address in @roots {
-      leads_to(copies.labels, address, root, @in_use[root])
+      leads_to(copies.labels, address else resident_address, root, @in_use[root])
     }
 
     // What's been scanned, and the chains that hang from the queue, are all that's in use.
@@ -144,7 +185,18 @@ pub fn CopyingHeap.collect(edit self) -> Bytes {
   @reserve.clear()
   @labels = proof_only(copies.labels)
   @used = copied
+  @has_garbage = false
   copied
+}
+
+fn CopyingHeap.retire_empty_roots(edit self) {
+  claim identical(self, CopyingHeap { ..old self, roots: @roots, active_roots: @active_roots })
+
+  for root in @active_roots {
+    if @roots[root] == resident_address { @roots[root] = none }
+  }
+
+  @active_roots.retain(root => @roots[root] is not none)
 }
 
 // Returns the object's address in the new space, and copies it there if nothing has yet.

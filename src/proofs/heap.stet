@@ -21,6 +21,12 @@ spec fn leads_to(labels: [Label], address: Int, root: Int, chain: [Bytes]) -> Bo
     and (address == resident_address or labels[address].root == root)
 }
 
+// Each root that isn't none is listed once, and no other is.
+spec fn lists_active(listed: [Size], roots: [Address?]) -> Bool {
+  (every root in listed { root < roots.size })
+    and every root, address in roots { listed.count_of(root) == Int(address is not none) }
+}
+
 // The object adds itself to the chain that it points to.
 spec fn is_link(header: Header, label: Label, labels: [Label]) -> Bool {
   header is :object(bytes, points_to)
