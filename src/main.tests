@@ -259,3 +259,13 @@ test "each heap that size prints meets the goal under its own policy" with scena
     }
   })
 }
+
+// The balancer sends every large request to server 0, so the other's heap outlasts the trace.
+test "size warns of a server that never collects, however often another does" with scenarios {
+  input = List.filled_by(20, index => "{index * 100_000} 10 {1000 * (1 - index % 2)}\n").join("")
+  with_tool(() => {
+    report = run_command("size --servers 2 --target 1s", input: input).stdout
+    expect counts_in(report, "forced collections").0 == 9
+    expect report.contains("At the uncoordinated size, not every server collects.")
+  })
+}
