@@ -269,3 +269,19 @@ test "size warns of a server that never collects, however often another does" wi
     expect report.contains("At the uncoordinated size, not every server collects.")
   })
 }
+
+test "size warns just when some server never collects at the size that it prints" with scenarios {
+  (input, setup) = random_case(u64(each(0..30)))
+  if input.requests.is_empty() { return }
+
+  with_tool(() => {
+    report = run_command("size {options_for(setup)} --percentile 50", input: text_of(input)).stdout
+    for column, policy in [Policy.uncoordinated, :coordinated] {
+      heap =
+        options.Quantity.read(figures_in(report, "--heap to use")[column]) else panic("no size")
+      listed = model.run(input.requests, Setup { ..setup, heap: heap.bytes }, policy).collections
+      expect report.contains("At the {policy.name} size, not every server collects.")
+        == any server in 0..setup.servers { listed.all(row => row.server != server) }
+    }
+  })
+}
