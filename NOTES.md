@@ -40,7 +40,7 @@
   that share of them.
 - `size` halves the spare heap until it misses the goal, and then comes down from the last good size
   in eighths of the one that missed. It reports the last size before a miss, so a smaller one might
-  also pass. It warns if there were fewer collections than servers at that size.
+  also pass. It warns if some server never collected at that size.
 - So that arithmetic can't overflow, a size is at most 1 TiB, a length of time an hour, an arrival
   10^17 microseconds, and a group 1,024 servers. K, M, G and T are powers of 1,024.
 - A trace with no requests is refused.

@@ -62,7 +62,7 @@ fn fit_figures(fit: Fit?, servers: Int, share: Share) -> List<(Text, Text)> {
 // A heap that outlasts the trace meets any goal, but wouldn't go on doing so.
 fn short_trace_warning(fit: Fit?, servers: Int, policy: Str) -> Text {
   found = fit else return ""
-  if found.summary.planned + found.summary.forced >= servers { return "" }
+  if found.summary.servers_collected >= servers { return "" }
   "\nAt the {policy} size, not every server collects. A longer trace may need more.\n"
 }
 

@@ -10,6 +10,7 @@ fn summary_of(scale: Int) -> Summary {
     waits: Times.new(List.filled_by(2000, index => (index + 1) * 2 * scale)),
     planned: 3 * scale,
     forced: 4 * scale,
+    servers_collected: 7 * scale,
     called_off: 17 * scale,
     fewest_available: 19 * scale,
     pauses: Times.new([1000 * scale, 2000 * scale, 18_000 * scale]),
@@ -41,7 +42,7 @@ test "a comparison has each figure in its own row and column" {
     """
 }
 
-// The first has one collection fewer than there are servers.
+// In the first, one server never collects.
 test "a report of sizes has each figure in its own row and column" {
   goal = Goal { share: 900_000, target: 2_000_000 }
   alone = Fit { spare: 3 << 20, heap: 4 << 20, summary: summary_of(1) }

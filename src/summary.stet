@@ -48,6 +48,7 @@ pub data Summary {
   waits: Times,      // The part of each response that was spent behind a pause or in a queue.
   planned: Int,
   forced: Int,
+  servers_collected: Int,  // How many servers collected at least once.
   called_off: Int,
   fewest_available: Int,
   pauses: Times,
@@ -93,6 +94,7 @@ pub fn summarize(trace: Trace, replay: Replay) -> Summary {
     waits: Times.new(waits),
     planned: replay.collections.count(collection => collection.cause is :planned),
     forced: replay.collections.count(collection => collection.cause is :forced),
+    servers_collected: Set.of(replay.collections.map(collection => collection.server)).size,
     called_off: replay.called_off,
     fewest_available: replay.fewest_available,
     pauses: Times.new(replay.collections.map(collection => collection.pause)),
