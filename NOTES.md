@@ -28,7 +28,7 @@
 - A prediction uses how fast that heap has lately filled, and never looks ahead in the trace. A heap
   with no room for the largest of the last 64 to 127 finished requests is predicted to fill within a
   turn's length, and the sooner the less room it has. That only applies once over half its spare
-  heap is used.
+  heap is used, and leaves out requests whose work is longer than `--drain`.
 - A server waits for a turn once it, or one that will fill later, has no more than one and a half
   times the time that the turns up to its own should take. One whose heap hasn't grown since its last
   collection doesn't wait. Of two that are predicted to fill together, the lower-numbered goes first.

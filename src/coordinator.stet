@@ -3,6 +3,7 @@ import ./forecast { LargestRequest, Line, Meter, TurnLength, has_to_wait, predic
 import ./rota { Phase, Rota, Waiting, is_available, is_draining }
 import ./server { Server }
 import ./setup { Setup }
+import ./trace { Request }
 import ./units { Bytes }
 
 // These scale with the group's own times, so that they suit pauses of any length.
@@ -16,6 +17,7 @@ pub type Coordinator {
   turn_length: TurnLength,
   largest_request: LargestRequest,
   max_headroom: Bytes,  // So that one huge request can't have heaps collected while they're empty.
+  drain_limit: Int,
   look_interval: Int,
   next_look: Int,
 }
@@ -28,6 +30,7 @@ pub fn Coordinator.new(setup: Setup, now: Int) -> Coordinator {
     turn_length: TurnLength.new(setup.drain_limit + shortest_pause),
     largest_request: LargestRequest.new(),
     max_headroom: (setup.heap - setup.resident) / 2,
+    drain_limit: setup.drain_limit,
     look_interval: shortest_pause.ceil_div(looks_per_pause),
     next_look: now,
   }
@@ -186,7 +189,10 @@ fn Coordinator.forecasts(self, servers: [Server], rota: Rota) -> List<Waiting> {
   forecasts
 }
 
-pub fn Coordinator.note_request_finished(edit self, bytes: Bytes) { @largest_request.record(bytes) }
+// No room is kept for a request that outlasts a drain, since an early turn would only pause it too.
+pub fn Coordinator.note_request_finished(edit self, request: Request) {
+  @largest_request.record(if request.work <= @drain_limit { request.bytes } else { 0 })
+}
 
 pub fn Coordinator.note_turn_ended(edit self, length: Int) { @turn_length.record(length) }
 

@@ -1,5 +1,3 @@
-import ./trace { Request }
-
 const three_servers = Setup {
   servers: 3,
   required: 2,
@@ -52,6 +50,6 @@ test "a heap that hasn't grown since it was collected gets no second turn" {
 
 test "a huge request doesn't have a heap collected until it's over half full" {
   var coordinator = Coordinator.new(three_servers, 0), rota = Rota.new(3, 1)
-  coordinator.note_request_finished(990)
+  coordinator.note_request_finished(Request { line: 0, arrival: 0, work: 50, bytes: 990 })
   expect coordinator.look(1_000_000, servers_with([10, 500, 501]), edit rota) == [2]
 }

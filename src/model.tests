@@ -41,7 +41,7 @@ type Model {
   turns: List<Turn> = [],
   turn_length: Int,
   turns_ended: Int = 0,
-  finished_bytes: List<Int> = [],  // What each finished request allocated, in order.
+  finished: List<Request> = [],  // In the order that they finished.
   last_event: Int = -1,
   next_look: Int = 0,
 }
@@ -111,8 +111,9 @@ fn Model.look(edit self) {
 
 fn Model.fills_in(self, server: PlainServer) -> Int? {
   free = @setup.heap - server.used
-  recent = @finished_bytes.last_items(64 + @finished_bytes.size % 64)
-  headroom = min(recent.max() else 0, (@setup.heap - @setup.resident) / 2)
+  recent = @finished.last_items(64 + @finished.size % 64)
+  largest = recent.filter(each => each.work <= @setup.drain_limit).map(each => each.bytes).max()
+  headroom = min(largest else 0, (@setup.heap - @setup.resident) / 2)
   var times = List<Int>()
   if (F64(free) / server.rate).to_int() is some(time) { times.push(time) }
   if free < headroom { times.push(@turn_length * free / headroom) }
@@ -240,7 +241,7 @@ fn Model.take_step(edit self, server: Size, place: Size) {
     @fewest_available = min(@fewest_available, @available())
   } else {
     _ = @servers[server].requests.remove(place)
-    if objects == 4 { @finished_bytes.push(held) }
+    if objects == 4 { @finished.push(@requests[request]) }
     @outcomes[request] = Outcome {
       ending: if objects == 4 { :finished } else { :out_of_memory },
       server,

@@ -273,7 +273,7 @@ fn Group.take_step(edit self, server: Size) {
     :ends(ending) => {
       @ledger.settle(request, Outcome { ending, server, ended_at: @now })
       @ended += 1
-      if ending is :finished { @coordinator.note_request_finished(@requests[request].bytes) }
+      if ending is :finished { @coordinator.note_request_finished(@requests[request]) }
       if @servers[server].release(worker) { @schedule(server, worker, 0) }
       @collect_if_drained(server)
     }

@@ -154,3 +154,9 @@ test "if there's time for turns between requests, no shopper waits behind a paus
   expect replay.collections.count(each => each.cause is :forced) == 0
   expect end_times(replay) == rows.map(row => row.0 + row.1)
 }
+
+test "requests that no drain could wait for aren't made to wait more by early turns" {
+  trace = trace_of(List.filled_by(100, index => (index * 100_000, 5000, 10_000)))
+  together = run(trace, steady_group, :coordinated)
+  expect end_times(together).sum() <= end_times(run_alone(trace, steady_group)).sum()
+}
