@@ -112,7 +112,7 @@ pub fn CopyingHeap.collect(edit self) -> Bytes {
 
   @retire_empty_roots()
   spec was = @space
-  spec var left = @in_use
+  spec var left = @in_use  // What the roots that are yet to be moved have in use.
   spec var is_moved = @roots.map(_ => false)
   spec old_roots = @roots
   spec var copies = Copies { origins: [resident_address], labels: [@labels[resident_address]] }
@@ -141,10 +141,12 @@ pub fn CopyingHeap.collect(edit self) -> Bytes {
     invariant copies.labels.sum(chain_bytes) + left.sum(sizes => sizes.sum())
       == @in_use.sum(sizes => sizes.sum())
 
+    // It's only listed once, so it hasn't been moved yet.
     prove @active_roots == @active_roots[..index] + [root] + @active_roots[index + 1..]
     prove @active_roots.count_of(root) == 1
     prove @active_roots[..index].count_of(root) == 0
     prove not is_moved[root]
+
     spec is_moved = is_moved.with_item_at(root, true)
     address = @roots[root] else panic("an active root has an address")
     spec copies = copies.with_copy_of(address, @labels)
