@@ -48,7 +48,7 @@ Two more commands list what happened, as CSV. Each command's `--help` has its op
 A trace has a line `ARRIVAL WORK BYTES` for each request, in any order: when it arrives and how long
 it takes undisturbed, both in microseconds, and how much it allocates. `#` starts a comment. With no
 file, the trace is read from standard input. `compare` takes about a second and 100 MB for each
-million requests, and `size` some fifteen times as long.
+million requests on 8 servers, and twenty seconds on 1,024. `size` takes some fifteen times as long.
 
 The exit code is 1 for a trace that can't be replayed, 2 for a bad option or a file that can't be
 read, and 3 if output was lost.
@@ -65,6 +65,16 @@ read, and 3 if output was lost.
 - `--heap` is the space that a server allocates in, and **spare heap** is the part beyond its
   resident data. A real copying collector also needs room to copy into, which isn't counted.
 
+## Where turns don't help
+- **Requests that outlast `--drain`** are paused all the same, and may wait more than with no turns.
+- **A sudden crowd** that's admitted all at once can fill a heap before its turn, as can a request
+  that's far larger than recent ones. A trace with times rounded to whole seconds looks like that.
+- **A group that can't spare enough servers** for all the turns it needs still has forced
+  collections.
+
+`size` tries only some sizes, and a pause's timing is partly luck. So a heap a little larger than
+the one it recommends can miss the goal: above, 2400M does when uncoordinated.
+
 ## What's proved
 These hold for every trace and group. None of them says that the program can't stop with a panic,
 as it would if the clock overflowed, but it then prints no report.
@@ -77,15 +87,15 @@ new request while it's on its turn.
 
 **The server that's predicted to fill first goes next** (src/coordinator.stet, src/forecast.stet).
 Whenever the coordinator looks, each turn goes to the one that's predicted to fill first, of all
-that are available and whose heaps have grown. Every server that has to wait, by the rule in
-NOTES.md, gets a turn unless the group can spare no more, and no other server gets one. The
-predictions themselves, the expected length of a turn, and when the coordinator looks are only
-tested.
+that are available, have a prediction and have grown since they last collected. Every server that
+has to wait, by the rule in NOTES.md, gets a turn unless the group can spare no more, and no other
+server gets one. The predictions themselves, the expected length of a turn, and when the coordinator
+looks are only tested.
 
 **Every request ends exactly once** (src/replay.stet). No request ends twice, none is left without
 an end, and a replay can't run for ever. A server only finishes a request that has allocated all its
-objects, and only fails one whose next object doesn't fit. That the replay records the right ending,
-server and time for it is only tested.
+objects, and only fails one whose next object doesn't fit. That it tries a collection first, and
+that the replay records the right ending, server and time, are only tested.
 
 **Forced collections are counted apart** (src/replay.stet, src/summary.stet). Each collection is
 listed as planned or forced, to match the pause that the rota has its server in. The summary's
@@ -112,6 +122,7 @@ for a server that's paused. If either broke, the program would stop and print no
   Whole replays are compared with a plain model that visits every microsecond, counts bytes in place
   of tracing objects, and chooses its own turns (src/model.tests). It predicts by the same formula,
   so that shows that the formula is followed, and not that it's a good one. A few steady and
-  generated traces check that turns do spare shoppers their waits.
-- The summary's waits, means, pauses and bytes, and the default goal.
+  generated traces, and random quiet ones, check that turns do spare shoppers their waits.
+- The summary's waits, means, pauses and bytes, the default goal, and `size`'s warning.
+- That an overloaded group still replays in seconds (test/speed.sh).
 - Reading a trace and the options, printing the reports, and `generate`.
