@@ -24,9 +24,8 @@
 3. Every request finishes or is reported as failed, exactly once.
 4. Forced collections are counted apart from planned ones.
 5. A server that's taking its turn gets no new requests.
-6. A collection copies all that's still in use and nothing else, and no heap holds more than its
-size. 7. A heap size is only recommended if a replay at that size met the target with no failed
-request.
+6. A collection copies all that's still in use and nothing else, and no heap holds more than its size.
+7. A heap size is only recommended if a replay at that size met the target with no failed request.
 
 ## Other rules
 - A request allocates its bytes as four objects: one as it starts, and one after each of the first
