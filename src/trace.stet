@@ -42,11 +42,11 @@ pub fn parse_line(text: [u8], line: Int) -> Request? {
     else fail BadLine { line, problem: :wrong_fields }
 
   arrival = parse_arrival(first) else fail BadLine { line, problem: :bad_arrival }
-  work = parse_work(second) else fail BadLine { line, problem: :bad_work }
+  work = parse_span(second) else fail BadLine { line, problem: :bad_work }
   bytes = parse_bytes(third) else fail BadLine { line, problem: :bad_bytes }
   Request { line, arrival, work, bytes }
 }
 
-fn parse_arrival(digits: [u8]) -> Arrival? { Arrival.of(try digits.parse_digits(10)) }
-fn parse_work(digits: [u8]) -> Span? { Span.of(try digits.parse_digits(10)) }
+pub fn parse_arrival(digits: [u8]) -> Arrival? { Arrival.of(try digits.parse_digits(10)) }
+pub fn parse_span(digits: [u8]) -> Span? { Span.of(try digits.parse_digits(10)) }
 fn parse_bytes(digits: [u8]) -> Bytes? { Bytes.of(try digits.parse_digits(10)) }
