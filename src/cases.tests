@@ -1,5 +1,6 @@
 // Traces and groups that several modules' tests replay.
 import random
+import ./outage { Outage }
 import ./setup { Setup }
 import ./trace { Request, Trace }
 
@@ -33,4 +34,23 @@ pub fn random_case(seed: u64) -> (Trace, Setup) {
   }
 
   (trace_of(rows), setup)
+}
+
+// The same with outages, which may overlap, tie, come before the first request or after the last.
+pub fn random_bad_day(seed: u64) -> (Trace, Setup, List<Outage>) {
+  (usual, setup) = random_case(seed)
+  var rng = random.new(~seed)
+  lull = rng.below(60)
+  trace = Trace.new(usual.requests.map(each => Request { ..each, arrival: each.arrival + lull }))
+
+  times = (trace.requests.last()?.arrival else 0) + 40
+  grain = if rng.chance(0.3) { 40 } else { 1 }
+  outages = List.filled_by(rng.below(12), _ => Outage {
+    at: rng.below(times) / grain * grain,
+    server: rng.below(setup.servers),
+    length: rng.between(1, if rng.chance(0.1) { 200 } else { 20 }),
+    kind: :crash,
+  })
+
+  (trace, setup, outages)
 }

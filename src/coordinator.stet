@@ -19,12 +19,13 @@ pub type Coordinator {
   max_headroom: Bytes,  // So that one huge request can't have heaps collected while they're empty.
   drain_limit: Int,
   look_interval: Int,
+  start: Int,  // When the first request arrives.
   next_look: Int,
 }
 
-pub fn Coordinator.new(setup: Setup, now: Int) -> Coordinator {
+pub fn Coordinator.new(setup: Setup, start: Int) -> Coordinator {
   shortest_pause = setup.pause_for(setup.resident)
-  watch = Watch { meter: Meter.new(now, setup.resident), survived: setup.resident }
+  watch = Watch { meter: Meter.new(start, setup.resident), survived: setup.resident }
   Coordinator {
     watches: List.filled(setup.servers, watch),
     turn_length: TurnLength.new(setup.drain_limit + shortest_pause),
@@ -32,7 +33,8 @@ pub fn Coordinator.new(setup: Setup, now: Int) -> Coordinator {
     max_headroom: (setup.heap - setup.resident) / 2,
     drain_limit: setup.drain_limit,
     look_interval: shortest_pause.ceil_div(looks_per_pause),
-    next_look: now,
+    start,
+    next_look: start,
   }
 }
 
@@ -200,8 +202,10 @@ pub fn Coordinator.note_turn_ended(edit self, length: Int) { @turn_length.record
 pub fn Coordinator.note_pause_ended(edit self, now: Int, server: Size, survived: Bytes) {
   claim @survivors() == (old self).survivors().with_item_at(server, survived)
 
+  // An outage can end before any traffic, and that lull would make a heap seem slow to fill.
+  since = max(now, @start)
   edit watch = @watches[server]
-  watch.meter.skip_to(now, survived)
+  watch.meter.skip_to(since, survived)
   watch.survived = survived
-  @next_look = now
+  @next_look = since
 }

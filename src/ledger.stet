@@ -1,9 +1,13 @@
 // What became of each request. A replay's outcomes can only come from here. `replay.run` is proved
 // never to reach the panics, which are for builds and tests that skip the proofs.
 
-pub type Ending = finished | out_of_memory
+pub type Ending =
+  | finished
+  | out_of_memory
+  | lost     // Its server crashed.
+  | refused  // No server could take it, so its outcome names none.
 
-pub data Outcome { ending: Ending, server: Size, ended_at: Int }
+pub data Outcome { ending: Ending, server: Size?, ended_at: Int }
 
 pub type Ledger { pub readonly outcomes: List<Outcome?> }
 

@@ -213,7 +213,8 @@ test "with any options, what's listed is what the plain model does" with scenari
   expected = model.run(input.requests, setup, policy)
   var requests = "line,server,arrived_us,ended_us,outcome\n"
   for index, outcome in expected.outcomes {
-    requests.add("{index + 1},{outcome.server},{input.requests[index].arrival},")
+    server = outcome.server.map(number => "{number}") else ""
+    requests.add("{index + 1},{server},{input.requests[index].arrival},")
     requests.add("{outcome.ended_at},{outcome.ending.name}\n")
   }
 

@@ -3,6 +3,7 @@
 //
 // It makes its own predictions, and so decides for itself who gets a turn, and when.
 import ./ledger { Outcome }
+import ./outage { Outage }
 import ./replay { Cause, Collection, Policy, Replay, Turn }
 import ./setup { Setup }
 import ./trace { Request }
@@ -18,6 +19,7 @@ type Running {
 type PlainServer {
   used: Int,
   pause_left: Int = 0,
+  down_left: Int = 0,
   turn: Size? = none,            // Its place in the list of turns, while it's away for one.
   requests: List<Running> = [],  // Oldest first. Those past the number of workers are queued.
   survived: Int,
@@ -43,10 +45,10 @@ type Model {
   turns_ended: Int = 0,
   finished: List<Request> = [],  // In the order that they finished.
   last_event: Int = -1,
-  next_look: Int = 0,
+  next_look: Int,
 }
 
-pub fn run(requests: [Request], setup: Setup, policy: Policy) -> Replay {
+pub fn run(requests: [Request], setup: Setup, policy: Policy, outages: [Outage] = []) -> Replay {
   used = setup.resident
   seen_at = requests.first()?.arrival else 0
   var model = Model {
@@ -60,11 +62,19 @@ pub fn run(requests: [Request], setup: Setup, policy: Policy) -> Replay {
     }),
     fewest_available: setup.servers,
     turn_length: setup.drain_limit + pause_to_copy(setup.resident, setup),
+    next_look: seen_at,
   }
 
-  while model.outcomes.size < requests.size {
+  while not model.is_over() {
     model.end_long_drains()
     model.take_steps()
+    for server in 0..setup.servers {
+      for outage in outages {
+        is_due = (outage.at, outage.server, outage.kind) == (model.now, server, :crash)
+        if is_due and not model.is_over() { model.crash(server, outage.length) }
+      }
+    }
+
     for index, request in requests {
       if request.arrival == model.now { model.arrive(index) }
     }
@@ -78,7 +88,9 @@ pub fn run(requests: [Request], setup: Setup, policy: Policy) -> Replay {
   Replay { outcomes, collections, turns, called_off, fewest_available }
 }
 
-fn PlainServer.is_available(self) -> Bool { @turn is none and @pause_left == 0 }
+fn Model.is_over(self) -> Bool { @outcomes.size == @requests.size }
+fn PlainServer.is_open(self) -> Bool { @turn is none and @down_left == 0 }
+fn PlainServer.is_available(self) -> Bool { @is_open() and @pause_left == 0 }
 fn PlainServer.is_draining(self) -> Bool { @turn is not none and @pause_left == 0 }
 fn Model.available(self) -> Int { @servers.count(server => server.is_available()) }
 
@@ -87,7 +99,7 @@ fn pause_to_copy(bytes: Int, setup: Setup) -> Int {
 }
 
 fn Model.is_look_due(self) -> Bool {
-  @last_event == @now and @now >= @next_look and @outcomes.size < @requests.size
+  @last_event == @now and @now >= @next_look and not @is_over()
 }
 
 fn Model.look(edit self) {
@@ -171,11 +183,30 @@ fn Model.call_off_turns(edit self) {
   }
 }
 
+fn Model.crash(edit self, index: Size, length: Int) {
+  @last_event = @now
+  edit server = @servers[index]
+  for running in server.requests {
+    @outcomes[running.request] = Outcome { ending: :lost, server: index, ended_at: @now }
+  }
+
+  server.requests.clear()
+  server.turn = none
+  server.pause_left = 0
+  server.down_left = max(server.down_left, length)
+  @call_off_turns()
+  @fewest_available = min(@fewest_available, @available())
+}
+
 fn Model.arrive(edit self, request: Size) {
   count = @servers.size
   rotation = List.filled_by(count, offset => (@last_chosen + 1 + offset) % count)
-  open = rotation.filter(each => @servers[each].turn is none)
-  server = open.min_by(each => @servers[each].requests.size) else panic("no server")
+  open = rotation.filter(each => @servers[each].is_open())
+  server = open.min_by(each => @servers[each].requests.size) else {
+    @outcomes[request] = Outcome { ending: :refused, server: none, ended_at: @now }
+    return
+  }
+
   @last_chosen = server
   @last_event = @now
   @servers[server].requests.push(Running { request })
@@ -186,13 +217,22 @@ fn Model.pass_a_microsecond(edit self) {
   @now += 1
   workers = @setup.workers
   for server in 0..@servers.size {
-    if @servers[server].pause_left > 0 {
+    if @servers[server].down_left > 0 {
+      @servers[server].down_left -= 1
+      if @servers[server].down_left == 0 { @come_back(server) }
+    } else if @servers[server].pause_left > 0 {
       @servers[server].pause_left -= 1
       if @servers[server].pause_left == 0 { @end_pause(server) }
     } else {
       for edit running in @servers[server].requests.first_items(workers) { running.worked += 1 }
     }
   }
+}
+
+// Until the first request, there's nothing for the coordinator to watch.
+fn Model.come_back(edit self, server: Size) {
+  @servers[server].used = @setup.resident
+  if @requests.any(request => request.arrival <= @now) { @end_pause(server) }
 }
 
 fn Model.end_pause(edit self, index: Size) {

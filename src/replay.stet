@@ -1,15 +1,17 @@
 // Replays a trace against a group of servers, by jumping from one event to the next.
 //
-// Within one microsecond, pauses and drains end first. Then running requests take their steps,
-// oldest first, new requests arrive, and last the coordinator may begin turns.
+// Within one microsecond, pauses, outages and drains end first. Then running requests take their
+// steps, oldest first, servers crash, new requests arrive, and last the coordinator may begin
+// turns.
 import ./agenda { Agenda, Event }
 import ./coordinator { Coordinator }
-import ./ledger { Ledger, Outcome }
-import ./rota { Rota, is_draining, is_on_turn }
+import ./ledger { Ending, Ledger, Outcome }
+import ./outage { Outage }
+import ./rota { Rota, is_draining, takes_requests }
 import ./server { Server, an_idle_server_holds_nothing }
 import ./setup { Setup }
 import ./trace { Request, Trace }
-import ./units { Bytes }
+import ./units { Bytes, Span }
 
 part proofs/replay
 
@@ -44,7 +46,7 @@ const alarm_rank = -1
 type Timing {
   steps: Heap<Step> = Heap(),
   paused_for: Int = 0,  // How far the server's clock is behind, once its latest pause is over.
-  resumes_at: Int = 0,
+  resumes_at: Int = 0,  // When its latest pause or outage ends.
   turn_began_at: Int = 0,
 }
 
@@ -56,9 +58,11 @@ type Group {
   rota: Rota,
   coordinator: Coordinator,
   ledger: Ledger,
-  now: Int,
+  crashes: List<Outage>,  // In the order that they happen.
+  now: Int = 0,
   arrived: Size = 0,
   ended: Size = 0,
+  crashed: Size = 0,
   agenda: Agenda,
   next_in_rotation: Size = 0,
   collections: List<Collection> = [],
@@ -73,7 +77,7 @@ type Group {
     server.heap.capacity == @setup.heap and server.heap.resident == @setup.resident
   }
 
-pub fn run(trace: Trace, setup: Setup, policy: Policy) -> Replay {
+pub fn run(trace: Trace, setup: Setup, policy: Policy, outages: [Outage] = []) -> Replay {
   // Every request ends exactly once: none ends twice, and none is left without an end.
   claim before Ledger.settle(ledger, request, _) {
     request < ledger.outcomes.size and ledger.outcomes[request] is none
@@ -86,9 +90,10 @@ pub fn run(trace: Trace, setup: Setup, policy: Policy) -> Replay {
   claim if succeeds { result.outcomes.size == trace.requests.size }
   claim terminates
 
-  // Only a forced collection can leave the group short.
+  // Only a forced collection or a crash can leave the group short.
   claim if succeeds and result.fewest_available < setup.required {
     result.collections.any(collection => collection.cause is :forced)
+      or outages.any(outage => outage.kind is :crash)
   }
 
   // Each of these has one caller, whose claims say when it's called.
@@ -105,7 +110,7 @@ pub fn run(trace: Trace, setup: Setup, policy: Policy) -> Replay {
     rota: Rota.new(setup.servers, setup.required),
     coordinator: Coordinator.new(setup, start),
     ledger: Ledger.new(trace.requests.size),
-    now: start,
+    crashes: outages.filter(each => each.kind is :crash).sorted_by(each => (each.at, each.server)),
     agenda: Agenda.new(setup.servers),
     fewest_available: setup.servers,
   }
@@ -144,8 +149,13 @@ fn Group.next_event(self) -> Int? {
   claim if result is some(due) { @arrived < @requests.size or @agenda.first()?.due == due }
 
   if @ended == @requests.size { return none }
-  arrival = @requests.get(@arrived)?.arrival else return @agenda.first()?.due
-  min(arrival, @agenda.first()?.due else arrival)
+  from_outside = earlier(@crashes.get(@crashed)?.at, @requests.get(@arrived)?.arrival)
+  earlier(@agenda.first()?.due, from_outside)
+}
+
+fn earlier(a: Int?, b: Int?) -> Int? {
+  first = a else return b
+  min(first, b else first)
 }
 
 fn Group.handle_event(edit self, due: Int) {
@@ -156,6 +166,9 @@ fn Group.handle_event(edit self, due: Int) {
   if @agenda.first() is some(event) and event.due == due {
     if event.rank == alarm_rank { @end_phase(event.server) } else { @take_step(event.server) }
     @update_agenda(event.server)
+  } else if @crashes.get(@crashed) is some(crash) and crash.at == due {
+    @crashed += 1
+    @crash(crash.server, crash.length)
   } else {
     @admit_next()
   }
@@ -183,19 +196,25 @@ fn Group.update_agenda(edit self, server: Size) {
         Event { due: limit, rank: alarm_rank, server }
       }
     }
-    :collecting | :overrun | :stalled => Event { due: timing.resumes_at, rank: alarm_rank, server }
+    :collecting | :overrun | :stalled | :down => Event {
+      due: timing.resumes_at,
+      rank: alarm_rank,
+      server,
+    }
   }
 
   if event is some(next) { @agenda.set(next) } else { @agenda.clear(server) }
 }
 
 // The balancer picks the server with the fewest unfinished requests, and rotates through ties.
-fn Group.choose_server(self) -> Size {
-  claim result < @servers.size and @rota.phases[result] is :serving | :stalled
+fn Group.choose_server(self) -> Size? {
+  claim if result is some(chosen) {
+    chosen < @servers.size and @rota.phases[chosen] is :serving | :stalled
+  }
 
   var best: Size? = none, fewest = Int.max_value(), server = @next_in_rotation
   for _ in 0..@servers.size {
-    if @servers[server].unfinished < fewest and not is_on_turn(@rota.phases[server]) {
+    if @servers[server].unfinished < fewest and takes_requests(@rota.phases[server]) {
       best = server
       fewest = @servers[server].unfinished
     }
@@ -203,7 +222,7 @@ fn Group.choose_server(self) -> Size {
     server = @server_after(server)
   }
 
-  best else panic("the rota never gives every server a turn at once")
+  best
 }
 
 fn Group.server_after(self, server: Size) -> Size {
@@ -214,16 +233,20 @@ fn Group.admit_next(edit self) {
   proved require @is_in_order() and @arrived < @requests.size
   claim @is_in_order() and @arrived == old @arrived + 1
 
-  // A server that's taking its turn gets no new requests.
+  // A server that's down or taking its turn gets no new requests.
   claim every server, phase in @rota.phases {
-    if phase is :draining(_) | :collecting | :overrun {
+    if phase is :draining(_) | :collecting | :overrun | :down {
       identical(@servers[server], (old @servers)[server])
     }
   }
 
   request = @arrived
   @arrived += 1
-  server = @choose_server()
+  server = @choose_server() else {
+    @settle(request, :refused, none)
+    return
+  }
+
   @next_in_rotation = @server_after(server)
   worker = @servers[server].accept(request) else return
   @schedule(server, worker, 0)
@@ -271,13 +294,45 @@ fn Group.take_step(edit self, server: Size) {
       @schedule(server, worker, 0)
     }
     :ends(ending) => {
-      @ledger.settle(request, Outcome { ending, server, ended_at: @now })
-      @ended += 1
+      @settle(request, ending, server)
       if ending is :finished { @coordinator.note_request_finished(@requests[request]) }
       if @servers[server].release(worker) { @schedule(server, worker, 0) }
       @collect_if_drained(server)
     }
   }
+}
+
+fn Group.settle(edit self, request: Size, ending: Ending, server: Size?) {
+  @ledger.settle(request, Outcome { ending, server, ended_at: @now })
+  @ended += 1
+}
+
+fn Group.crash(edit self, server: Size, length: Span) {
+  @lose_requests(server)
+  @servers[server].wipe()
+
+  // The rest of an outage still has to pass, but the rest of a pause doesn't.
+  edit timing = @timings[server]
+  was_down = @rota.phases[server] is :down
+  timing.resumes_at = if was_down { max(timing.resumes_at, @now + length) } else { @now + length }
+
+  if @rota.crash(server) is some(recalled) { @call_off(recalled) }
+  @count_available()
+  @update_agenda(server)
+}
+
+// Each worker that's let go takes a request from the queue, so those are lost in their turn.
+fn Group.lose_requests(edit self, server: Size) {
+  while @timings[server].steps.pop(is_earlier) is some(step) {
+    @settle(step.request, :lost, server)
+    if @servers[server].release(step.worker) { @schedule(server, step.worker, 0) }
+  }
+}
+
+// The rota has put this server back to work.
+fn Group.call_off(edit self, server: Size) {
+  @called_off += 1
+  @update_agenda(server)
 }
 
 // Returns whether any turn began.
@@ -324,9 +379,9 @@ fn Group.end_phase(edit self, server: Size) {
   claim if succeeds { @phases_left() < (old self).phases_left() }
 
   match @rota.phases[server] {
-    :serving => panic("only a drain or a pause has an end")
+    :serving => panic("only a drain, a pause or an outage has an end")
     :draining(_) => @collect_as_planned(server)
-    :stalled => @resume(server)
+    :stalled | :down => @resume(server)
     :collecting | :overrun => {
       @coordinator.note_turn_ended(@now - @timings[server].turn_began_at)
       @resume(server)
@@ -365,11 +420,7 @@ fn Group.collect_by_force(edit self, server: Size) {
   claim @moves_no_request(old self) and @are_on_agenda(server)
   claim if succeeds { @has_forced_collection() }
 
-  if @rota.begin_forced_pause(server) is some(recalled) {
-    @called_off += 1
-    @update_agenda(recalled)
-  }
-
+  if @rota.begin_forced_pause(server) is some(recalled) { @call_off(recalled) }
   @count_available()
   @collect(server, :forced)
 }

@@ -1,5 +1,5 @@
 import random
-import ./cases { random_case, trace_of }
+import ./cases { random_bad_day, random_case, trace_of }
 import ./model
 import ./units { max_bytes }
 
@@ -159,4 +159,60 @@ test "requests that no drain could wait for aren't made to wait more by early tu
   trace = trace_of(List.filled_by(100, index => (index * 100_000, 5000, 10_000)))
   together = run(trace, steady_group, :coordinated)
   expect end_times(together).sum() <= end_times(run_alone(trace, steady_group)).sum()
+}
+
+fn crash(at: Int, server: Size, length: Span) -> Outage {
+  Outage { at, server, length, kind: :crash }
+}
+
+test "a crash loses running and queued requests, and arrivals are refused until it's over" {
+  trace = trace_of([(0, 10, 0), (1, 30, 0), (2, 5, 0), (10, 5, 0), (29, 5, 0), (30, 5, 0)])
+  replay = run(trace, Setup { ..one_server, workers: 1 }, each(Policy.all), [crash(10, 0, 20)])
+  expect replay.outcomes == [
+    Outcome { ending: :finished, server: 0, ended_at: 10 },
+    Outcome { ending: :lost, server: 0, ended_at: 10 },
+    Outcome { ending: :lost, server: 0, ended_at: 10 },
+    Outcome { ending: :refused, server: none, ended_at: 10 },
+    Outcome { ending: :refused, server: none, ended_at: 29 },
+    Outcome { ending: :finished, server: 0, ended_at: 35 },
+  ]
+}
+
+test "a crash ends a pause, which still counts in full, and the server returns with an empty heap" {
+  trace = trace_of([(0, 40, 200), (100, 40, 400), (135, 40, 400)])
+  replay = run(trace, one_server, :uncoordinated, [crash(130, 0, 5)])
+  expect end_times(replay) == [40, 130, 175]
+  expect replay.collections
+    == [Collection { cause: :forced, server: 0, paused_at: 120, pause: 310, copied: 300 }]
+}
+
+test "a turn is counted as called off by another server's crash, but not by its own" {
+  first = run(steady_trace(), steady_group, :coordinated).turns[0]
+  for server in 0..4 {
+    replay = run(steady_trace(), steady_group, :coordinated, [crash(first.began_at + 1, server, 1)])
+    expect replay.called_off == Int(server != first.server) and replay.fewest_available == 3
+  }
+}
+
+test "an outage that's over before the first request doesn't change the turns" {
+  trace = trace_of(List.filled_by(2000, index => (1_000_000 + index * 25, 150, 100)))
+  setup = Setup { ..steady_group, heap: 4000 }
+  expect run(trace, setup, :coordinated, [crash(5, 0, 5), crash(5, 1, 5)])
+    == Replay { ..run(trace, setup, :coordinated), fewest_available: 2 }
+}
+
+fn expect_agreement_on_a_bad_day(seed: u64) {
+  (trace, setup, outages) = random_bad_day(seed)
+  for policy in Policy.all {
+    expect run(trace, setup, policy, outages) == model.run(trace.requests, setup, policy, outages)
+  }
+}
+
+test "a replay with outages agrees with the plain model" (seed: u64) {
+  expect_agreement_on_a_bad_day(seed)
+}
+
+test "a replay with outages agrees with the plain model on a thousand fixed cases" {
+  set_time_limit(120s)
+  for seed in 0..1000 { expect_agreement_on_a_bad_day(u64(seed)) }
 }

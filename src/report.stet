@@ -87,7 +87,8 @@ pub fn sizes(
 pub const request_columns = "line,server,arrived_us,ended_us,outcome\n"
 
 pub fn request_row(request: Request, outcome: Outcome) -> Text {
-  "{request.line},{outcome.server},{request.arrival},{outcome.ended_at},{outcome.ending.name}\n"
+  server = outcome.server.map(number => "{number}") else ""
+  "{request.line},{server},{request.arrival},{outcome.ended_at},{outcome.ending.name}\n"
 }
 
 pub const collection_columns = "server,paused_at_us,pause_us,copied_bytes,cause\n"

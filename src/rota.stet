@@ -7,12 +7,15 @@ pub type Phase =
   | collecting           // It's in a planned pause.
   | overrun              // It filled up as it drained, and is in a forced pause.
   | stalled              // It filled up as it served, and is in a forced pause.
+  | down                 // It's in an outage.
 
 pub fn is_available(phase: Phase) -> Bool { phase is :serving }
 pub fn is_draining(phase: Phase) -> Bool { phase is :draining(_) }
 
-// The balancer sends nothing to a server that's on its turn. It isn't told about one that stalls.
 pub fn is_on_turn(phase: Phase) -> Bool { phase is :draining(_) | :collecting | :overrun }
+
+// The balancer sends nothing to a server that's down or on its turn. It isn't told about a stall.
+pub fn takes_requests(phase: Phase) -> Bool { phase is :serving | :stalled }
 
 // A server that wants a turn, and in how many microseconds it's predicted to fill.
 pub data Waiting { server: Size, fills_in: Int }
@@ -74,11 +77,28 @@ pub fn Rota.begin_planned_pause(edit self, server: Size) {
   @phases[server] = :collecting
 }
 
-// Nothing can refuse a forced pause. If it leaves the group short, the draining server that began
-// last goes back to work, since it was the least urgent. Returns that server.
+// Returns the server whose drain is called off, if any.
 pub fn Rota.begin_forced_pause(edit self, server: Size) -> Size? {
   require 0 <= server < @phases.size and @phases[server] is :serving | :draining(_)
   claim @phases[server] == if (old @phases)[server] is :serving { :stalled } else { :overrun }
+
+  @interrupt(server, if @phases[server] is :serving { :stalled } else { :overrun })
+}
+
+// Returns the server whose drain is called off, if any.
+pub fn Rota.crash(edit self, server: Size) -> Size? {
+  require 0 <= server < @phases.size
+  claim @phases[server] is :down
+
+  @interrupt(server, :down)
+}
+
+// Nothing can refuse a forced pause or a crash. If it leaves the group short, the draining server
+// that began last goes back to work, since it was the least urgent. Returns that server.
+fn Rota.interrupt(edit self, server: Size, next: Phase) -> Size? {
+  proved require server < @phases.size
+  proved require next is :stalled | :down or (next is :overrun and is_draining(@phases[server]))
+  claim @phases[server] == next
   claim @phases.size == (old @phases).size
   claim every other, phase in old @phases {
     other == server or result == other or @phases[other] == phase
@@ -100,7 +120,7 @@ pub fn Rota.begin_forced_pause(edit self, server: Size) -> Size? {
 
   claim @required == old @required
 
-  @phases[server] = if @phases[server] is :serving { :stalled } else { :overrun }
+  @phases[server] = next
   if @phases.count(is_available) >= @required or @phases.count(is_draining) == 0 { return none }
 
   latest = @phases.find_max_by(turn_number) else panic("a server is draining")
@@ -113,8 +133,10 @@ fn turn_number(phase: Phase) -> (Bool, Int) {
   if phase is :draining(turn) { (true, turn) } else { (false, 0) }
 }
 
+// An outage ends just as a pause does.
 pub fn Rota.end_pause(edit self, server: Size) {
-  require 0 <= server < @phases.size and @phases[server] is :collecting | :overrun | :stalled
+  require 0 <= server < @phases.size
+  require @phases[server] is :collecting | :overrun | :stalled | :down
   claim @phases == (old @phases).with_item_at(server, :serving) and @required == old @required
 
   @phases[server] = :serving

@@ -42,3 +42,12 @@ test "a server that fills as it drains stays away from the balancer" {
   expect rota.begin_forced_pause(0) is none
   expect rota.phases == [:overrun, :serving] and is_on_turn(rota.phases[0])
 }
+
+test "a crash calls off the latest drain, but only if it leaves the group short" {
+  var rota = Rota.new(5, 2)
+  expect rota.begin_turn(waiting([(2, 5)])) == 2 and rota.begin_turn(waiting([(1, 5)])) == 1
+  expect rota.crash(0) is none and rota.crash(0) is none
+  expect rota.crash(3) == 1
+  expect rota.crash(2) is none
+  expect rota.phases == [:down, :serving, :down, :down, :serving]
+}

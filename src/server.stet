@@ -184,6 +184,16 @@ pub fn Server.collect(edit self) -> Bytes {
   @heap.collect()
 }
 
+// Leaves only the resident data in the heap, as an outage does.
+pub fn Server.wipe(edit self) {
+  require @unfinished == 0
+  claim @heap.used == @heap.resident
+  claim @running == old @running and @steps_left() == (old self).steps_left()
+  claim every request: Size { @holds(request) == (old self).holds(request) }
+
+  _ = @heap.collect()
+}
+
 // One object's part of a request's bytes or work. The parts add up to exactly the total.
 fn share(total: Size, object: Int) -> Int {
   total * (object + 1) / objects_per_request - total * object / objects_per_request

@@ -88,7 +88,7 @@ pub fn summarize(trace: Trace, replay: Replay) -> Summary {
 
   Summary {
     finished: replay.outcomes.count(outcome => outcome.ending is :finished),
-    failed: replay.outcomes.count(outcome => outcome.ending is :out_of_memory),
+    failed: replay.outcomes.count(outcome => outcome.ending is not :finished),
     waited: waits.count(wait => wait > 0),
     responses: Times.new(responses),
     waits: Times.new(waits),

@@ -117,7 +117,7 @@ spec fn Group.phases_left_for(self, server: Int) -> Int {
       3
     }
     :draining(_) => 2
-    :collecting | :overrun | :stalled => 1
+    :collecting | :overrun | :stalled | :down => 1
   }
 }
 
