@@ -9,6 +9,14 @@ pub fn trace_of(rows: [(Int, Int, Int)]) -> Trace {
   Trace.new(rows.map(((arrival, work, bytes)) => Request { line: 0, arrival, work, bytes }))
 }
 
+pub fn crash(at: Int, server: Size, length: Int) -> Outage {
+  Outage { at, server, length, kind: :crash }
+}
+
+pub fn restart(at: Int, server: Size, length: Int) -> Outage {
+  Outage { at, server, length, kind: :restart }
+}
+
 // A small, crowded group, with ties, queues, bursts, lulls and requests that can't fit.
 pub fn random_case(seed: u64) -> (Trace, Setup) {
   var rng = random.new(seed)
@@ -45,11 +53,12 @@ pub fn random_bad_day(seed: u64) -> (Trace, Setup, List<Outage>) {
 
   times = (trace.requests.last()?.arrival else 0) + 40
   grain = if rng.chance(0.3) { 40 } else { 1 }
+  share_of_crashes = F64(rng.below(4)) / 3.0
   outages = List.filled_by(rng.below(12), _ => Outage {
     at: rng.below(times) / grain * grain,
     server: rng.below(setup.servers),
     length: rng.between(1, if rng.chance(0.1) { 200 } else { 20 }),
-    kind: :crash,
+    kind: if rng.chance(share_of_crashes) { :crash } else { :restart },
   })
 
   (trace, setup, outages)

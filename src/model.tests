@@ -4,7 +4,7 @@
 // It makes its own predictions, and so decides for itself who gets a turn, and when.
 import ./ledger { Outcome }
 import ./outage { Outage }
-import ./replay { Cause, Collection, Policy, Replay, Turn }
+import ./replay { Cause, Collection, Policy, Replay, Restart, Turn }
 import ./setup { Setup }
 import ./trace { Request }
 
@@ -16,11 +16,14 @@ type Running {
   retries: Bool = false,
 }
 
+// Drains are numbered in the order that they begin. One that's for no restart is for a turn.
+type Drain { number: Int, began_at: Int, restart: Outage? }
+
 type PlainServer {
   used: Int,
   pause_left: Int = 0,
   down_left: Int = 0,
-  turn: Size? = none,            // Its place in the list of turns, while it's away for one.
+  drain: Drain? = none,          // From when it's closed to requests until its pause ends.
   requests: List<Running> = [],  // Oldest first. Those past the number of workers are queued.
   survived: Int,
   // What the coordinator last saw of its heap, and how fast it has been filling.
@@ -41,6 +44,9 @@ type Model {
   outcomes: Map<Int, Outcome> = Map(),
   collections: List<Collection> = [],
   turns: List<Turn> = [],
+  drains: Int = 0,
+  to_restart: List<Outage>,  // Those that aren't done, in the order of the file.
+  restarts: List<Restart> = [],
   turn_length: Int,
   turns_ended: Int = 0,
   finished: List<Request> = [],  // In the order that they finished.
@@ -63,6 +69,7 @@ pub fn run(requests: [Request], setup: Setup, policy: Policy, outages: [Outage] 
     fewest_available: setup.servers,
     turn_length: setup.drain_limit + pause_to_copy(setup.resident, setup),
     next_look: seen_at,
+    to_restart: outages.filter(outage => outage.kind is :restart),
   }
 
   while not model.is_over() {
@@ -79,19 +86,21 @@ pub fn run(requests: [Request], setup: Setup, policy: Policy, outages: [Outage] 
       if request.arrival == model.now { model.arrive(index) }
     }
 
+    if not model.is_over() { model.begin_restarts() }
     if policy is :coordinated and model.is_look_due() { model.look() }
     model.pass_a_microsecond()
   }
 
   outcomes = List.filled_by(requests.size, index => model.outcomes.get(index) else panic("lost"))
-  Model { collections, turns, called_off, fewest_available, .. } = model
-  Replay { outcomes, collections, turns, called_off, fewest_available }
+  Model { collections, turns, called_off, fewest_available, restarts, .. } = model
+  restarts_left = model.to_restart.size
+  Replay { outcomes, collections, turns, called_off, fewest_available, restarts, restarts_left }
 }
 
 fn Model.is_over(self) -> Bool { @outcomes.size == @requests.size }
-fn PlainServer.is_open(self) -> Bool { @turn is none and @down_left == 0 }
+fn PlainServer.is_open(self) -> Bool { @drain is none and @down_left == 0 }
 fn PlainServer.is_available(self) -> Bool { @is_open() and @pause_left == 0 }
-fn PlainServer.is_draining(self) -> Bool { @turn is not none and @pause_left == 0 }
+fn PlainServer.is_draining(self) -> Bool { @drain is not none and @pause_left == 0 }
 fn Model.available(self) -> Int { @servers.count(server => server.is_available()) }
 
 fn pause_to_copy(bytes: Int, setup: Setup) -> Int {
@@ -157,29 +166,52 @@ fn Model.next_to_go(self) -> Size? {
 }
 
 fn Model.begin_turn(edit self, server: Size) {
-  expect @servers[server].is_available()
-  @servers[server].turn = @turns.size
   @turns.push(Turn { server, began_at: @now })
+  @begin_drain(server, none)
+}
+
+fn Model.begin_restarts(edit self) {
+  while @available() > @setup.required {
+    ready = @to_restart.filter(each => each.at <= @now and @servers[each.server].is_available())
+    restart = ready.min_by(each => (each.at, each.server)) else return
+    @last_event = @now
+    @begin_drain(restart.server, restart)
+  }
+}
+
+fn Model.begin_drain(edit self, server: Size, restart: Outage?) {
+  expect @servers[server].is_available()
+  @servers[server].drain = Drain { number: @drains, began_at: @now, restart }
+  @drains += 1
   expect @available() >= @setup.required
   @fewest_available = min(@fewest_available, @available())
-  if @servers[server].requests.is_empty() { @collect(server, :planned) }
+  if @servers[server].requests.is_empty() { @end_drain(server) }
+}
+
+fn Model.end_drain(edit self, server: Size) {
+  outage = @servers[server].drain?.restart else return @collect(server, :planned)
+  expect @available() >= @setup.required
+  @servers[server].drain = none
+  @servers[server].down_left = outage.length
+  _ = @to_restart.remove(@to_restart.find(outage) else panic("done twice"))
+  @restarts.push(Restart { outage, down_at: @now })
 }
 
 fn Model.end_long_drains(edit self) {
   for server in 0..@servers.size {
-    turn = @servers[server].turn else continue
-    if @servers[server].is_draining() and @now == @turns[turn].began_at + @setup.drain_limit {
+    some(Drain { began_at, restart: none, .. }) = @servers[server].drain else continue
+    if @servers[server].is_draining() and @now == began_at + @setup.drain_limit {
       @last_event = @now
       @collect(server, :planned)
     }
   }
 }
 
-fn Model.call_off_turns(edit self) {
-  while @available() < @setup.required {
-    latest = @servers.filter(server => server.is_draining()).filter_map(server => server.turn).max()
-    @servers[@turns[latest else return].server].turn = none
-    @called_off += 1
+fn Model.call_off_drains(edit self) {
+  while @available() < @setup.required and @servers.any(server => server.is_draining()) {
+    latest = @servers.find_max_by(server => (server.is_draining(), server.drain?.number else 0))
+    drain = @servers[latest else panic("no server")].drain.take()
+    if drain?.restart is none { @called_off += 1 }
   }
 }
 
@@ -191,10 +223,10 @@ fn Model.crash(edit self, index: Size, length: Int) {
   }
 
   server.requests.clear()
-  server.turn = none
+  server.drain = none
   server.pause_left = 0
   server.down_left = max(server.down_left, length)
-  @call_off_turns()
+  @call_off_drains()
   @fewest_available = min(@fewest_available, @available())
 }
 
@@ -237,9 +269,9 @@ fn Model.come_back(edit self, server: Size) {
 
 fn Model.end_pause(edit self, index: Size) {
   edit server = @servers[index]
-  if server.turn.take() is some(turn) {
+  if server.drain.take() is some(drain) and drain.restart is none {
     @turns_ended += 1
-    @turn_length += (@now - @turns[turn].began_at - @turn_length) / min(@turns_ended, 8)
+    @turn_length += (@now - drain.began_at - @turn_length) / min(@turns_ended, 8)
   }
 
   server.survived = server.used
@@ -277,7 +309,7 @@ fn Model.take_step(edit self, server: Size, place: Size) {
   } else if objects < 4 and not retries {
     @servers[server].requests[place].retries = true
     @collect(server, :forced)
-    @call_off_turns()
+    @call_off_drains()
     @fewest_available = min(@fewest_available, @available())
   } else {
     _ = @servers[server].requests.remove(place)
@@ -289,7 +321,7 @@ fn Model.take_step(edit self, server: Size, place: Size) {
     }
 
     if @servers[server].is_draining() and @servers[server].requests.is_empty() {
-      @collect(server, :planned)
+      @end_drain(server)
     }
   }
 }

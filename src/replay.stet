@@ -1,12 +1,13 @@
 // Replays a trace against a group of servers, by jumping from one event to the next.
 //
 // Within one microsecond, pauses, outages and drains end first. Then running requests take their
-// steps, oldest first, servers crash, new requests arrive, and last the coordinator may begin
-// turns.
+// steps, oldest first, servers crash, new requests arrive, restarts begin, and last the coordinator
+// may begin turns.
 import ./agenda { Agenda, Event }
 import ./coordinator { Coordinator }
 import ./ledger { Ending, Ledger, Outcome }
 import ./outage { Outage }
+import ./restarts { Restarts }
 import ./rota { Rota, is_draining, takes_requests }
 import ./server { Server, an_idle_server_holds_nothing }
 import ./setup { Setup }
@@ -25,6 +26,7 @@ pub type Cause = planned | forced
 
 pub data Collection { cause: Cause, server: Size, paused_at: Int, pause: Int, copied: Bytes }
 pub data Turn { server: Size, began_at: Int }
+pub data Restart { outage: Outage, down_at: Int }
 
 pub data Replay {
   outcomes: List<Outcome>,  // One for each of the trace's requests, in the same order.
@@ -32,6 +34,8 @@ pub data Replay {
   turns: List<Turn>,
   called_off: Int,  // How many of those turns.
   fewest_available: Int,
+  restarts: List<Restart>,  // Those that were done.
+  restarts_left: Int,
 }
 
 // When a worker next has something to do, on its server's own clock. That clock stops during a
@@ -43,11 +47,14 @@ fn is_earlier(a: Step, b: Step) -> Bool { (a.due, a.request) < (b.due, b.request
 // A step's rank in the agenda is its request, so the end of a drain or a pause comes before any.
 const alarm_rank = -1
 
+// What a server drains for.
+type Purpose = turn(began_at: Int) | restart
+
 type Timing {
   steps: Heap<Step> = Heap(),
   paused_for: Int = 0,  // How far the server's clock is behind, once its latest pause is over.
   resumes_at: Int = 0,  // When its latest pause or outage ends.
-  turn_began_at: Int = 0,
+  purpose: Purpose = :turn(0),  // That of its latest drain.
 }
 
 type Group {
@@ -59,6 +66,8 @@ type Group {
   coordinator: Coordinator,
   ledger: Ledger,
   crashes: List<Outage>,  // In the order that they happen.
+  to_restart: Restarts,
+  next_restart: Outage? = none,  // Kept, since finding it takes a look at every server.
   now: Int = 0,
   arrived: Size = 0,
   ended: Size = 0,
@@ -67,6 +76,7 @@ type Group {
   next_in_rotation: Size = 0,
   collections: List<Collection> = [],
   turns: List<Turn> = [],
+  restarts: List<Restart> = [],
   called_off: Int = 0,
   fewest_available: Int,
 }
@@ -111,10 +121,12 @@ pub fn run(trace: Trace, setup: Setup, policy: Policy, outages: [Outage] = []) -
     coordinator: Coordinator.new(setup, start),
     ledger: Ledger.new(trace.requests.size),
     crashes: outages.filter(each => each.kind is :crash).sorted_by(each => (each.at, each.server)),
+    to_restart: Restarts.new(outages, setup.servers),
     agenda: Agenda.new(setup.servers),
     fewest_available: setup.servers,
   }
 
+  group.note_availability()
   while group.next_event() is some(due) {
     invariant group.is_in_order() and group.setup == setup and group.requests == trace.requests
     decreases (
@@ -136,6 +148,8 @@ pub fn run(trace: Trace, setup: Setup, policy: Policy, outages: [Outage] = []) -
     turns: take group.turns,
     called_off: group.called_off,
     fewest_available: group.fewest_available,
+    restarts: take group.restarts,
+    restarts_left: group.to_restart.left,
   }
 }
 
@@ -149,8 +163,8 @@ fn Group.next_event(self) -> Int? {
   claim if result is some(due) { @arrived < @requests.size or @agenda.first()?.due == due }
 
   if @ended == @requests.size { return none }
-  from_outside = earlier(@crashes.get(@crashed)?.at, @requests.get(@arrived)?.arrival)
-  earlier(@agenda.first()?.due, from_outside)
+  outage = earlier(@crashes.get(@crashed)?.at, @next_restart.map(restart => max(restart.at, @now)))
+  earlier(earlier(@agenda.first()?.due, @requests.get(@arrived)?.arrival), outage)
 }
 
 fn earlier(a: Int?, b: Int?) -> Int? {
@@ -169,8 +183,10 @@ fn Group.handle_event(edit self, due: Int) {
   } else if @crashes.get(@crashed) is some(crash) and crash.at == due {
     @crashed += 1
     @crash(crash.server, crash.length)
-  } else {
+  } else if @requests.get(@arrived)?.arrival == due {
     @admit_next()
+  } else {
+    @begin_restart(@next_restart?.server else panic("something was due"))
   }
 }
 
@@ -188,12 +204,15 @@ fn Group.update_agenda(edit self, server: Size) {
     .map(first => Event { due: first.due + timing.paused_for, rank: first.request, server })
   event = match @rota.phases[server] {
     :serving => step
-    :draining(_) => {
-      limit = timing.turn_began_at + @setup.drain_limit
-      if step is some(next) and next.due < limit {
-        step
-      } else {
-        Event { due: limit, rank: alarm_rank, server }
+    :draining(_) => match timing.purpose {
+      :restart => step
+      :turn(began_at) => {
+        limit = began_at + @setup.drain_limit
+        if step is some(next) and next.due < limit {
+          step
+        } else {
+          Event { due: limit, rank: alarm_rank, server }
+        }
       }
     }
     :collecting | :overrun | :stalled | :down => Event {
@@ -297,7 +316,7 @@ fn Group.take_step(edit self, server: Size) {
       @settle(request, ending, server)
       if ending is :finished { @coordinator.note_request_finished(@requests[request]) }
       if @servers[server].release(worker) { @schedule(server, worker, 0) }
-      @collect_if_drained(server)
+      @end_drain_if_empty(server)
     }
   }
 }
@@ -317,7 +336,7 @@ fn Group.crash(edit self, server: Size, length: Span) {
   timing.resumes_at = if was_down { max(timing.resumes_at, @now + length) } else { @now + length }
 
   if @rota.crash(server) is some(recalled) { @call_off(recalled) }
-  @count_available()
+  @note_availability()
   @update_agenda(server)
 }
 
@@ -331,8 +350,24 @@ fn Group.lose_requests(edit self, server: Size) {
 
 // The rota has put this server back to work.
 fn Group.call_off(edit self, server: Size) {
-  @called_off += 1
+  if @timings[server].purpose is :turn(_) { @called_off += 1 }
   @update_agenda(server)
+}
+
+fn Group.begin_restart(edit self, server: Size) {
+  @rota.begin_restart(server)
+  @timings[server].purpose = :restart
+  @note_availability()
+  @end_drain_if_empty(server)
+  @update_agenda(server)
+}
+
+fn Group.go_down(edit self, server: Size) {
+  outage = @to_restart.finish(server)
+  @rota.go_down(server)
+  @servers[server].wipe()
+  @timings[server].resumes_at = @now + outage.length
+  @restarts.push(Restart { outage, down_at: @now })
 }
 
 // Returns whether any turn began.
@@ -358,19 +393,21 @@ fn Group.begin_turns(edit self) -> Bool {
       and @phases_left() <= looked.phases_left()
 
     @turns.push(Turn { server, began_at: @now })
-    @timings[server].turn_began_at = @now
-    @count_available()
-    @collect_if_drained(server)
+    @timings[server].purpose = :turn(@now)
+    @note_availability()
+    @end_drain_if_empty(server)
     @update_agenda(server)
   }
 
   not begun.is_empty()
 }
 
-fn Group.count_available(edit self) {
+// This has to follow any change to which servers are available.
+fn Group.note_availability(edit self) {
   claim if (old self).is_only_short_by_force() { @is_only_short_by_force() }
 
   @fewest_available = min(@fewest_available, @rota.available())
+  @next_restart = @to_restart.next(@rota)
 }
 
 fn Group.end_phase(edit self, server: Size) {
@@ -383,7 +420,10 @@ fn Group.end_phase(edit self, server: Size) {
     :draining(_) => @collect_as_planned(server)
     :stalled | :down => @resume(server)
     :collecting | :overrun => {
-      @coordinator.note_turn_ended(@now - @timings[server].turn_began_at)
+      if @timings[server].purpose is :turn(began_at) {
+        @coordinator.note_turn_ended(@now - began_at)
+      }
+
       @resume(server)
     }
   }
@@ -393,17 +433,20 @@ fn Group.resume(edit self, server: Size) {
   claim @phases_left() < (old self).phases_left()
 
   @rota.end_pause(server)
+  @note_availability()
   @coordinator.note_pause_ended(@now, server, @servers[server].heap.used)
   proof fewer_phases_left(old self, self, server)
 }
 
-fn Group.collect_if_drained(edit self, server: Size) {
+fn Group.end_drain_if_empty(edit self, server: Size) {
   claim @moves_no_request(old self)
   claim if (old self).is_only_short_by_force() { @is_only_short_by_force() }
   claim if succeeds { @phases_left() <= (old self).phases_left() }
 
-  if @servers[server].unfinished == 0 and is_draining(@rota.phases[server]) {
-    @collect_as_planned(server)
+  if @servers[server].unfinished > 0 or not is_draining(@rota.phases[server]) { return }
+  match @timings[server].purpose {
+    :turn(_) => @collect_as_planned(server)
+    :restart => @go_down(server)
   }
 }
 
@@ -421,7 +464,7 @@ fn Group.collect_by_force(edit self, server: Size) {
   claim if succeeds { @has_forced_collection() }
 
   if @rota.begin_forced_pause(server) is some(recalled) { @call_off(recalled) }
-  @count_available()
+  @note_availability()
   @collect(server, :forced)
 }
 

@@ -1,5 +1,5 @@
 import random
-import ./cases { random_bad_day, random_case, trace_of }
+import ./cases { crash, random_bad_day, random_case, restart, trace_of }
 import ./model
 import ./units { max_bytes }
 
@@ -161,10 +161,6 @@ test "requests that no drain could wait for aren't made to wait more by early tu
   expect end_times(together).sum() <= end_times(run_alone(trace, steady_group)).sum()
 }
 
-fn crash(at: Int, server: Size, length: Span) -> Outage {
-  Outage { at, server, length, kind: :crash }
-}
-
 test "a crash loses running and queued requests, and arrivals are refused until it's over" {
   trace = trace_of([(0, 10, 0), (1, 30, 0), (2, 5, 0), (10, 5, 0), (29, 5, 0), (30, 5, 0)])
   replay = run(trace, Setup { ..one_server, workers: 1 }, each(Policy.all), [crash(10, 0, 20)])
@@ -199,6 +195,86 @@ test "an outage that's over before the first request doesn't change the turns" {
   setup = Setup { ..steady_group, heap: 4000 }
   expect run(trace, setup, :coordinated, [crash(5, 0, 5), crash(5, 1, 5)])
     == Replay { ..run(trace, setup, :coordinated), fewest_available: 2 }
+}
+
+const two_servers = Setup { ..one_server, servers: 2 }
+
+fn down_times(replay: Replay) -> List<Int> { replay.restarts.map(done => done.down_at) }
+
+test "a restart waits for its requests however long they take, and the next waits for it" {
+  trace = trace_of([(0, 900, 0), (2000, 1, 0)])
+  replay = run(trace, two_servers, each(Policy.all), [restart(1, 1, 7), restart(1, 0, 30)])
+  expect down_times(replay) == [900, 930] and end_times(replay) == [900, 2001]
+  expect replay.collections.is_empty() and replay.fewest_available == 1
+}
+
+test "a restart that the group can never spare changes nothing" {
+  setup = Setup { ..steady_group, required: 4 }
+  expect run(steady_trace(), setup, :coordinated, [restart(7, 0, 30)])
+    == Replay { ..run_alone(steady_trace(), setup), restarts_left: 1 }
+}
+
+test "a restart whose drain is cut short waits again, and isn't a turn that's called off" {
+  // Server 0 fills at 120, and is paused until 430.
+  trace = trace_of([(0, 40, 200), (0, 1, 0), (100, 40, 400), (2000, 1, 0)])
+  filled = run(trace, two_servers, :uncoordinated, [restart(105, 0, 9)])
+  expect down_times(filled) == [450] and filled.collections.size == 1
+
+  crashed = run(trace, two_servers, :uncoordinated, [restart(5, 0, 9), crash(10, 0, 50)])
+  recalled = run(trace, two_servers, :uncoordinated, [restart(5, 0, 9), crash(10, 1, 50)])
+  expect down_times(crashed) == [60] and down_times(recalled) == [60]
+  expect [filled, crashed, recalled].all(replay => replay.called_off == 0)
+}
+
+test "a restart goes before a turn that's due in the same microsecond" {
+  first = run(steady_trace(), steady_group, :coordinated).turns[0]
+  other = (first.server + 1) % 4
+  replay = run(steady_trace(), steady_group, :coordinated, [restart(first.began_at, other, 30)])
+  expect replay.turns[0].began_at >= replay.restarts[0].down_at + 30
+}
+
+test "the last request's end can finish a restart, but nothing comes after it" {
+  outages = [restart(5, 0, 9), restart(40, 1, 9), crash(40, 2, 9)]
+  replay = run(trace_of([(0, 40, 0)]), Setup { ..one_server, servers: 3 }, :coordinated, outages)
+  expect down_times(replay) == [40] and replay.restarts_left == 1 and replay.fewest_available == 2
+}
+
+// This reads only the outages and what the replay reports, and knows nothing of the model.
+test "no request is served across an outage, and only a crash loses one" (
+  seed: u64,
+  policy: Policy,
+) {
+  (trace, setup, outages) = random_bad_day(seed)
+  replay = run(trace, setup, policy, outages)
+  crashes = outages.filter(each => each.kind is :crash)
+  down = crashes + replay.restarts.map(done => Outage { ..done.outage, at: done.down_at })
+  for index, Outcome { ending, server, ended_at } in replay.outcomes {
+    arrival = trace.requests[index].arrival
+    expect (server is none) == (ending is :refused)
+    expect ending is not :lost or crashes.any(each => each.server == server and each.at == ended_at)
+    expect down.all(each => {
+      each.server != server or ended_at <= each.at or arrival >= each.at + each.length
+    })
+  }
+
+  if crashes.is_empty() and replay.collections.all(each => each.cause is :planned) {
+    expect replay.fewest_available >= setup.required
+  }
+}
+
+test "the random bad days lose and refuse requests, and do, delay and leave restarts" {
+  var lost = 0, refused = 0, prompt = 0, delayed = 0, left = 0
+  for seed in 0..1000 {
+    (trace, setup, outages) = random_bad_day(u64(seed))
+    replay = run(trace, setup, :coordinated, outages)
+    lost += replay.outcomes.count(each => each.ending is :lost)
+    refused += replay.outcomes.count(each => each.ending is :refused)
+    prompt += replay.restarts.count(done => done.down_at == done.outage.at)
+    delayed += replay.restarts.count(done => done.down_at > done.outage.at + setup.drain_limit)
+    left += replay.restarts_left
+  }
+
+  expect [lost, refused, prompt, delayed, left].all(count => count >= 100)
 }
 
 fn expect_agreement_on_a_bad_day(seed: u64) {

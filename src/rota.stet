@@ -3,7 +3,7 @@
 
 pub type Phase =
   | serving
-  | draining(turn: Int)  // Its turn has begun. Turns are numbered in the order that they begin.
+  | draining(turn: Int)  // For a turn or a restart. Drains are numbered in the order they begin.
   | collecting           // It's in a planned pause.
   | overrun              // It filled up as it drained, and is in a forced pause.
   | stalled              // It filled up as it served, and is in a forced pause.
@@ -66,6 +66,26 @@ pub fn Rota.begin_turn(edit self, waiting: [Waiting]) -> Size? {
   @phases[server] = :draining(@turns)
   @turns += 1
   server
+}
+
+// From here until the server goes down, the rota treats a restart as a turn.
+pub fn Rota.begin_restart(edit self, server: Size) {
+  require 0 <= server < @phases.size and @phases[server] is :serving and @available() > @required
+  claim @phases == (old @phases).with_item_at(server, :draining(old @turns))
+  claim @phases.count(phase => phase is :serving) >= @required
+  claim @required == old @required
+
+  @phases[server] = :draining(@turns)
+  @turns += 1
+}
+
+pub fn Rota.go_down(edit self, server: Size) {
+  require 0 <= server < @phases.size and @phases[server] is :draining(_)
+  claim @phases == (old @phases).with_item_at(server, :down)
+  claim @phases.count(phase => phase is :serving) >= @required
+  claim @required == old @required
+
+  @phases[server] = :down
 }
 
 pub fn Rota.begin_planned_pause(edit self, server: Size) {

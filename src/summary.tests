@@ -38,6 +38,8 @@ test "a summary keeps failed requests out of its times, and each cause in its ow
     turns: [],
     called_off: 6,
     fewest_available: 7,
+    restarts: [],
+    restarts_left: 0,
   }
 
   expect summarize(trace, replay) == Summary {

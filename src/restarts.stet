@@ -1,0 +1,36 @@
+// The restarts that aren't done yet, and which of them goes next. One stays here until its server
+// goes down, so if its drain is cut short, it's waiting again in its old place.
+import ./outage { Outage }
+import ./rota { Rota, is_available }
+
+// Each server's are in order of time, and then of the file.
+pub type Restarts { queues: List<Deque<Outage>>, pub readonly left: Size }
+
+pub fn Restarts.new(outages: [Outage], servers: Size) -> Restarts {
+  restarts = outages.filter(each => each.kind is :restart).sorted_by(each => each.at)
+  var queues = List.filled(servers, Deque<Outage>())
+  for restart in restarts { queues[restart.server].push_back(restart) }
+  Restarts { queues, left: restarts.size }
+}
+
+// The one that will begin first if the rota stays as it is. Its time may be yet to come.
+pub fn Restarts.next(self, rota: Rota) -> Outage? {
+  if @left == 0 or rota.available() <= rota.required { return none }
+
+  var next: Outage? = none
+  for server, queue in @queues {
+    restart = queue.first() else continue
+    is_earliest = next is not some(other) or restart.at < other.at
+    if is_earliest and is_available(rota.phases[server]) { next = restart }
+  }
+
+  next
+}
+
+// Removes the server's first restart, and returns it.
+pub fn Restarts.finish(edit self, server: Size) -> Outage {
+  claim @left == old @left - 1
+
+  @left -= 1
+  @queues[server].pop_front() else panic("a server only drains for a restart that it has")
+}
