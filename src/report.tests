@@ -5,6 +5,8 @@ fn summary_of(scale: Int) -> Summary {
   Summary {
     finished: 2000 * scale,
     failed: 11 * scale,
+    lost: 5 * scale,
+    refused: 6 * scale,
     waited: 13 * scale,
     responses: Times.new(List.filled_by(2000, index => (index + 1) * 100 * scale)),
     waits: Times.new(List.filled_by(2000, index => (index + 1) * 2 * scale)),
@@ -15,6 +17,8 @@ fn summary_of(scale: Int) -> Summary {
     fewest_available: 19 * scale,
     pauses: Times.new([1000 * scale, 2000 * scale, 18_000 * scale]),
     copied: i128(23 * scale),
+    restart_delays: Times.new(List.filled_by(100 * scale, index => index * 29)),
+    restarts_left: 31 * scale,
   }
 }
 

@@ -1,30 +1,34 @@
 // Finds how much spare heap keeps the slowest responses quick, by replaying at many sizes. Spare
 // heap is what a server has beyond its resident data.
 import ./ledger { Outcome }
+import ./outage { Outage }
 import ./replay { Policy }
 import ./setup { Setup }
 import ./summary { Share, Summary, covers, finished_within, summarize }
 import ./trace { Request, Trace }
 import ./units { Bytes, max_bytes }
 
-// This share of the responses have to take no longer than the target.
+// This share of the requests have to finish within the target.
 pub data Goal { share: Share, target: Int }
 
 pub data Fit { spare: Bytes, heap: Bytes, summary: Summary }
 
-// No request failed, and enough of them were quick. This is the goal as a shopper sees it, without
-// the summary or its percentiles.
+// No request ran out of memory, and enough of them were quick. This is the goal as a shopper sees
+// it, without the summary or its percentiles.
 spec fn is_good_enough(requests: [Request], outcomes: [Outcome], goal: Goal) -> Bool {
-  outcomes.all(outcome => outcome.ending is :finished)
+  outcomes.all(outcome => outcome.ending is not :out_of_memory)
     and covers(finished_within(requests, outcomes, goal.target), outcomes.size, goal.share)
 }
 
-// Failing a request is never a way to make the rest look quick.
+// Failing a request is never a way to make the rest look quick. No heap could save one that's lost
+// or refused, so it only counts as a slow response.
 fn Goal.is_met_by(self, summary: Summary) -> Bool {
-  summary.failed == 0 and summary.responses.percentile(@share) is some(time) and time <= @target
+  quick = summary.responses.sorted.count(time => time <= @target)
+  summary.failed == summary.lost + summary.refused
+    and quick * 1_000_000 >= (summary.finished + summary.failed) * @share
 }
 
-// The response time that this share would be within if no server ever collected.
+// The response time that this share would be within if no server ever collected or went down.
 pub fn time_without_collections(trace: Trace, setup: Setup, share: Share) -> Int {
   require trace.requests.size > 0
 
@@ -38,10 +42,11 @@ pub fn default_target(without_collections: Int) -> Int {
 }
 
 // Returns none if even the largest heap misses the goal. The setup's own heap size isn't used.
-pub fn fit(trace: Trace, setup: Setup, policy: Policy, goal: Goal) -> Fit? {
+pub fn fit(trace: Trace, setup: Setup, policy: Policy, goal: Goal, outages: [Outage] = []) -> Fit? {
   // A replay at the size that's recommended meets the goal, and the figures are that replay's.
   claim if succeeds and result is some(found) {
-    spec replayed = replay.run(trace, Setup { ..setup, heap: setup.resident + found.spare }, policy)
+    spec replayed =
+      replay.run(trace, Setup { ..setup, heap: setup.resident + found.spare }, policy, outages)
     found.heap == setup.resident + found.spare
       and is_good_enough(trace.requests, replayed.outcomes, goal)
       and found.summary == summarize(trace, replayed)
@@ -49,14 +54,14 @@ pub fn fit(trace: Trace, setup: Setup, policy: Policy, goal: Goal) -> Fit? {
 
   // It only gives up if the largest heap misses the goal.
   claim if succeeds and result is none and trace.requests.size > 0 {
-    spec replayed = replay.run(trace, Setup { ..setup, heap: max_bytes }, policy)
+    spec replayed = replay.run(trace, Setup { ..setup, heap: max_bytes }, policy, outages)
     not is_good_enough(trace.requests, replayed.outcomes, goal)
   }
 
   var best: Fit? = none
   descend(max_bytes - setup.resident, spare => {
     heap = setup.resident + spare
-    replayed = replay.run(trace, Setup { ..setup, heap }, policy)
+    replayed = replay.run(trace, Setup { ..setup, heap }, policy, outages)
     summary = summarize(trace, replayed)
     if not goal.is_met_by(summary) { return false }
 

@@ -1,4 +1,4 @@
-import ./cases { random_case }
+import ./cases { crash, random_bad_day, random_case }
 import ./model
 
 // The last size that the search found to be enough.
@@ -75,12 +75,29 @@ test "no heap makes a response quicker than its own work and its time in a queue
   expect fit(steady_trace(9), group, each(Policy.all), Goal { share: 999_000, target: 149 }) is none
 }
 
+// The crash loses the first request, and the second is refused.
+test "a lost or refused request is one slow response, and doesn't rule a size out" {
+  alone = Setup { ..group, servers: 1, required: 1, workers: 8 }
+  (policy, outages) = (each(Policy.all), [crash(1, 0, 30)])
+  goal = Goal { share: 800_000, target: 150 }
+  expect fit(steady_trace(10), alone, policy, goal, outages)?.summary.failed == 2
+  expect fit(steady_trace(10), alone, policy, Goal { ..goal, share: 800_001 }, outages) is none
+  expect fit(steady_trace(2), alone, policy, Goal { ..goal, share: 1 }, outages) is none
+}
+
 // Whether the plain model meets the goal with this heap.
-fn model_meets(goal: Goal, trace: Trace, setup: Setup, policy: Policy) -> Bool {
-  outcomes = model.run(trace.requests, setup, policy).outcomes
+fn model_meets(
+  goal: Goal,
+  trace: Trace,
+  setup: Setup,
+  policy: Policy,
+  outages: [Outage] = [],
+) -> Bool {
+  outcomes = model.run(trace.requests, setup, policy, outages).outcomes
   var quick = 0
   for index, outcome in outcomes {
-    if outcome.ending is not :finished { return false }
+    if outcome.ending is :out_of_memory { return false }
+    if outcome.ending is not :finished { continue }
     if outcome.ended_at - trace.requests[index].arrival <= goal.target { quick += 1 }
   }
 
@@ -103,4 +120,17 @@ test "on any trace, the plain model meets the goal at the size that's found, and
   expect found.spare == 0 or any spare in least..found.spare {
     not model_meets(goal, trace, Setup { ..setup, heap: setup.resident + spare }, policy)
   }
+}
+
+test "with outages, the plain model meets the goal at the size that's found, or misses at the largest" (
+  seed: u64,
+  share: Share,
+  policy: Policy,
+) {
+  (trace, setup, outages) = random_bad_day(seed)
+  if trace.requests.is_empty() { return }
+  goal = Goal { share, target: default_target(time_without_collections(trace, setup, share)) }
+  heap = fit(trace, setup, policy, goal, outages)?.heap
+  expect model_meets(goal, trace, Setup { ..setup, heap: heap else max_bytes }, policy, outages)
+    == (heap is not none)
 }

@@ -43,6 +43,8 @@ pub fn Times.mean(self) -> Int? {
 pub data Summary {
   finished: Int,
   failed: Int,
+  lost: Int,  // This and `refused` are among the failed. The rest ran out of memory.
+  refused: Int,
   waited: Int,       // How many of the finished requests waited at all.
   responses: Times,  // From arrival to finish. Failed requests are in neither this nor `waits`.
   waits: Times,      // The part of each response that was spent behind a pause or in a queue.
@@ -53,6 +55,8 @@ pub data Summary {
   fewest_available: Int,
   pauses: Times,
   copied: i128,
+  restart_delays: Times,  // For each restart that was done, from its time to going down.
+  restarts_left: Int,
 }
 
 // How many requests finished within this time of their arrival.
@@ -67,6 +71,8 @@ pub fn summarize(trace: Trace, replay: Replay) -> Summary {
   // Each request is counted once, and so is each collection.
   claim result.finished + result.failed == replay.outcomes.size
   claim result.failed == replay.outcomes.count(outcome => outcome.ending is not :finished)
+  claim result.lost == replay.outcomes.count(outcome => outcome.ending is :lost)
+  claim result.refused == replay.outcomes.count(outcome => outcome.ending is :refused)
   claim result.planned + result.forced == replay.collections.size
   claim result.forced == replay.collections.count(collection => collection.cause is :forced)
 
@@ -89,6 +95,8 @@ pub fn summarize(trace: Trace, replay: Replay) -> Summary {
   Summary {
     finished: replay.outcomes.count(outcome => outcome.ending is :finished),
     failed: replay.outcomes.count(outcome => outcome.ending is not :finished),
+    lost: replay.outcomes.count(outcome => outcome.ending is :lost),
+    refused: replay.outcomes.count(outcome => outcome.ending is :refused),
     waited: waits.count(wait => wait > 0),
     responses: Times.new(responses),
     waits: Times.new(waits),
@@ -99,5 +107,7 @@ pub fn summarize(trace: Trace, replay: Replay) -> Summary {
     fewest_available: replay.fewest_available,
     pauses: Times.new(replay.collections.map(collection => collection.pause)),
     copied: replay.collections.sum(collection => i128(collection.copied)),
+    restart_delays: Times.new(replay.restarts.map(done => done.down_at - done.outage.at)),
+    restarts_left: replay.restarts_left,
   }
 }

@@ -1,5 +1,6 @@
+import ./cases { restart, trace_of }
 import ./ledger { Ending }
-import ./replay { Cause, Collection }
+import ./replay { Cause, Collection, Restart }
 
 test "a percentile is the least time that covers its share" (times: List<u16>, share: Share) {
   found = Times.new(times.map(time => Int(time))).percentile(share)
@@ -45,6 +46,8 @@ test "a summary keeps failed requests out of its times, and each cause in its ow
   expect summarize(trace, replay) == Summary {
     finished: 3,
     failed: 1,
+    lost: 0,
+    refused: 0,
     waited: 2,
     responses: Times.new([10, 11, 17]),
     waits: Times.new([0, 1, 7]),
@@ -55,5 +58,25 @@ test "a summary keeps failed requests out of its times, and each cause in its ow
     fewest_available: 7,
     pauses: Times.new([5, 20, 30]),
     copied: 5500,
+    restart_delays: Times.new([]),
+    restarts_left: 0,
   }
+}
+
+test "a summary counts lost and refused requests as failed, and times a restart from when it's due" {
+  endings: List<Ending> = [:lost, :refused, :finished, :out_of_memory, :refused]
+  replay = Replay {
+    outcomes: endings.map(ending => Outcome { ending, server: 0, ended_at: 10 }),
+    collections: [],
+    turns: [],
+    called_off: 0,
+    fewest_available: 0,
+    restarts: [Restart { outage: restart(5, 0, 100), down_at: 12 }],
+    restarts_left: 3,
+  }
+
+  summary = summarize(trace_of(List.filled(5, (0, 10, 0))), replay)
+  expect (summary.finished, summary.failed, summary.lost, summary.refused) == (1, 4, 1, 2)
+  expect summary.responses.sorted == [10]
+  expect summary.restart_delays.sorted == [7] and summary.restarts_left == 3
 }
