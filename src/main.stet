@@ -3,7 +3,8 @@ import cli
 import io
 import parallel
 import system
-import ./options { Command, GoalOptions, HeapTooSmall, TrafficOptions }
+import ./options { Command, GoalOptions, GroupOptions, HeapTooSmall, TrafficOptions }
+import ./outage { Outage }
 import ./replay { ClockOverflow, Policy }
 import ./report
 import ./setup { Setup }
@@ -12,7 +13,7 @@ import ./summary { summarize }
 import ./trace { BadLine, Request, Trace }
 import ./traffic { Traffic }
 
-type Failure = bad_trace(Text) | read_failed(Text) | write_failed(Text)
+type Failure = bad_input(Text) | read_failed(Text) | write_failed(Text)
 
 fn read_trace(file: cli.FileOrDash?) -> Trace {
   var requests = List<Request>(), line = 0
@@ -21,13 +22,30 @@ fn read_trace(file: cli.FileOrDash?) -> Trace {
     if trace.parse_line(text, line) is some(request) { requests.push(request) }
   }) catch e {
     match e {
-      BadLine(bad) => fail Failure.bad_trace("line {bad.line}: {bad.problem.message}")
+      BadLine(bad) => fail Failure.bad_input("line {bad.line}: {bad.problem.message}")
       io.Error(reason) => fail Failure.read_failed("{reason}")
     }
   }
 
-  if requests.is_empty() { fail Failure.bad_trace("the trace has no requests") }
+  if requests.is_empty() { fail Failure.bad_input("the trace has no requests") }
   Trace.new(requests)
+}
+
+// Returns none if the user named no file, which isn't reported in the same way as an empty one.
+fn read_outages(group: GroupOptions) -> List<Outage>? {
+  file = try group.outages
+  var outages = List<Outage>(), line = 0
+  io.reader(file.path()).each_line(text => {
+    line += 1
+    if outage.parse_line(text, group.servers) is some(parsed) { outages.push(parsed) }
+  }) catch e {
+    match e {
+      outage.Problem(problem) => fail Failure.bad_input("outages, line {line}: {problem.message}")
+      io.Error(reason) => fail Failure.read_failed("{reason}")
+    }
+  }
+
+  outages
 }
 
 fn print_with(write: fn(fn([u8]) fails io.Error) fails io.Error) {
@@ -44,13 +62,13 @@ fn for_both_policies<T, E>(work: pure fn(Policy) -> T fails E) -> (T, T) {
   (results.remove(0), results.remove(0))
 }
 
-fn compare(setup: Setup, input: Trace) {
+fn compare(setup: Setup, outages: List<Outage>?, input: Trace) {
   (uncoordinated, coordinated) =
-    for_both_policies(policy => summarize(input, replay.run(input, setup, policy)))
-  print(report.comparison(uncoordinated, coordinated))
+    for_both_policies(policy => summarize(input, replay.run(input, setup, policy, outages else [])))
+  print(report.comparison(uncoordinated, coordinated, outages is not none))
 }
 
-fn find_sizes(setup: Setup, options: GoalOptions, input: Trace) {
+fn find_sizes(setup: Setup, options: GoalOptions, outages: List<Outage>?, input: Trace) {
   share = options.share()
   without_collections = sizing.time_without_collections(input, setup, share)
   goal = Goal {
@@ -58,20 +76,30 @@ fn find_sizes(setup: Setup, options: GoalOptions, input: Trace) {
     target: options.target?.micros() else sizing.default_target(without_collections),
   }
 
-  (uncoordinated, coordinated) = for_both_policies(policy => sizing.fit(input, setup, policy, goal))
-  print(report.sizes(goal, without_collections, setup.servers, uncoordinated, coordinated))
+  (uncoordinated, coordinated) =
+    for_both_policies(policy => sizing.fit(input, setup, policy, goal, outages else []))
+  print(
+    report.sizes(
+      goal,
+      without_collections,
+      setup.servers,
+      uncoordinated,
+      coordinated,
+      outages is not none,
+    )
+  )
 }
 
-fn list_requests(setup: Setup, policy: Policy, input: Trace) {
-  outcomes = replay.run(input, setup, policy).outcomes
+fn list_requests(setup: Setup, policy: Policy, outages: List<Outage>?, input: Trace) {
+  outcomes = replay.run(input, setup, policy, outages else []).outcomes
   print_with(add => {
     add(report.request_columns)
     for index, request in input.requests { add(report.request_row(request, outcomes[index])) }
   })
 }
 
-fn list_collections(setup: Setup, policy: Policy, input: Trace) {
-  collections = replay.run(input, setup, policy).collections
+fn list_collections(setup: Setup, policy: Policy, outages: List<Outage>?, input: Trace) {
+  collections = replay.run(input, setup, policy, outages else []).collections
   print_with(add => {
     add(report.collection_columns)
     for collection in collections { add(report.collection_row(collection)) }
@@ -87,12 +115,14 @@ fn generate(options: TrafficOptions) {
 
 fn run(command: Command) {
   match command {
-    :compare(file, size, group) => compare(group.setup(size.heap), read_trace(file))
-    :size(file, goal, group) => find_sizes(group.setup(group.resident), goal, read_trace(file))
+    :compare(file, size, group) =>
+      compare(group.setup(size.heap), read_outages(group), read_trace(file))
+    :size(file, goal, group) =>
+      find_sizes(group.setup(group.resident), goal, read_outages(group), read_trace(file))
     :requests(file, size, group, list) =>
-      list_requests(group.setup(size.heap), list.policy, read_trace(file))
+      list_requests(group.setup(size.heap), list.policy, read_outages(group), read_trace(file))
     :collections(file, size, group, list) =>
-      list_collections(group.setup(size.heap), list.policy, read_trace(file))
+      list_collections(group.setup(size.heap), list.policy, read_outages(group), read_trace(file))
     :generate(options) => generate(options)
   }
 }
@@ -105,7 +135,7 @@ fn main() -> u8 {
   command = cli.read<Command>("turns") catch e { return cli.report(e) }
   run(command) catch e {
     return match e {
-      Failure(:bad_trace(message)) => report_error(1, message)
+      Failure(:bad_input(message)) => report_error(1, message)
       Failure(:read_failed(message)) => report_error(2, message)
       Failure(:write_failed(message)) => report_error(3, message)
       HeapTooSmall(_) => cli.report(cli.invalid("turns", "--resident is larger than --heap"))

@@ -1,6 +1,6 @@
 // These tests run the real main on a simulated machine.
-import server/scenarios { CommandResult, run_command, start_command }
-import ./cases { random_case }
+import server/scenarios { CommandResult, run_command, start_command, write_file }
+import ./cases { random_bad_day, random_case }
 import ./model
 
 const two_requests = "# arrival work bytes\n0 4000 400\n1000 4000 400\n"
@@ -205,12 +205,10 @@ fn options_for(setup: Setup) -> Text {
 
 fn text_of(input: Trace) -> Text { input.requests.map(request => request.to_line()).join("") }
 
-test "with any options, what's listed is what the plain model does" with scenarios {
-  (input, setup) = random_case(u64(each(0..20)))
-  policy = each(Policy.all)
+fn expect_lists_of_the_model(input: Trace, setup: Setup, policy: Policy, outages: List<Outage>?) {
   if input.requests.is_empty() { return }
 
-  expected = model.run(input.requests, setup, policy)
+  expected = model.run(input.requests, setup, policy, outages else [])
   var requests = "line,server,arrived_us,ended_us,outcome\n"
   for index, outcome in expected.outcomes {
     server = outcome.server.map(number => "{number}") else ""
@@ -223,13 +221,29 @@ test "with any options, what's listed is what the plain model does" with scenari
     collections.add("{row.server},{row.paused_at},{row.pause},{row.copied},{row.cause.name}\n")
   }
 
-  options = "{options_for(setup)} --heap {setup.heap} --policy {policy.name}"
+  var options = "{options_for(setup)} --heap {setup.heap} --policy {policy.name}"
   with_tool(() => {
+    if outages is some(listed) {
+      lines = listed.map(each => "{each.at} {each.server} {each.length} {each.kind.name}\n")
+      write_file("night", lines.join(""))
+      options.add(" --outages night")
+    }
+
     expect run_command("requests {options}", input: text_of(input))
       == CommandResult { stdout: requests }
     expect run_command("collections {options}", input: text_of(input))
       == CommandResult { stdout: collections }
   })
+}
+
+test "with any options, what's listed is what the plain model does" with scenarios {
+  (input, setup) = random_case(u64(each(0..20)))
+  expect_lists_of_the_model(input, setup, each(Policy.all), none)
+}
+
+test "with any outages, what's listed is what the plain model does" with scenarios {
+  (input, setup, outages) = random_bad_day(u64(each(0..20)))
+  expect_lists_of_the_model(input, setup, each(Policy.all), outages)
 }
 
 // The two figures in a row, as they're printed.
@@ -284,5 +298,244 @@ test "size warns just when some server never collects at the size that it prints
       expect report.contains("At the {policy.name} size, not every server collects.")
         == any server in 0..setup.servers { listed.all(row => row.server != server) }
     }
+  })
+}
+
+fn run_with_outages(command: Str, outages: Str, input: Str) -> CommandResult {
+  write_file("night", outages)
+  run_command("{command} --outages night", input: input)
+}
+
+fn expect_with_outages(command: Str, outages: Str, input: Str, expected: Str) {
+  with_tool(() => {
+    expect run_with_outages(command, outages, input) == CommandResult { stdout: expected }
+  })
+}
+
+test "a crash comes after steps and before arrivals, and its server returns before both"
+    with scenarios {
+  outages = "1000 0 2000 crash\n"
+  input = """
+    0 1000 0
+    0 5000 0
+    100 500 0
+    200 500 0
+    300 500 0
+    1000 100 0
+    2999 100 0
+    3000 100 0
+
+    """
+  expected = """
+    line,server,arrived_us,ended_us,outcome
+    1,0,0,1000,finished
+    2,1,0,5000,finished
+    3,0,100,1000,lost
+    4,1,200,5500,finished
+    5,0,300,1000,lost
+    6,1,1000,5600,finished
+    7,1,2999,5700,finished
+    8,0,3000,3100,finished
+
+    """
+  expect_with_outages("requests --servers 2 --workers 1", outages, input, expected)
+}
+
+test "crashes may overlap, come in any order, and come before the first request" with scenarios {
+  outages = """
+    # a bad night
+    900 0 600 crash
+
+    500 0 200 crash  # already down
+    100 0 900 crash
+    0 0 20 crash
+
+    """
+  input = "10 5 0\n20 30 0\n60 100 0\n800 10 0\n1200 10 0\n1500 10 0\n"
+  expected = """
+    line,server,arrived_us,ended_us,outcome
+    1,,10,10,refused
+    2,0,20,50,finished
+    3,0,60,100,lost
+    4,,800,800,refused
+    5,,1200,1200,refused
+    6,0,1500,1510,finished
+
+    """
+  expect_with_outages("requests --servers 1", outages, input, expected)
+}
+
+test "a rolling restart takes one server at a time, and ignores --drain" with scenarios {
+  outages = "100 2 2000 restart\n100 0 2000 restart\n100 1 2000 restart\n"
+  input = """
+    0 5000 0
+    0 400 0
+    0 400 0
+    200 100 0
+    6000 100 0
+    7000 500 0
+    7000 500 0
+    7000 500 0
+    8000 100 0
+    10000 100 0
+    10000 100 0
+    12000 100 0
+
+    """
+  expected = """
+    line,server,arrived_us,ended_us,outcome
+    1,0,0,5000,finished
+    2,1,0,400,finished
+    3,2,0,400,finished
+    4,1,200,300,finished
+    5,2,6000,6100,finished
+    6,0,7000,7500,finished
+    7,1,7000,7500,finished
+    8,2,7000,7500,finished
+    9,0,8000,8100,finished
+    10,1,10000,10100,finished
+    11,0,10000,10100,finished
+    12,1,12000,12100,finished
+
+    """
+  expect_with_outages("requests --servers 3 --drain 1ms", outages, input, expected)
+}
+
+test "a crash calls off a restart, which waits again" with scenarios {
+  outages = "100 0 2000 restart\n1000 1 3000 crash\n20000 2 2000 restart\n"
+  input = "0 6000 0\n0 2000 0\n0 2000 0\n1500 100 0\n4500 100 0\n6500 100 0\n9000 100 0\n"
+  expected = """
+    line,server,arrived_us,ended_us,outcome
+    1,0,0,6000,finished
+    2,1,0,1000,lost
+    3,2,0,2000,finished
+    4,0,1500,1600,finished
+    5,1,4500,4600,finished
+    6,2,6500,6600,finished
+    7,0,9000,9100,finished
+
+    """
+  expect_with_outages("requests --servers 3", outages, input, expected)
+}
+
+test "compare says what was lost, and which restarts were done" with scenarios {
+  outages = "100 0 2000 restart\n1000 1 3000 crash\n20000 2 2000 restart\n"
+  input = "0 6000 0\n0 2000 0\n0 2000 0\n1500 100 0\n4500 100 0\n6500 100 0\n9000 100 0\n"
+  expected = """
+                              uncoordinated  coordinated
+    requests finished                     6            6
+      of which waited                     0            0
+    requests failed                       1            1
+      of which lost                       1            1
+      of which refused                    0            0
+    wait, mean                     0.000 ms     0.000 ms
+    wait, 99%                      0.000 ms     0.000 ms
+    wait, 99.9%                    0.000 ms     0.000 ms
+    wait, longest                  0.000 ms     0.000 ms
+    response, median               0.100 ms     0.100 ms
+    response, 99%                  6.000 ms     6.000 ms
+    response, 99.9%                6.000 ms     6.000 ms
+    planned collections                   0            0
+    forced collections                    0            0
+    turns called off                      0            0
+    fewest servers available              2            2
+    pause, mean                           -            -
+    pause, longest                        -            -
+    bytes copied                        0 B          0 B
+    restarts done                    1 of 2       1 of 2
+    restart delay, longest         5.900 ms     5.900 ms
+
+    """
+  expect_with_outages("compare --servers 3", outages, input, expected)
+}
+
+test "a server that crashes in a pause returns with only its resident data" with scenarios {
+  outages = "0 1 1000000 crash\n20500 0 100 crash\n"
+  input = """
+    0 400 400
+    10000 400 400
+    20000 400 400
+    30000 400 400
+    40000 400 400
+    50000 400 400
+
+    """
+  expected = """
+    server,paused_at_us,pause_us,copied_bytes,cause
+    0,20200,1300,300,forced
+    0,50200,1300,300,forced
+
+    """
+  command = "collections --policy coordinated --servers 2 --heap 1100 --resident 100 --pause 1ms --copy-rate 1000000"
+  expect_with_outages(command, outages, input, expected)
+}
+
+test "size counts a lost request as a slow response" with scenarios {
+  outages = "500 0 100 crash\n"
+  input = "0 1000 0\n2000 1000 256\n4000 1000 256\n6000 1000 256\n8000 1000 256\n"
+  expected = """
+    The goal is 70% of responses within 1.100 ms, and no request out of memory.
+    With no collections, 70% would be within 1.000 ms.
+
+                                uncoordinated  coordinated
+    spare heap for each server        1.0 KiB      1.0 KiB
+    spare heap for the group          1.0 KiB      1.0 KiB
+    --heap to use                          1K           1K
+    response, 70%                    1.000 ms     1.000 ms
+    planned collections                     0            0
+    forced collections                      0            0
+
+    At the uncoordinated size, not every server collects. A longer trace may need more.
+
+    At the coordinated size, not every server collects. A longer trace may need more.
+
+    """
+  expect_with_outages("size --servers 1 --resident 0 --percentile 70", outages, input, expected)
+}
+
+test "outages that are wrong or missing are refused" with scenarios {
+  command = each("compare", "size", "requests", "collections")
+  with_tool(() => {
+    outside = "0 2 100 crash\n50 3 100 restart\n"
+    expect run_with_outages("{command} --servers 3", outside, "0 100 10\n") == CommandResult {
+      exit_code: 1,
+      stderr: "turns: outages, line 2: SERVER must be a whole number, from 0 to one less than --servers\n",
+    }
+
+    expect run_with_outages(command, "# tonight\n\n0 0 1 reboot", two_requests) == CommandResult {
+      exit_code: 1,
+      stderr: "turns: outages, line 3: KIND must be crash or restart\n",
+    }
+
+    expect run_command("{command} trace --outages x")
+      == CommandResult { exit_code: 2, stderr: "turns: \"x\": no such file or folder\n" }
+  })
+}
+
+test "an empty file of outages changes only the reports' wording" with scenarios {
+  with_tool(() => {
+    report = run_with_outages("compare", "", two_requests).stdout
+    expect figures_in(report, "  of which lost") == ["0", "0"]
+    expect figures_in(report, "restarts done") == ["0 of 0", "0 of 0"]
+    expect figures_in(report, "restart delay, longest") == ["-", "-"]
+    expect run_with_outages("size", "", two_requests).stdout
+      == run_command("size trace").stdout.replace("failed request", "request out of memory")
+  })
+}
+
+// With one server down, the second request queues behind the first.
+test "size's default target ignores the outages, but its replays don't" with scenarios {
+  with_tool(() => {
+    report = run_with_outages("size --servers 2 --workers 1", "0 0 9000 crash", two_requests).stdout
+    expect report.contains("within 4.400 ms") and report.contains("would be within 4.000 ms")
+    expect report.contains("none is enough  none is enough")
+  })
+}
+
+test "compare has no times to print if every request is refused" with scenarios {
+  with_tool(() => {
+    report = run_with_outages("compare --servers 1", "0 0 9000 crash", two_requests).stdout
+    expect counts_in(report, "  of which refused") == (2, 2)
+    expect figures_in(report, "response, median") == ["-", "-"]
   })
 }

@@ -31,12 +31,13 @@ pub data GroupOptions {
   pause: PositiveTime = 2ms,             // how long a collection takes, apart from copying
   copy_rate: Quantity = mebibytes(256),  // how much a collection copies in a second
   drain: PositiveTime = 100ms,           // the longest that a turn waits for requests to end
+  outages: cli.File?,                    // a line "AT SERVER LENGTH KIND" for each crash or restart
 }
   where (required else 1) <= servers, "--required is larger than --servers",
     copy_rate.bytes > 0, "--copy-rate can't be 0"
 
 GroupOptions is cli.Cli {
-  resident as "--resident SIZE", copy_rate as "--copy-rate SIZE"
+  resident as "--resident SIZE", copy_rate as "--copy-rate SIZE", outages as "--outages FILE"
 }
 
 type Positive = Int where it >= 1, "must be at least 1"

@@ -9,12 +9,20 @@ import ./units { bytes_text, exact_bytes_text, time_text }
 
 fn optional_time(time: Int?) -> Text { time_text(time else return "-") }
 
-fn figures(summary: Summary) -> List<(Text, Text)> {
-  Summary { waits, responses, pauses, .. } = summary
-  [
+fn figures(summary: Summary, has_outages: Bool) -> List<(Text, Text)> {
+  Summary { waits, responses, pauses, restart_delays, .. } = summary
+  var rows: List<(Text, Text)> = [
     ("requests finished", summary.finished.with_commas()),
     ("  of which waited", summary.waited.with_commas()),
     ("requests failed", summary.failed.with_commas()),
+  ]
+
+  if has_outages {
+    rows.push(("  of which lost", summary.lost.with_commas()))
+    rows.push(("  of which refused", summary.refused.with_commas()))
+  }
+
+  rows += [
     ("wait, mean", optional_time(waits.mean())),
     ("wait, 99%", optional_time(waits.percentile(990_000))),
     ("wait, 99.9%", optional_time(waits.percentile(999_000))),
@@ -30,6 +38,15 @@ fn figures(summary: Summary) -> List<(Text, Text)> {
     ("pause, longest", optional_time(pauses.percentile(1_000_000))),
     ("bytes copied", bytes_text(summary.copied)),
   ]
+
+  if has_outages {
+    done = restart_delays.sorted.size
+    total = done + summary.restarts_left
+    rows.push(("restarts done", "{done.with_commas()} of {total.with_commas()}"))
+    rows.push(("restart delay, longest", optional_time(restart_delays.percentile(1_000_000))))
+  }
+
+  rows
 }
 
 // Each row is a label and its figure under one policy.
@@ -39,8 +56,8 @@ fn side_by_side(uncoordinated: [(Text, Text)], coordinated: [(Text, Text)]) -> T
   unicode.format_table(rows, [:left, :right, :right])
 }
 
-pub fn comparison(uncoordinated: Summary, coordinated: Summary) -> Text {
-  side_by_side(figures(uncoordinated), figures(coordinated))
+pub fn comparison(uncoordinated: Summary, coordinated: Summary, has_outages: Bool = false) -> Text {
+  side_by_side(figures(uncoordinated, has_outages), figures(coordinated, has_outages))
 }
 
 fn percent_text(share: Share) -> Text { "{F64(share) / 10_000.0}%" }
@@ -72,9 +89,11 @@ pub fn sizes(
   servers: Int,
   uncoordinated: Fit?,
   coordinated: Fit?,
+  has_outages: Bool = false,
 ) -> Text {
   percent = percent_text(goal.share)
-  "The goal is {percent} of responses within {time_text(goal.target)}, and no failed request.\n"
+  ruled_out = if has_outages { "request out of memory" } else { "failed request" }
+  "The goal is {percent} of responses within {time_text(goal.target)}, and no {ruled_out}.\n"
     + "With no collections, {percent} would be within {time_text(without_collections)}.\n\n"
     + side_by_side(
       fit_figures(uncoordinated, servers, goal.share),

@@ -46,6 +46,18 @@ test "a comparison has each figure in its own row and column" {
     """
 }
 
+test "with outages, a comparison has four more rows" {
+  rows = comparison(summary_of(1), summary_of(10), has_outages: true)
+    .lines()
+    .map(row => row.words().list().join(" "))
+  expect rows[3..6] == ["requests failed 11 110", "of which lost 5 50", "of which refused 6 60"]
+  expect rows[19..] == [
+    "bytes copied 23 B 230 B",
+    "restarts done 100 of 131 1,000 of 1,310",
+    "restart delay, longest 2.871 ms 28.971 ms",
+  ]
+}
+
 // In the first, one server never collects.
 test "a report of sizes has each figure in its own row and column" {
   goal = Goal { share: 900_000, target: 2_000_000 }
