@@ -19,6 +19,8 @@ part proofs/replay
 // Only pauses can take the clock this far, which is some 73,000 years.
 const max_clock = 1 << 61
 
+const not_due = Int.max_value()
+
 pub data ClockOverflow {}
 
 pub type Policy = uncoordinated | coordinated
@@ -67,7 +69,8 @@ type Group {
   ledger: Ledger,
   crashes: List<Outage>,  // In the order that they happen.
   to_restart: Restarts,
-  next_restart: Outage? = none,  // Kept, since finding it takes a look at every server.
+  // When a server next crashes or begins a restart, as things stand.
+  next_outage_at: Int = not_due,
   now: Int = 0,
   arrived: Size = 0,
   ended: Size = 0,
@@ -163,13 +166,9 @@ fn Group.next_event(self) -> Int? {
   claim if result is some(due) { @arrived < @requests.size or @agenda.first()?.due == due }
 
   if @ended == @requests.size { return none }
-  outage = earlier(@crashes.get(@crashed)?.at, @next_restart.map(restart => max(restart.at, @now)))
-  earlier(earlier(@agenda.first()?.due, @requests.get(@arrived)?.arrival), outage)
-}
-
-fn earlier(a: Int?, b: Int?) -> Int? {
-  first = a else return b
-  min(first, b else first)
+  from_outside = min(@requests.get(@arrived)?.arrival else not_due, @next_outage_at)
+  if @agenda.first() is some(event) { return min(event.due, from_outside) }
+  if from_outside == not_due { none } else { from_outside }
 }
 
 fn Group.handle_event(edit self, due: Int) {
@@ -186,7 +185,7 @@ fn Group.handle_event(edit self, due: Int) {
   } else if @requests.get(@arrived)?.arrival == due {
     @admit_next()
   } else {
-    @begin_restart(@next_restart?.server else panic("something was due"))
+    @begin_restart()
   }
 }
 
@@ -354,7 +353,8 @@ fn Group.call_off(edit self, server: Size) {
   @update_agenda(server)
 }
 
-fn Group.begin_restart(edit self, server: Size) {
+fn Group.begin_restart(edit self) {
+  server = @to_restart.next(@rota)?.server else panic("a restart was due")
   @rota.begin_restart(server)
   @timings[server].purpose = :restart
   @note_availability()
@@ -402,12 +402,13 @@ fn Group.begin_turns(edit self) -> Bool {
   not begun.is_empty()
 }
 
-// This has to follow any change to which servers are available.
+// This has to follow any change to which servers are available, and any crash.
 fn Group.note_availability(edit self) {
   claim if (old self).is_only_short_by_force() { @is_only_short_by_force() }
 
   @fewest_available = min(@fewest_available, @rota.available())
-  @next_restart = @to_restart.next(@rota)
+  restart_at = max(@to_restart.next(@rota)?.at else not_due, @now)
+  @next_outage_at = min(@crashes.get(@crashed)?.at else not_due, restart_at)
 }
 
 fn Group.end_phase(edit self, server: Size) {

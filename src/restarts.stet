@@ -15,6 +15,10 @@ pub fn Restarts.new(outages: [Outage], servers: Size) -> Restarts {
 
 // The one that will begin first if the rota stays as it is. Its time may be yet to come.
 pub fn Restarts.next(self, rota: Rota) -> Outage? {
+  claim if result is some(restart) {
+    rota.phases.get(restart.server) == :serving and rota.phases.count(is_available) > rota.required
+  }
+
   if @left == 0 or rota.available() <= rota.required { return none }
 
   var next: Outage? = none

@@ -70,7 +70,8 @@ pub fn Rota.begin_turn(edit self, waiting: [Waiting]) -> Size? {
 
 // From here until the server goes down, the rota treats a restart as a turn.
 pub fn Rota.begin_restart(edit self, server: Size) {
-  require 0 <= server < @phases.size and @phases[server] is :serving and @available() > @required
+  proved require server < @phases.size and @phases[server] is :serving
+  proved require @phases.count(is_available) > @required
   claim @phases == (old @phases).with_item_at(server, :draining(old @turns))
   claim @phases.count(phase => phase is :serving) >= @required
   claim @required == old @required
