@@ -8,11 +8,11 @@ import ./coordinator { Coordinator }
 import ./ledger { Ending, Ledger, Outcome }
 import ./outage { Outage }
 import ./restarts { Restarts }
-import ./rota { Rota, is_draining, takes_requests }
+import ./rota { Rota, is_available, is_draining, takes_requests }
 import ./server { Server, an_idle_server_holds_nothing }
 import ./setup { Setup }
 import ./trace { Request, Trace }
-import ./units { Bytes, Span }
+import ./units { Bytes }
 
 part proofs/replay
 
@@ -89,6 +89,18 @@ type Group {
   claim every server in @servers {
     server.heap.capacity == @setup.heap and server.heap.resident == @setup.resident
   }
+  claim @crashed <= @crashes.size and every crash in @crashes { crash.kind is :crash }
+  // A server that's down has no requests, and only its resident data.
+  claim every server, phase in @rota.phases {
+    if phase is :down {
+      @servers[server].unfinished == 0 and @servers[server].heap.used == @setup.resident
+    }
+  }
+  claim every outcome in @ledger.outcomes {
+    if outcome is some(known) and known.ending is :lost {
+      has_crash(@crashes, known.server, known.ended_at)
+    }
+  }
 
 pub fn run(trace: Trace, setup: Setup, policy: Policy, outages: [Outage] = []) -> Replay {
   // Every request ends exactly once: none ends twice, and none is left without an end.
@@ -107,6 +119,13 @@ pub fn run(trace: Trace, setup: Setup, policy: Policy, outages: [Outage] = []) -
   claim if succeeds and result.fewest_available < setup.required {
     result.collections.any(collection => collection.cause is :forced)
       or outages.any(outage => outage.kind is :crash)
+  }
+
+  // A request is only lost if its own server crashed just then, so never to a restart.
+  claim if succeeds {
+    every outcome in result.outcomes {
+      if outcome.ending is :lost { has_crash(outages, outcome.server, outcome.ended_at) }
+    }
   }
 
   // Each of these has one caller, whose claims say when it's called.
@@ -130,12 +149,16 @@ pub fn run(trace: Trace, setup: Setup, policy: Policy, outages: [Outage] = []) -
   }
 
   group.note_availability()
+  spec crashes = group.crashes
   while group.next_event() is some(due) {
     invariant group.is_in_order() and group.setup == setup and group.requests == trace.requests
+    invariant group.crashes == crashes
     decreases (
       group.requests.size - group.arrived,
       group.requests.size - group.ended,
+      group.crashes.size - group.crashed,
       group.steps_left(),
+      group.to_restart.left,
       group.phases_left(),
     )
 
@@ -163,8 +186,6 @@ fn Group.next_event(self) -> Int? {
       or (@arrived >= @requests.size and every event in @agenda.events() { event is none })
   }
 
-  claim if result is some(due) { @arrived < @requests.size or @agenda.first()?.due == due }
-
   if @ended == @requests.size { return none }
   from_outside = min(@requests.get(@arrived)?.arrival else not_due, @next_outage_at)
   if @agenda.first() is some(event) { return min(event.due, from_outside) }
@@ -172,16 +193,15 @@ fn Group.next_event(self) -> Int? {
 }
 
 fn Group.handle_event(edit self, due: Int) {
-  proved require @is_in_order() and (@arrived < @requests.size or @agenda.first()?.due == due)
+  proved require @is_in_order()
   claim if succeeds { @is_in_order() and @is_further_on(old self) }
 
   @now = due
   if @agenda.first() is some(event) and event.due == due {
     if event.rank == alarm_rank { @end_phase(event.server) } else { @take_step(event.server) }
     @update_agenda(event.server)
-  } else if @crashes.get(@crashed) is some(crash) and crash.at == due {
-    @crashed += 1
-    @crash(crash.server, crash.length)
+  } else if @crashes.get(@crashed)?.at == due {
+    @crash_next()
   } else if @requests.get(@arrived)?.arrival == due {
     @admit_next()
   } else {
@@ -250,6 +270,7 @@ fn Group.server_after(self, server: Size) -> Size {
 fn Group.admit_next(edit self) {
   proved require @is_in_order() and @arrived < @requests.size
   claim @is_in_order() and @arrived == old @arrived + 1
+  claim before Ledger.settle(ledger, request, _) { is_unsettled(ledger, request) }
 
   // A server that's down or taking its turn gets no new requests.
   claim every server, phase in @rota.phases {
@@ -296,6 +317,8 @@ fn Group.take_step(edit self, server: Size) {
     @ended > old @ended or (@ended == old @ended and @steps_left() < (old self).steps_left())
   }
 
+  claim before Ledger.settle(ledger, request, _) { is_unsettled(ledger, request) }
+
   spec timings = @timings
   step = @timings[server].steps.pop(is_earlier) else panic("a step was due")
   proof taking_a_step(
@@ -304,6 +327,8 @@ fn Group.take_step(edit self, server: Size) {
     step,
     @timings[server].steps.items(),
   )
+  prove @servers[server].unfinished > 0
+  prove @rota.phases[server] is not :down
   Step { request, worker, .. } = step
   match @servers[server].step(worker, @requests[request]) {
     :works_for(work) => @schedule(server, worker, work)
@@ -321,13 +346,29 @@ fn Group.take_step(edit self, server: Size) {
 }
 
 fn Group.settle(edit self, request: Size, ending: Ending, server: Size?) {
+  // A server that's down ends no request, and only a crash loses one.
+  proved require if server is some(index) { @rota.phases.get(index) != :down }
+  proved require if ending is :lost { has_crash(@crashes, server, @now) }
+
   @ledger.settle(request, Outcome { ending, server, ended_at: @now })
   @ended += 1
 }
 
-fn Group.crash(edit self, server: Size, length: Span) {
+fn Group.crash_next(edit self) {
+  proved require @is_in_order() and @crashes.get(@crashed)?.at == @now
+  claim @is_in_order() and @crashed == old @crashed + 1 and @ended >= old @ended
+  claim before Ledger.settle(ledger, request, _) { is_unsettled(ledger, request) }
+
+  Outage { server, length, .. } = @crashes[@crashed]
+  @crashed += 1
   @lose_requests(server)
+  spec emptied = self
   @servers[server].wipe()
+  prove @servers[server].unfinished == 0 and @servers[server].heap.used == @setup.resident
+  prove @moves_no_request(emptied)
+  prove @is_balanced()
+  prove @are_scheduled()
+  prove @are_on_agenda(server)
 
   // The rest of an outage still has to pass, but the rest of a pause doesn't.
   edit timing = @timings[server]
@@ -337,11 +378,34 @@ fn Group.crash(edit self, server: Size, length: Span) {
   if @rota.crash(server) is some(recalled) { @call_off(recalled) }
   @note_availability()
   @update_agenda(server)
+  prove @is_balanced()
+  prove @are_scheduled()
+  prove @are_on_agenda(none)
 }
 
 // Each worker that's let go takes a request from the queue, so those are lost in their turn.
 fn Group.lose_requests(edit self, server: Size) {
-  while @timings[server].steps.pop(is_earlier) is some(step) {
+  require server < @servers.size
+  proved require has_crash(@crashes, server, @now)
+  proved require @is_balanced() and @are_scheduled()
+  claim terminates
+  claim before Ledger.settle(ledger, request, _) { is_unsettled(ledger, request) }
+  claim @is_balanced() and @are_scheduled() and @ended >= old @ended
+  claim every other, timing in @timings {
+    other == server or timing.steps.items() == (old @timings)[other].steps.items()
+  }
+
+  loop {
+    invariant @is_balanced() and @are_scheduled() and @ended >= old @ended
+    invariant every other, timing in @timings {
+      other == server or timing.steps.items() == (old @timings)[other].steps.items()
+    }
+
+    decreases @servers[server].unfinished
+
+    spec steps = @timings[server].steps.items()
+    step = @timings[server].steps.pop(is_earlier) else return
+    proof taking_a_step(@servers[server], steps, step, @timings[server].steps.items())
     @settle(step.request, :lost, server)
     if @servers[server].release(step.worker) { @schedule(server, step.worker, 0) }
   }
@@ -349,20 +413,31 @@ fn Group.lose_requests(edit self, server: Size) {
 
 // The rota has put this server back to work.
 fn Group.call_off(edit self, server: Size) {
+  proved require @agenda.events().size == @timings.size
+
   if @timings[server].purpose is :turn(_) { @called_off += 1 }
   @update_agenda(server)
 }
 
 fn Group.begin_restart(edit self) {
+  proved require @is_in_order()
+  claim if succeeds { @is_in_order() and @is_further_on(old self) }
+
   server = @to_restart.next(@rota)?.server else panic("a restart was due")
   @rota.begin_restart(server)
   @timings[server].purpose = :restart
+  proof fewer_phases_left(old self, self, server)
   @note_availability()
   @end_drain_if_empty(server)
   @update_agenda(server)
 }
 
 fn Group.go_down(edit self, server: Size) {
+  // A restart loses nothing, since its server is empty.
+  proved require @servers.get(server)?.unfinished == 0
+  claim @moves_no_request(old self) and @to_restart.left < old @to_restart.left
+  claim if (old self).is_only_short_by_force() { @is_only_short_by_force() }
+
   outage = @to_restart.finish(server)
   @rota.go_down(server)
   @servers[server].wipe()
@@ -376,21 +451,20 @@ fn Group.begin_turns(edit self) -> Bool {
   claim if succeeds { @is_in_order() }
   claim if succeeds { @steps_left() == (old self).steps_left() }
   claim if succeeds and result { @phases_left() < (old self).phases_left() }
-  claim if succeeds and not result {
-    @agenda.first() == (old @agenda).first() and @phases_left() == (old self).phases_left()
-  }
+  claim if succeeds and not result { @phases_left() == (old self).phases_left() }
+  claim if succeeds { @to_restart.left == old @to_restart.left }
 
   begun = @coordinator.look(@now, @servers, edit @rota)
-  prove every server in 0..@servers.size {
-    @phases_left_for(server) == (old self).phases_left_for(server) - Int(begun.has(server))
-  }
-
-  proof if begun.first() is some(first) { fewer_phases_left(old self, self, first) }
-  spec looked = self
   for server in begun {
-    invariant @is_in_order()
-      and @steps_left() == looked.steps_left()
-      and @phases_left() <= looked.phases_left()
+    invariant @is_in_order() and @steps_left() == (old self).steps_left()
+    invariant @to_restart.left == old @to_restart.left
+    invariant every other in 0..@servers.size {
+      if begun.has(other) {
+        @rota.phases[other] is not :serving and (old self).phases_left_for(other) == 4
+      } else {
+        @phases_left_for(other) == (old self).phases_left_for(other)
+      }
+    }
 
     @turns.push(Turn { server, began_at: @now })
     @timings[server].purpose = :turn(@now)
@@ -399,6 +473,7 @@ fn Group.begin_turns(edit self) -> Bool {
     @update_agenda(server)
   }
 
+  proof if begun.first() is some(first) { fewer_phases_left(old self, self, first) }
   not begun.is_empty()
 }
 
@@ -418,6 +493,7 @@ fn Group.end_phase(edit self, server: Size) {
 
   match @rota.phases[server] {
     :serving => panic("only a drain, a pause or an outage has an end")
+    :draining(_) if @timings[server].purpose is :restart => panic("a restart's drain has no limit")
     :draining(_) => @collect_as_planned(server)
     :stalled | :down => @resume(server)
     :collecting | :overrun => {
@@ -442,7 +518,6 @@ fn Group.resume(edit self, server: Size) {
 fn Group.end_drain_if_empty(edit self, server: Size) {
   claim @moves_no_request(old self)
   claim if (old self).is_only_short_by_force() { @is_only_short_by_force() }
-  claim if succeeds { @phases_left() <= (old self).phases_left() }
 
   if @servers[server].unfinished > 0 or not is_draining(@rota.phases[server]) { return }
   match @timings[server].purpose {
@@ -452,6 +527,7 @@ fn Group.end_drain_if_empty(edit self, server: Size) {
 }
 
 fn Group.collect_as_planned(edit self, server: Size) {
+  proved require @timings.get(server)?.purpose is some(:turn(_))
   claim if succeeds { @phases_left() < (old self).phases_left() }
 
   @rota.begin_planned_pause(server)

@@ -5,6 +5,9 @@ import ./rota { Rota, is_available }
 
 // Each server's are in order of time, and then of the file.
 pub type Restarts { queues: List<Deque<Outage>>, pub readonly left: Size }
+  claim every server, queue in @queues {
+    every restart in queue.items() { restart.server == server }
+  }
 
 pub fn Restarts.new(outages: [Outage], servers: Size) -> Restarts {
   restarts = outages.filter(each => each.kind is :restart).sorted_by(each => each.at)

@@ -119,6 +119,8 @@ pub fn Server.step(edit self, worker: Size, request: Request) -> Progress {
 
   claim result is :ends(_) or @steps_left() < (old self).steps_left()
 
+  claim result is not :ends(:lost | :refused)
+
   // A request finishes once it has all its objects, and only fails if the next one doesn't fit.
   claim (result is :ends(:finished)) == (objects.size == objects_per_request)
   claim if result is :ends(:out_of_memory) | :needs_collection {

@@ -7,8 +7,12 @@ spec fn Group.is_in_order(self) -> Bool {
   @is_balanced() and @are_scheduled() and @are_on_agenda(none) and @is_only_short_by_force()
 }
 
+spec fn is_unsettled(ledger: Ledger, request: Size) -> Bool {
+  request < ledger.outcomes.size and ledger.outcomes[request] is none
+}
+
 spec fn Group.is_open(self, request: Size) -> Bool {
-  request < @arrived and request < @ledger.outcomes.size and @ledger.outcomes[request] is none
+  request < @arrived and is_unsettled(@ledger, request)
 }
 
 spec fn copies_of(request: Size, servers: [Server]) -> Int {
@@ -88,15 +92,30 @@ spec fn Group.has_forced_collection(self) -> Bool {
 
 spec fn Group.is_only_short_by_force(self) -> Bool {
   @has_forced_collection()
+    or @crashed > 0
     or (@fewest_available >= @setup.required
-      and every phase in @rota.phases { phase is not :stalled })
+      and @rota.phases.count(is_available) >= @setup.required)
 }
 
-// Why a replay comes to an end. Each event admits a request, ends one, takes one a step further, or
-// uses up a phase of a turn. A server only gets more of those when a step grows its heap.
+spec fn has_crash(outages: [Outage], server: Size?, time: Int) -> Bool {
+  any outage in outages {
+    outage.kind is :crash and outage.server == server and outage.at == time
+  }
+}
+
+// Why a replay comes to an end. Each event admits a request, ends one, uses up a crash, takes a
+// request a step further, finishes a restart, or uses up a phase. A server only gets more phases by
+// one of the others.
 spec fn Group.is_further_on(self, before: Group) -> Bool {
-  (before.arrived, before.ended, @steps_left(), @phases_left())
-    < (@arrived, @ended, before.steps_left(), before.phases_left())
+  (before.arrived, before.ended, before.crashed, @steps_left(), @to_restart.left, @phases_left())
+    < (
+      @arrived,
+      @ended,
+      @crashed,
+      before.steps_left(),
+      before.to_restart.left,
+      before.phases_left(),
+    )
 }
 
 spec fn Group.steps_left(self) -> Int {
@@ -105,19 +124,19 @@ spec fn Group.steps_left(self) -> Int {
   @servers.sum(server => server.steps_left())
 }
 
-// How many more times a server can change its phase before its heap grows again.
+// How many more times a server can change its phase before its heap grows again or it goes down.
 spec fn Group.phases_left_for(self, server: Int) -> Int {
   claim result >= 0
 
   phase = @rota.phases.get(server) else return 0
   match phase {
     :serving => if @servers.get(server)?.heap.used == @coordinator.survivors().get(server) {
-      0
+      1
     } else {
-      3
+      4
     }
-    :draining(_) => 2
-    :collecting | :overrun | :stalled | :down => 1
+    :draining(_) => if @timings.get(server)?.purpose == :restart { 0 } else { 3 }
+    :collecting | :overrun | :stalled | :down => 2
   }
 }
 
