@@ -89,6 +89,7 @@ type Group {
   claim every server in @servers {
     server.heap.capacity == @setup.heap and server.heap.resident == @setup.resident
   }
+  claim @next_in_rotation < @servers.size
   claim @crashed <= @crashes.size and every crash in @crashes { crash.kind is :crash }
   // A server that's down has no requests, and only its resident data.
   claim every server, phase in @rota.phases {
@@ -130,6 +131,7 @@ pub fn run(trace: Trace, setup: Setup, policy: Policy, outages: [Outage] = []) -
 
   // Each of these has one caller, whose claims say when it's called.
   claim never uses Rota.begin_turn except [Coordinator.look]
+  claim never uses Ledger.settle except [Group.settle]
   claim never uses Server.accept except [Group.admit_next]
   claim never uses Server.collect except [Group.collect]
 
@@ -248,10 +250,22 @@ fn Group.update_agenda(edit self, server: Size) {
 fn Group.choose_server(self) -> Size? {
   claim if result is some(chosen) {
     chosen < @servers.size and @rota.phases[chosen] is :serving | :stalled
+  } else {
+    every phase in @rota.phases { phase is not :serving | :stalled }
   }
 
   var best: Size? = none, fewest = Int.max_value(), server = @next_in_rotation
-  for _ in 0..@servers.size {
+  spec first = @next_in_rotation
+  for seen in 0..@servers.size {
+    invariant server == first + seen - if first + seen < @servers.size { 0 } else { @servers.size }
+    invariant if best is none {
+      fewest == Int.max_value() and every other, phase in @rota.phases {
+        if first <= other < first + seen or other < first + seen - @servers.size {
+          not takes_requests(phase)
+        }
+      }
+    }
+
     if @servers[server].unfinished < fewest and takes_requests(@rota.phases[server]) {
       best = server
       fewest = @servers[server].unfinished
@@ -349,6 +363,11 @@ fn Group.settle(edit self, request: Size, ending: Ending, server: Size?) {
   // A server that's down ends no request, and only a crash loses one.
   proved require if server is some(index) { @rota.phases.get(index) != :down }
   proved require if ending is :lost { has_crash(@crashes, server, @now) }
+
+  // A request is only refused if every server is down or closed to it.
+  proved require if ending is :refused {
+    every phase in @rota.phases { phase is :down | :draining(_) | :collecting | :overrun }
+  }
 
   @ledger.settle(request, Outcome { ending, server, ended_at: @now })
   @ended += 1

@@ -98,10 +98,31 @@ pub fn Rota.begin_planned_pause(edit self, server: Size) {
   @phases[server] = :collecting
 }
 
+// All that a forced pause or a crash on one server does to the others.
+spec fn is_interruption(before: Rota, after: Rota, server: Size, recalled: Size?) -> Bool {
+  after.required == before.required
+    and after.phases.size == before.phases.size
+    and (every other, phase in before.phases {
+      other == server or recalled == other or after.phases[other] == phase
+    })
+    and if recalled is some(back) {
+      // A drain is only called off if the group needs that server, and it's the latest one.
+      before.phases.get(back) is some(:draining(last))
+        and after.phases[back] is :serving
+        and after.phases.count(phase => phase is :serving) == after.required
+        and every phase in after.phases {
+          if phase is :draining(turn) { turn <= last }
+        }
+    } else {
+      true
+    }
+}
+
 // Returns the server whose drain is called off, if any.
 pub fn Rota.begin_forced_pause(edit self, server: Size) -> Size? {
   require 0 <= server < @phases.size and @phases[server] is :serving | :draining(_)
   claim @phases[server] == if (old @phases)[server] is :serving { :stalled } else { :overrun }
+  claim is_interruption(old self, self, server, result)
 
   @interrupt(server, if @phases[server] is :serving { :stalled } else { :overrun })
 }
@@ -110,6 +131,7 @@ pub fn Rota.begin_forced_pause(edit self, server: Size) -> Size? {
 pub fn Rota.crash(edit self, server: Size) -> Size? {
   require 0 <= server < @phases.size
   claim @phases[server] is :down
+  claim is_interruption(old self, self, server, result)
 
   @interrupt(server, :down)
 }
@@ -119,27 +141,6 @@ pub fn Rota.crash(edit self, server: Size) -> Size? {
 fn Rota.interrupt(edit self, server: Size, next: Phase) -> Size? {
   proved require server < @phases.size
   proved require next is :stalled | :down or (next is :overrun and is_draining(@phases[server]))
-  claim @phases[server] == next
-  claim @phases.size == (old @phases).size
-  claim every other, phase in old @phases {
-    other == server or result == other or @phases[other] == phase
-  }
-
-  // A turn is only called off if the group needs that server back.
-  claim if result is some(recalled) {
-    (old @phases)[recalled] is :draining(_)
-      and @phases[recalled] is :serving
-      and @phases.count(phase => phase is :serving) == @required
-  }
-
-  // It's the one that began last.
-  claim if result is some(recalled) and (old @phases)[recalled] is :draining(last) {
-    every phase in @phases {
-      if phase is :draining(turn) { turn <= last }
-    }
-  }
-
-  claim @required == old @required
 
   @phases[server] = next
   if @phases.count(is_available) >= @required or @phases.count(is_draining) == 0 { return none }
