@@ -1,7 +1,10 @@
 # Notes
 
 ## Open questions
-None.
+- **Should the coordinator plan around a long outage?** It counts a server that's down as it does
+  one on a turn, which will soon be back. On the default trace at 264M with `--required 6`, 1,236
+  shoppers wait if one of eight servers is down throughout, and 977 in a group of seven. The ticket
+  doesn't change the rule for who waits for a turn, so it's left as it is.
 
 ## Rules that must always hold
 1. Neither a planned collection nor a restart ever leaves fewer than the required number of servers
@@ -10,7 +13,8 @@ None.
 3. Every request finishes or is reported as failed, exactly once.
 4. Forced collections are counted apart from planned ones.
 5. A server that's taking its turn, or draining for a restart, gets no new requests.
-6. A collection copies all that's still in use and nothing else, and no heap holds more than its size.
+6. A collection copies all that's still in use and nothing else, and no heap holds more than its
+size.
 7. A heap size is only recommended if a replay at that size, with the outages, met the target with
    no request out of memory. A lost or refused request counts as a response that missed the target.
 8. A server that's down gets no request and finishes none.

@@ -50,17 +50,76 @@ it takes undisturbed, both in microseconds, and how much it allocates. `#` start
 file, the trace is read from standard input. `compare` takes about a second and 100 MB for each
 million requests on 8 servers, and twenty seconds on 1,024. `size` takes some fifteen times as long.
 
-The exit code is 1 for a trace that can't be replayed, 2 for a bad option or a file that can't be
-read, and 3 if output was lost.
+The exit code is 1 for a trace or outages that can't be replayed, 2 for a bad option or a file that
+can't be read, and 3 if output was lost.
+
+## Crashes and rolling restarts
+All four of those commands take `--outages FILE`, which has a line `AT SERVER LENGTH KIND` for each
+outage, in any order and with comments as in a trace. AT is on the trace's clock, servers count from
+0, and LENGTH is how many microseconds the server stays down. KIND is one of these:
+- A `crash` takes the server down at AT. Its running and queued requests fail as `lost`.
+- A `restart` waits from AT until its server is available and the group can spare it. The server
+  then drains, however long that takes, and goes down once it's empty. Restarts go before turns.
+
+A server returns with only its resident data. A request that finds every server down or closed to it
+fails as `refused`.
+
+Here a deploy begins 20 seconds in, and each server takes 5 seconds to restart. The group can spare
+only one, so they go one at a time, and nobody gets a turn until the deploy is over. At the 264M
+that was recommended above, 5,569 shoppers now wait where 570 did, and the day needs four times the
+spare heap.
+
+    $ for n in 0 1 2 3 4 5 6 7; do echo "20000000 $n 5000000 restart"; done > tmp/deploy
+    $ tmp/turns compare tmp/trace --heap 264M --outages tmp/deploy
+                              uncoordinated   coordinated
+    requests finished               200,000       200,000
+      of which waited                12,305         5,569
+    requests failed                       0             0
+      of which lost                       0             0
+      of which refused                    0             0
+    wait, mean                     3.798 ms      1.735 ms
+    wait, 99%                     76.252 ms     68.451 ms
+    wait, 99.9%                  102.783 ms     94.112 ms
+    wait, longest                154.572 ms    125.265 ms
+    response, median              37.848 ms     37.314 ms
+    response, 99%                132.577 ms    120.117 ms
+    response, 99.9%              176.661 ms    162.513 ms
+    planned collections                   0           546
+    forced collections                  800           343
+    turns called off                      0             2
+    fewest servers available              3             4
+    pause, mean                   64.038 ms     45.655 ms
+    pause, longest               154.572 ms    125.265 ms
+    bytes copied                   12.4 GiB       9.7 GiB
+    restarts done                    8 of 8        8 of 8
+    restart delay, longest     35889.991 ms  35861.419 ms
+
+    $ tmp/turns size tmp/trace --outages tmp/deploy
+    The goal is 99.9% of responses within 139.980 ms, and no request out of memory.
+    With no collections, 99.9% would be within 127.255 ms.
+
+                                uncoordinated  coordinated
+    spare heap for each server        2.0 GiB      1.0 GiB
+    spare heap for the group         16.0 GiB      8.0 GiB
+    --heap to use                       2056M        1032M
+    response, 99.9%                137.884 ms   139.264 ms
+    planned collections                     0          118
+    forced collections                     90           74
+
+A restart's delay runs from AT until its server goes down. `size` counts a lost or refused request
+as a response that missed the target, so if there are too many, no heap is enough. Its default
+target ignores the outages, and printed percentiles leave out failed requests.
 
 ## What's simulated
-- A request goes to the server with the fewest unfinished requests, apart from those on a turn. It
-  queues there if all `--workers` are busy. Its objects live until it ends.
+- A request goes to the server with the fewest unfinished requests, apart from those that are down,
+  on a turn or draining for a restart. It queues there if all `--workers` are busy. Its objects live
+  until it ends. The balancer isn't told of a forced pause, so a shop whose balancer notices one
+  would gain less from turns than `compare` shows.
 - A collection copies the `--resident` data and the objects of running requests. The server stops
   for `--pause`, plus the time to copy at `--copy-rate`.
 - A **planned** collection starts when a draining server is empty, or after `--drain`. A **forced**
   one starts when an object doesn't fit. If it still doesn't fit afterward, its request fails.
-- A server is **available** if it's neither draining nor paused.
+- A server is **available** if it isn't draining, paused or down.
 - A request's **wait** is its response time less its own work.
 - `--heap` is the space that a server allocates in, and **spare heap** is the part beyond its
   resident data. A real copying collector also needs room to copy into, which isn't counted.
@@ -70,20 +129,27 @@ read, and 3 if output was lost.
 - **A sudden crowd** that's admitted all at once can fill a heap before its turn, as can a request
   that's far larger than recent ones. A trace with times rounded to whole seconds looks like that.
 - **A group that can't spare enough servers** for all the turns it needs still has forced
-  collections.
+  collections. Servers that are down count against those it can spare, and the coordinator expects
+  them back within a turn's length, so a long outage makes some turns late.
 
 `size` tries only some sizes, and a pause's timing is partly luck. So a heap a little larger than
 the one it recommends can miss the goal: above, 2400M does when uncoordinated.
 
 ## What's proved
-These hold for every trace and group. None of them says that the program can't stop with a panic,
+These hold for every trace, group and list of outages. None of them says that the program can't stop with a panic,
 as it would if the clock overflowed, but it then prints no report.
 
-**Enough servers stay available** (src/rota.stet, src/replay.stet). A turn, and later its planned
-pause, only begins if that leaves the required number available. No server is left draining while
-the group is short. A forced collection can still leave it short, and then calls off the draining
-turn that began last. Apart from that, no server's turn or pause changes another's. A server gets no
-new request while it's on its turn.
+**Enough servers stay available** (src/rota.stet, src/replay.stet). A drain for a turn or a restart,
+and later its planned pause or its going down, only begins if that leaves the required number
+available. No server is left draining while the group is short. A forced collection or a crash can
+still leave it short, and then calls off the drain that began last. Apart from that, no server's
+turn, pause or outage changes another's. A server gets no new request while it drains or is on its
+turn.
+
+**A server that's down does nothing, and a restart loses nothing** (src/replay.stet). While it's
+down, a server holds no request, gets none and ends none, and its heap has only the resident data. A
+request is only lost if the outages have a crash of its server at that moment, and only refused if
+every server is down or closed to it. When a server goes down and returns is only tested.
 
 **The server that's predicted to fill first goes next** (src/coordinator.stet, src/forecast.stet).
 Whenever the coordinator looks, each turn goes to the one that's predicted to fill first, of all
@@ -94,13 +160,13 @@ looks are only tested.
 
 **Every request ends exactly once** (src/replay.stet). No request ends twice, none is left without
 an end, and a replay can't run for ever. A server only finishes a request that has allocated all its
-objects, and only fails one whose next object doesn't fit. That it tries a collection first, and
-that the replay records the right ending, server and time, are only tested.
+objects, and only runs one out of memory if its next object doesn't fit. That it tries a collection
+first, and that the replay records the right ending, server and time, are only tested.
 
 **Forced collections are counted apart** (src/replay.stet, src/summary.stet). Each collection is
 listed as planned or forced, to match the pause that the rota has its server in. The summary's
-counts of planned and forced collections, and of finished and failed requests, are exactly those in
-the replay's lists. That a pause begins at the right moment is only tested.
+counts of planned and forced collections, and of finished, failed, lost and refused requests, are
+exactly those in the replay's lists. That a pause begins at the right moment is only tested.
 
 **A collection copies all that's in use and nothing else** (src/heap.stet, src/server.stet). The
 bytes that it reports, and that the heap holds afterward, are the resident data plus the objects of
@@ -108,10 +174,10 @@ running requests. Each of those requests can still reach all its objects. How a 
 split into objects is only tested.
 
 **A recommended heap size met the goal** (src/sizing.stet). The search checks each size by replaying
-at it. It's proved that the size which it returns had no failed request and enough quick responses,
-and that the figures beside it are that replay's. It only says that none is enough if the largest
-heap misses. That the size is near the least is only tested. A percentile is proved to be the least
-time that covers its share.
+at it. It's proved that at the size which it returns, with the outages, no request ran out of memory
+and a large enough share of all requests finished quickly, and that the figures beside it are that
+replay's. It only says that none is enough if the largest heap misses. That the size is near the
+least is only tested. A percentile is proved to be the least time that covers its share.
 
 ## What's checked as it runs
 No heap holds more than its size. The rota also refuses a step that's out of order, such as a turn
@@ -123,6 +189,10 @@ for a server that's paused. If either broke, the program would stop and print no
   of tracing objects, and chooses its own turns (src/model.tests). It predicts by the same formula,
   so that shows that the formula is followed, and not that it's a good one. A few steady and
   generated traces, and random quiet ones, check that turns do spare shoppers their waits.
-- The summary's waits, means, pauses and bytes, the default goal, and `size`'s warning.
+- The order of restarts, and that one whose drain is cut short waits again. The plain model has
+  crashes and restarts too, and is compared on random outages.
+- The summary's waits, means, pauses, bytes, restarts and turns called off, the default goal, and
+  `size`'s warning.
 - That an overloaded group still replays in seconds (test/speed.sh).
-- Reading a trace and the options, printing the reports, and `generate`.
+- Reading a trace, the outages and the options, printing the reports, and `generate`. The reports on
+  this page are what their commands print (test/readme.sh).

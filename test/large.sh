@@ -53,6 +53,18 @@ check_all_accounted_for 100000
 within 30 "$PROGRAM" compare long --heap 32M --workers 1000000 > report
 check_all_accounted_for 1000000
 
+# A million outages, of which the restarts come due faster than the group can do them.
+seq 0 999999 | awk '{ print $1 * 500, $1 % 8, 2000, ($1 % 1001 ? "restart" : "crash") }' > outages
+within 30 "$PROGRAM" compare long --outages outages > report
+check_all_accounted_for 1000000
+check "$(figure 'of which lost' 2)" -gt 0
+
+# Restarts alone fail nothing, and never leave the group short.
+grep restart outages > restarts
+within 30 "$PROGRAM" compare long --heap 1T --required 5 --outages restarts > report
+check "$(figure 'requests failed' 2)" -eq 0
+check "$(figure 'fewest servers available' 2)" -eq 5
+
 "$PROGRAM" compare medium --servers 1024 --required 500 --heap 32M > report
 check_all_accounted_for 100000
 
