@@ -13,8 +13,7 @@
 3. Every request finishes or is reported as failed, exactly once.
 4. Forced collections are counted apart from planned ones.
 5. A server that's taking its turn, or draining for a restart, gets no new requests.
-6. A collection copies all that's still in use and nothing else, and no heap holds more than its
-size.
+6. A collection copies all that's still in use and nothing else, and no heap holds more than its size.
 7. A heap size is only recommended if a replay at that size, with the outages, met the target with
    no request out of memory. A lost or refused request counts as a response that missed the target.
 8. A server that's down gets no request and finishes none.
