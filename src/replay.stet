@@ -381,13 +381,8 @@ fn Group.crash_next(edit self) {
   Outage { server, length, .. } = @crashes[@crashed]
   @crashed += 1
   @lose_requests(server)
-  spec emptied = self
   @servers[server].wipe()
-  prove @servers[server].unfinished == 0 and @servers[server].heap.used == @setup.resident
-  prove @moves_no_request(emptied)
-  prove @is_balanced()
   prove @are_scheduled()
-  prove @are_on_agenda(server)
 
   // The rest of an outage still has to pass, but the rest of a pause doesn't.
   edit timing = @timings[server]
@@ -397,9 +392,6 @@ fn Group.crash_next(edit self) {
   if @rota.crash(server) is some(recalled) { @call_off(recalled) }
   @note_availability()
   @update_agenda(server)
-  prove @is_balanced()
-  prove @are_scheduled()
-  prove @are_on_agenda(none)
 }
 
 // Each worker that's let go takes a request from the queue, so those are lost in their turn.

@@ -155,10 +155,15 @@ proof fn fewer_phases_left(before: Group, after: Group, server: Int) {
   require after.phases_left_for(server) < before.phases_left_for(server)
   claim after.phases_left() < before.phases_left()
 
-  // Leave that server out, and the rest add up to no more than they did.
   servers = range_list(0, after.servers.size)
+
+  // Take that server out of the sum before the change,
   sum_without(servers, server, each => before.phases_left_for(each))
+
+  // and out of the sum after it.
   sum_without(servers, server, each => after.phases_left_for(each))
+
+  // The rest add up to no more than they did.
   sum_le(
     servers.without(server),
     each => after.phases_left_for(each),
