@@ -117,8 +117,9 @@ target ignores the outages, and printed percentiles leave out failed requests.
   would gain less from turns than `compare` shows.
 - A collection copies the `--resident` data and the objects of running requests. The server stops
   for `--pause`, plus the time to copy at `--copy-rate`.
-- A **planned** collection starts when a draining server is empty, or after `--drain`. A **forced**
-  one starts when an object doesn't fit. If it still doesn't fit afterward, its request fails.
+- A **planned** collection starts when a server on its turn is empty, or after `--drain`. A
+  **forced** one starts when an object doesn't fit. If it still doesn't fit afterward, its request
+  fails.
 - A server is **available** if it isn't draining, paused or down.
 - A request's **wait** is its response time less its own work.
 - `--heap` is the space that a server allocates in, and **spare heap** is the part beyond its
@@ -133,11 +134,11 @@ target ignores the outages, and printed percentiles leave out failed requests.
   them back within a turn's length, so a long outage makes some turns late.
 
 `size` tries only some sizes, and a pause's timing is partly luck. So a heap a little larger than
-the one it recommends can miss the goal: above, 2400M does when uncoordinated.
+the one it recommends can miss the goal: in the first example, 2400M does when uncoordinated.
 
 ## What's proved
-These hold for every trace, group and list of outages. None of them says that the program can't stop with a panic,
-as it would if the clock overflowed, but it then prints no report.
+These hold for every trace, group and list of outages. None of them says that the program can't stop
+with a panic, as it would if the clock overflowed, but it then prints no report.
 
 **Enough servers stay available** (src/rota.stet, src/replay.stet). A drain for a turn or a restart,
 and later its planned pause or its going down, only begins if that leaves the required number
