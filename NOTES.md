@@ -1,10 +1,10 @@
 # Notes
 
 ## Open questions
-- **Should the coordinator plan around a long outage?** It counts a server that's down as it does
-  one on a turn, which will soon be back. On the default trace at 264M with `--required 6`, 1,236
-  shoppers wait if one of eight servers is down throughout, and 977 in a group of seven. The ticket
-  doesn't change the rule for who waits for a turn, so it's left as it is.
+- **Should `size` still warn when a server's only collection is for `--collect-at`?** It warns that
+  a longer trace may need more if some server never collected. The option can have every server
+  collect once, which ends the warning though no heap came near filling. The ticket keeps the
+  reports' form, so the warning's rule is left as it is.
 
 ## Rules that must always hold
 1. Neither a planned collection nor a restart ever leaves fewer than the required number of servers
@@ -18,6 +18,8 @@
    no request out of memory. A lost or refused request counts as a response that missed the target.
 8. A server that's down gets no request and finishes none.
 9. A restart never loses a request.
+10. `--collect-at` adds no turn before AT, and at most one collection of its own for each server.
+11. Without `--collect-at`, no server is due a turn, and the option costs no time.
 
 ## Other rules
 - A request allocates its bytes as four objects: one as it starts, and one after each of the first
@@ -38,8 +40,11 @@
   times the time that the turns up to its own should take. One whose heap hasn't grown since its
   last collection doesn't wait, even if what that copied has since died. Of two that are predicted
   to fill together, the lower-numbered goes first.
+- The coordinator doesn't plan around a long outage. It counts a server that's down as it does one
+  on a turn, which will soon be back.
 - The coordinator only looks after something has happened on a server, and at most 32 times in the
-  length of the shortest pause. It always looks when a pause ends or a server returns.
+  length of the shortest pause. It always looks when a pause ends or a server returns, and when
+  `--collect-at` makes a server due.
 - `--required` is at least 1. If it's all the servers, nobody gets a turn or a restart.
 - The replay ends with its last request. A pause that has begun by then counts in full.
 - Waits and response times leave out failed requests. A percentile is the least time that covers
@@ -75,3 +80,17 @@
   server that's draining for a restart, that restart is done. "restarts done" is out of all those
   in the file.
 - If the outages and the trace are both wrong, it's the outages that are reported.
+
+### Collecting before a sale
+- AT is written as an ARRIVAL is: digits alone, from 0 to 10^17.
+- At AT, after that microsecond's arrivals and restarts, a server is due a turn if its heap has
+  grown since it last collected or was down, unless it's paused or down. One that's draining is due
+  too. If no server is due, the option changes nothing.
+- A server stays due until it collects or goes down, for any reason. So if its drain is called off,
+  it waits again.
+- A server that's due waits for a turn with those that are short of time, and restarts still go
+  first. The one predicted to fill first goes next, and those with no prediction go last, lowest
+  server first. Being due doesn't make any other server wait, even one that will fill sooner.
+- Its turn is an ordinary one, and counts toward how long a turn is expected to take.
+- An AT in the microsecond that the last request ends does nothing.
+- The uncoordinated replay ignores AT, and so does `size`'s default target.
