@@ -10,6 +10,9 @@ import ./units { Bytes }
 const looks_per_pause = 32
 const turns_remembered = 4
 
+// A server that's due a turn but has no prediction goes after all that have one.
+const never_fills = Int.max_value()
+
 type Watch { meter: Meter, survived: Bytes }
 
 pub type Coordinator {
@@ -21,6 +24,8 @@ pub type Coordinator {
   look_interval: Int,
   start: Int,  // When the first request arrives.
   next_look: Int,
+  // The servers that are due a turn however much room they have, lowest first.
+  pub readonly due: List<Size> = [],
 }
 
 pub fn Coordinator.new(setup: Setup, start: Int) -> Coordinator {
@@ -81,7 +86,19 @@ spec fn goes_by_urgency(servers: [Size], forecasts: [Waiting]) -> Bool {
   }
 }
 
-// Begins every turn that's due and that the rota allows, and returns those servers.
+// Makes each server whose heap has grown due a turn, unless it's paused or down. If there's any,
+// the next look isn't put off.
+pub fn Coordinator.call_for_turns(edit self, now: Int, servers: [Server], rota: Rota) {
+  @due.clear()
+  for server, watch in @watches {
+    has_grown = servers[server].heap.used != watch.survived
+    if has_grown and rota.phases[server] is :serving | :draining(_) { @due.push(server) }
+  }
+
+  if not @due.is_empty() { @next_look = now }
+}
+
+// Begins every turn that's waited for and that the rota allows, and returns those servers.
 pub fn Coordinator.look(edit self, now: Int, servers: [Server], edit rota: Rota) -> List<Size> {
   spec phases = old rota.phases
 
@@ -139,6 +156,7 @@ pub fn Coordinator.look(edit self, now: Int, servers: [Server], edit rota: Rota)
   }
 
   var waiting = waiting_servers(@forecasts(servers, rota), line), begun = List<Size>()
+  waiting.append(@due_forecasts(servers, rota))
   spec before = rota
   spec all_waiting = waiting
   while rota.begin_turn(waiting) is some(server) {
@@ -191,6 +209,19 @@ fn Coordinator.forecasts(self, servers: [Server], rota: Rota) -> List<Waiting> {
   forecasts
 }
 
+// Those of the due servers that could begin a turn now.
+fn Coordinator.due_forecasts(self, servers: [Server], rota: Rota) -> List<Waiting> {
+  var forecasts = List<Waiting>()
+  for server in @due {
+    if not is_available(rota.phases[server]) { continue }
+    free = servers[server].heap.free()
+    fills_in = predict(@watches[server].meter, free, @headroom(), @turn_length.expected)
+    forecasts.push(Waiting { server, fills_in: fills_in else never_fills })
+  }
+
+  forecasts
+}
+
 // No room is kept for a request that outlasts a drain, since an early turn would only pause it too.
 pub fn Coordinator.note_request_finished(edit self, request: Request) {
   @largest_request.record(if request.work <= @drain_limit { request.bytes } else { 0 })
@@ -208,4 +239,7 @@ pub fn Coordinator.note_pause_ended(edit self, now: Int, server: Size, survived:
   watch.meter.skip_to(since, survived)
   watch.survived = survived
   @next_look = since
+
+  // One collection or outage is enough, whatever it was for.
+  @due.retain(each => each != server)
 }

@@ -53,3 +53,37 @@ test "a huge request doesn't have a heap collected until it's over half full" {
   coordinator.note_request_finished(Request { line: 0, arrival: 0, work: 50, bytes: 990 })
   expect coordinator.look(1_000_000, servers_with([10, 500, 501]), edit rota) == [2]
 }
+
+test "a call for turns skips a heap that hasn't grown, and doesn't wait for the next look" {
+  var coordinator = Coordinator.new(three_servers, 0), rota = Rota.new(3, 1)
+  servers = servers_with([10, 0, 20])
+  expect coordinator.look(100, servers, edit rota) == []
+  coordinator.call_for_turns(101, servers, rota)
+  expect coordinator.look(101, servers, edit rota) == [2, 0]
+}
+
+test "a server that's short of time goes before one that's only due" {
+  var coordinator = Coordinator.new(three_servers, 0), rota = Rota.new(3, 2)
+  coordinator.call_for_turns(50, servers_with([10, 0, 0]), rota)
+  expect coordinator.look(100, servers_with([10, 0, 900]), edit rota) == [2]
+}
+
+test "a server that's due doesn't bring along one that will fill sooner" {
+  var coordinator = Coordinator.new(three_servers, 0), rota = Rota.new(3, 1)
+  coordinator.call_for_turns(50, servers_with([10, 0, 0]), rota)
+  expect coordinator.look(100, servers_with([10, 0, 100]), edit rota) == [0]
+}
+
+// No time has passed in which to measure how fast they fill.
+test "due servers with no prediction go lowest first, and once each" {
+  var coordinator = Coordinator.new(three_servers, 0), rota = Rota.new(3, 2)
+  coordinator.call_for_turns(0, servers_with([1, 2, 0]), rota)
+  expect coordinator.look(0, servers_with([1, 2, 0]), edit rota) == [0]
+  for server in 0..2 {
+    rota.begin_planned_pause(server)
+    rota.end_pause(server)
+    coordinator.note_pause_ended(100 * (server + 1), server, 0)
+    begun = coordinator.look(100 * (server + 1), servers_with([1, 2, 3]), edit rota)
+    expect begun == if server == 0 { [1] } else { [] }
+  }
+}
