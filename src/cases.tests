@@ -63,3 +63,13 @@ pub fn random_bad_day(seed: u64) -> (Trace, Setup, List<Outage>) {
 
   (trace, setup, outages)
 }
+
+// Either kind of day with a time to collect at, which is often just when something else happens.
+pub fn random_sale(seed: u64) -> (Trace, Setup, List<Outage>) {
+  (trace, setup, outages) = random_bad_day(seed)
+  var rng = random.new(seed ^ 1)
+  busy_times = trace.requests.map(each => each.arrival) + outages.map(each => each.at)
+  any_time = rng.below((busy_times.max() else 0) + 40)
+  collect_at = if rng.chance(0.5) { rng.choice(busy_times) else any_time } else { any_time }
+  (trace, Setup { ..setup, collect_at }, if rng.chance(0.5) { outages } else { [] })
+}

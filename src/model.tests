@@ -26,6 +26,7 @@ type PlainServer {
   drain: Drain? = none,          // From when it's closed to requests until its pause ends.
   requests: List<Running> = [],  // Oldest first. Those past the number of workers are queued.
   survived: Int,
+  is_due: Bool = false,  // From the setup's `collect_at` until it collects or goes down.
   // What the coordinator last saw of its heap, and how fast it has been filling.
   seen_at: Int,
   seen_used: Int,
@@ -87,6 +88,7 @@ pub fn run(requests: [Request], setup: Setup, policy: Policy, outages: [Outage] 
     }
 
     if not model.is_over() { model.begin_restarts() }
+    if setup.collect_at == model.now { model.prepare_for_a_sale() }
     if policy is :coordinated and model.is_look_due() { model.look() }
     model.pass_a_microsecond()
   }
@@ -105,6 +107,18 @@ fn Model.available(self) -> Int { @servers.count(server => server.is_available()
 
 fn pause_to_copy(bytes: Int, setup: Setup) -> Int {
   setup.base_pause + (bytes * 1_000_000 + setup.copy_rate - 1) / setup.copy_rate
+}
+
+fn Model.prepare_for_a_sale(edit self) {
+  for edit server in @servers {
+    server.is_due =
+      server.used > server.survived and server.pause_left == 0 and server.down_left == 0
+  }
+
+  if @servers.any(server => server.is_due) {
+    @last_event = @now
+    @next_look = @now
+  }
 }
 
 fn Model.is_look_due(self) -> Bool {
@@ -141,7 +155,8 @@ fn Model.fills_in(self, server: PlainServer) -> Int? {
   times.min()
 }
 
-// The server that will fill first goes, if it or any other is short of time.
+// The server that will fill first goes, if it or any other is short of time. If none is, the due
+// server that will fill first goes.
 fn Model.next_to_go(self) -> Size? {
   var line = List<(Int, Size)>()
   for index, server in @servers {
@@ -162,7 +177,8 @@ fn Model.next_to_go(self) -> Size? {
     away += 1
   }
 
-  none
+  if line.first_where(((_, index)) => @servers[index].is_due) is some((_, first)) { return first }
+  @servers.find_where(server => server.is_due and server.is_available())
 }
 
 fn Model.begin_turn(edit self, server: Size) {
@@ -193,6 +209,7 @@ fn Model.end_drain(edit self, server: Size) {
   expect @available() >= @setup.required
   @servers[server].drain = none
   @servers[server].down_left = outage.length
+  @servers[server].is_due = false
   _ = @to_restart.remove(@to_restart.find(outage) else panic("done twice"))
   @restarts.push(Restart { outage, down_at: @now })
 }
@@ -225,6 +242,7 @@ fn Model.crash(edit self, index: Size, length: Int) {
   server.requests.clear()
   server.drain = none
   server.pause_left = 0
+  server.is_due = false
   server.down_left = max(server.down_left, length)
   @call_off_drains()
   @fewest_available = min(@fewest_available, @available())
@@ -332,5 +350,6 @@ fn Model.collect(edit self, server: Size, cause: Cause) {
   pause = pause_to_copy(copied, @setup)
   @servers[server].used = copied
   @servers[server].pause_left = pause
+  @servers[server].is_due = false
   @collections.push(Collection { cause, server, paused_at: @now, pause, copied })
 }

@@ -2,7 +2,7 @@
 //
 // Within one microsecond, pauses, outages and drains end first. Then running requests take their
 // steps, oldest first, servers crash, new requests arrive, restarts begin, and last the coordinator
-// may begin turns.
+// may begin turns, which include those that are due at the setup's `collect_at`.
 import ./agenda { Agenda, Event }
 import ./coordinator { Coordinator }
 import ./ledger { Ending, Ledger, Outcome }
@@ -71,6 +71,7 @@ type Group {
   to_restart: Restarts,
   // When a server next crashes or begins a restart, as things stand.
   next_outage_at: Int = not_due,
+  collect_at: Int,  // The setup's, for as long as that's still to come.
   now: Int = 0,
   arrived: Size = 0,
   ended: Size = 0,
@@ -146,6 +147,7 @@ pub fn run(trace: Trace, setup: Setup, policy: Policy, outages: [Outage] = []) -
     ledger: Ledger.new(trace.requests.size),
     crashes: outages.filter(each => each.kind is :crash).sorted_by(each => (each.at, each.server)),
     to_restart: Restarts.new(outages, setup.servers),
+    collect_at: if policy is :coordinated { setup.collect_at else not_due } else { not_due },
     agenda: Agenda.new(setup.servers),
     fewest_available: setup.servers,
   }
@@ -166,7 +168,7 @@ pub fn run(trace: Trace, setup: Setup, policy: Policy, outages: [Outage] = []) -
 
     // A new turn may have an event before `due`.
     if due > group.now and policy is :coordinated and group.begin_turns() { continue }
-    group.handle_event(due)
+    if due > group.collect_at { group.call_for_turns() } else { group.handle_event(due) }
   }
 
   proof nothing_is_left(group)
@@ -454,6 +456,13 @@ fn Group.go_down(edit self, server: Size) {
   @servers[server].wipe()
   @timings[server].resumes_at = @now + outage.length
   @restarts.push(Restart { outage, down_at: @now })
+}
+
+// If no server is due, the clock stays where it is, so that the coordinator takes no extra look.
+fn Group.call_for_turns(edit self) {
+  at = replace(edit @collect_at, not_due)
+  @coordinator.call_for_turns(at, @servers, @rota)
+  if not @coordinator.due.is_empty() { @now = at }
 }
 
 // Returns whether any turn began.

@@ -1,7 +1,7 @@
 import random
-import ./cases { crash, random_bad_day, random_case, restart, trace_of }
+import ./cases { crash, random_bad_day, random_case, random_sale, restart, trace_of }
 import ./model
-import ./units { max_bytes }
+import ./units { max_arrival, max_bytes }
 
 // A byte takes a microsecond to copy, so that pauses are easy to work out by hand.
 const one_server = Setup {
@@ -291,4 +291,105 @@ test "a replay with outages agrees with the plain model" (seed: u64) {
 test "a replay with outages agrees with the plain model on a thousand fixed cases" {
   set_time_limit(120s)
   for seed in 0..1000 { expect_agreement_on_a_bad_day(u64(seed)) }
+}
+
+// No heap comes near filling, so every turn here is for the sale.
+const before_a_sale = Setup { ..two_servers, heap: max_bytes, collect_at: 100 }
+
+// Each collection's server and time.
+fn pauses(replay: Replay) -> List<(Int, Int)> {
+  replay.collections.map(each => (each.server, each.paused_at))
+}
+
+test "due servers go one at a time, the fastest to fill first, though nothing else happens" {
+  replay = run(trace_of([(0, 40, 8), (0, 40, 80), (2000, 1, 0)]), before_a_sale, :coordinated)
+  expect pauses(replay) == [(1, 100), (0, 210)] and replay.fewest_available == 1
+}
+
+test "a heap that only grows after the time to collect gets no turn" {
+  trace = trace_of([(0, 40, 0), (100, 1, 8), (101, 1, 8), (2000, 1, 0)])
+  expect pauses(run(trace, before_a_sale, :coordinated)) == [(1, 101)]
+}
+
+test "a due server whose drain is called off waits again" {
+  trace = trace_of([(0, 140, 8), (2000, 1, 0)])
+  recalled = run(trace, before_a_sale, :coordinated, [crash(110, 1, 90)])
+  expect pauses(recalled) == [(0, 200)] and recalled.called_off == 1
+
+  // A restart that's called off still goes first, and then there's no need for a turn.
+  restarted = run(trace, before_a_sale, :coordinated, [restart(90, 0, 9), crash(110, 1, 90)])
+  expect pauses(restarted) == [] and down_times(restarted) == [200]
+}
+
+test "a due server that goes down needs no turn, however its heap grows afterward" {
+  trace = trace_of([(0, 40, 80), (0, 40, 8), (500, 1, 8), (500, 1, 8), (2000, 1, 0)])
+  outage = each(crash(150, 1, 9), restart(150, 1, 9), restart(100, 1, 9))
+  expect run(trace, before_a_sale, :coordinated, [outage]).collections.map(row => row.server) == [0]
+}
+
+test "a server that's made to collect, before or after it's due, needs no turn" {
+  // Server 0 fills at 110, while the other is down. It's paused until 230, and then grows a little.
+  trace = trace_of([(0, 40, 390), (100, 40, 40), (2000, 1, 0)])
+  setup = Setup { ..two_servers, collect_at: each(50, 110, 229) }
+  outages = [crash(0, 1, 1000)]
+  expect pauses(run(trace, setup, :coordinated, outages)) == [(0, 110)]
+  expect pauses(run(trace, Setup { ..setup, collect_at: 230 }, :coordinated, outages))
+    == [(0, 110), (0, 1000)]
+}
+
+test "a time to collect changes nothing outside the trace" {
+  trace = trace_of([(1000, 40, 8), (1100, 40, 8)])
+  setup = Setup { ..before_a_sale, collect_at: each(0, 999, 1140, 1141, max_arrival) }
+  expect run(trace, setup, :coordinated) == run_alone(trace, setup)
+}
+
+test "if no server is due, the time to collect doesn't disturb the predictions" {
+  trace = trace_of([(0, 1, 0)] + List.filled_by(2000, index => (1_000_000 + index * 25, 150, 100)))
+  setup = Setup { ..steady_group, heap: 4000 }
+  expect run(trace, Setup { ..setup, collect_at: 999_000 }, :coordinated)
+    == run(trace, setup, :coordinated)
+}
+
+// This compares replays with and without it, and knows nothing of the model.
+test "a time to collect changes nothing before it, and has no server collect twice" (seed: u64) {
+  (trace, setup, outages) = random_sale(seed)
+  at = setup.collect_at else panic("a sale has a time")
+  usual = Setup { ..setup, collect_at: none }
+  expect run(trace, setup, :uncoordinated, outages) == run(trace, usual, :uncoordinated, outages)
+  expect run(trace, setup, :coordinated, outages).turns.filter(turn => turn.began_at < at)
+    == run(trace, usual, :coordinated, outages).turns.filter(turn => turn.began_at < at)
+
+  // With room to spare, there's no other reason to collect.
+  roomy = run(trace, Setup { ..setup, heap: max_bytes }, :coordinated, outages)
+  expect roomy.collections.all(row => row.cause is :planned and row.paused_at >= at)
+  expect Set.of(roomy.collections.map(row => row.server)).size == roomy.collections.size
+  expect roomy.fewest_available >= setup.required or outages.any(each => each.kind is :crash)
+}
+
+fn expect_agreement_on_a_sale(seed: u64) {
+  (trace, setup, outages) = random_sale(seed)
+  expect run(trace, setup, :coordinated, outages)
+    == model.run(trace.requests, setup, :coordinated, outages)
+}
+
+test "a replay with a time to collect agrees with the plain model" (seed: u64) {
+  expect_agreement_on_a_sale(seed)
+}
+
+test "a replay with a time to collect agrees with the plain model on two thousand fixed cases" {
+  set_time_limit(120s)
+  for seed in 0..2000 { expect_agreement_on_a_sale(u64(seed)) }
+}
+
+test "the random sales add turns, and some of those are called off" {
+  var added = 0, called_off = 0
+  for seed in 0..2000 {
+    (trace, setup, outages) = random_sale(u64(seed))
+    with_it = run(trace, setup, :coordinated, outages)
+    without = run(trace, Setup { ..setup, collect_at: none }, :coordinated, outages)
+    added += Int(with_it.turns.size > without.turns.size)
+    called_off += Int(with_it.called_off > without.called_off)
+  }
+
+  expect added >= 100 and called_off >= 20
 }

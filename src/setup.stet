@@ -1,5 +1,5 @@
 // What a group of servers is like. Times are in microseconds.
-import ./units { Bytes, Span }
+import ./units { Arrival, Bytes, Span }
 
 pub type ServerCount = Int where 1 <= it <= 1024
 
@@ -12,6 +12,7 @@ pub data Setup {
   base_pause: Span,
   copy_rate: Bytes where it >= 1,  // In bytes a second.
   drain_limit: Span,               // How long a turn waits for its server's requests to end.
+  collect_at: Arrival? = none,     // When each server whose heap has grown is due a turn.
 } where resident <= heap, required <= servers
 
 // How long a server stops for, to copy this many bytes.
