@@ -1,6 +1,6 @@
 // These tests run the real main on a simulated machine.
 import server/scenarios { CommandResult, run_command, start_command, write_file }
-import ./cases { random_bad_day, random_case }
+import ./cases { random_bad_day, random_case, random_sale }
 import ./model
 
 const two_requests = "# arrival work bytes\n0 4000 400\n1000 4000 400\n"
@@ -201,6 +201,7 @@ fn options_for(setup: Setup) -> Text {
   "--servers {setup.servers} --required {setup.required} --workers {setup.workers}"
     + " --resident {setup.resident} --pause {setup.base_pause}us --copy-rate {setup.copy_rate}"
     + " --drain {setup.drain_limit}us"
+    + (setup.collect_at.map(at => " --collect-at {at}") else "")
 }
 
 fn text_of(input: Trace) -> Text { input.requests.map(request => request.to_line()).join("") }
@@ -538,4 +539,131 @@ test "compare has no times to print if every request is refused" with scenarios 
     expect counts_in(report, "  of which refused") == (2, 2)
     expect figures_in(report, "response, median") == ["-", "-"]
   })
+}
+
+const sale_group = "--required 1 --resident 100 --pause 1ms --copy-rate 1000000 --drain 5ms"
+
+fn expect_sale(command: Str, input: Str, expected: Str) {
+  with_tool(() => {
+    expect run_command("{command} {sale_group}", input: input) == CommandResult { stdout: expected }
+  })
+}
+
+test "an idle server collects at --collect-at, though nothing else happens then" with scenarios {
+  input = "0 1000 400\n50000 1000 400\n"
+  expected = "server,paused_at_us,pause_us,copied_bytes,cause\n0,10000,1100,100,planned\n"
+  expect_sale("collections --servers 2 --collect-at 10000", input, expected)
+}
+
+test "a due server drains until it's empty or --drain is up" with scenarios {
+  input = "0 1000 400\n8000 4000 400\n9000 20000 400\n50000 1000 400\n"
+  expected = """
+    server,paused_at_us,pause_us,copied_bytes,cause
+    0,10000,1100,100,planned
+    1,12000,1100,100,planned
+    2,15000,1300,300,planned
+
+    """
+  expect_sale("collections --servers 4 --collect-at 10000", input, expected)
+}
+
+test "--collect-at comes after that microsecond's arrivals" with scenarios {
+  input = "10000 2000 400\n10001 4000 400\n10002 1000 400\n13100 1000 400\n"
+  expected = """
+    line,server,arrived_us,ended_us,outcome
+    1,0,10000,12000,finished
+    2,1,10001,14001,finished
+    3,1,10002,11002,finished
+    4,0,13100,14100,finished
+
+    """
+  expect_sale("requests --servers 2 --collect-at 10000", input, expected)
+}
+
+test "the uncoordinated replay ignores --collect-at" with scenarios {
+  input = "0 1000 400\n50000 1000 400\n"
+  expected = "server,paused_at_us,pause_us,copied_bytes,cause\n"
+  expect_sale("collections --servers 2 --collect-at 10000 --policy uncoordinated", input, expected)
+}
+
+test "--collect-at does nothing before the first request" with scenarios {
+  input = "20000 1000 400\n50000 1000 400\n"
+  expected = "server,paused_at_us,pause_us,copied_bytes,cause\n"
+  expect_sale("collections --servers 2 --collect-at 19999", input, expected)
+}
+
+test "a server that's down at --collect-at, or has just returned, needs no turn" with scenarios {
+  outages = "5000 0 1000 restart\n9000 1 5000 crash\n"
+  input = "0 1000 400\n1 1000 400\n2 1000 400\n50000 1000 400\n"
+  expected = "server,paused_at_us,pause_us,copied_bytes,cause\n2,10000,1100,100,planned\n"
+  expect_with_outages(
+    "collections --servers 5 --collect-at 10000 {sale_group}",
+    outages,
+    input,
+    expected,
+  )
+}
+
+test "compare counts the turns for --collect-at as planned" with scenarios {
+  input = "0 1000 400\n8000 4000 400\n9000 20000 600\n50000 1000 400\n"
+  expected = """
+                              uncoordinated  coordinated
+    requests finished                     4            4
+      of which waited                     0            1
+    requests failed                       0            0
+    wait, mean                     0.000 ms     0.350 ms
+    wait, 99%                      0.000 ms     1.400 ms
+    wait, 99.9%                    0.000 ms     1.400 ms
+    wait, longest                  0.000 ms     1.400 ms
+    response, median               1.000 ms     1.000 ms
+    response, 99%                 20.000 ms    21.400 ms
+    response, 99.9%               20.000 ms    21.400 ms
+    planned collections                   0            3
+    forced collections                    0            0
+    turns called off                      0            0
+    fewest servers available              4            1
+    pause, mean                           -     1.200 ms
+    pause, longest                        -     1.400 ms
+    bytes copied                        0 B        600 B
+
+    """
+  expect_sale("compare --servers 4 --collect-at 10000", input, expected)
+}
+
+test "--collect-at takes just what an ARRIVAL may be" with scenarios {
+  command = each("compare", "size", "requests", "collections")
+  with_tool(() => {
+    for at in ["100000000000000001", "99999999999999999999", "-1", "+1", "1.5", "1e3", "5ms", ""] {
+      result = run_command("{command} --collect-at {at}", input: "0 1000 400\n")
+      expect result.exit_code == 2
+        and result.stdout == ""
+        and result.stderr.contains("--collect-at")
+    }
+
+    for at in ["0", "007", "100000000000000000"] {
+      expect run_command("{command} --collect-at {at}", input: "0 1000 400\n").exit_code == 0
+    }
+  })
+}
+
+// Each server gets 1,024 bytes on a quiet day and 7,168 in the sale, where a pause misses the goal.
+test "size uses --collect-at for the coordinated heap, but not for the target" with scenarios {
+  input = "0 1 0\n" + "900000 1000 1024\n".repeat(2) + "2000000 1000 7168\n".repeat(2)
+  command = "size --servers 2 {sale_group}"
+  with_tool(() => {
+    usual = run_command(command, input: input).stdout
+    report = run_command("{command} --collect-at 1900000", input: input).stdout
+    expect figures_in(usual, "spare heap for each server") == ["8.0 KiB", "8.0 KiB"]
+    expect figures_in(report, "spare heap for each server") == ["8.0 KiB", "7.0 KiB"]
+
+    // This request outlasts the drain, so its turn makes it miss the target at any size.
+    paused = run_command("{command} --collect-at 1", input: "0 6000 400\n").stdout
+    expect paused.contains("within 6.600 ms") and paused.contains("would be within 6.000 ms")
+    expect figures_in(paused, "spare heap for each server") == ["416 B", "none is enough"]
+  })
+}
+
+test "with any time to collect, what's listed is what the plain model does" with scenarios {
+  (input, setup, outages) = random_sale(u64(each(0..20)))
+  expect_lists_of_the_model(input, setup, each(Policy.all), outages)
 }

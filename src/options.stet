@@ -4,8 +4,9 @@ import settings
 import ./replay { Policy }
 import ./setup { ServerCount, Setup }
 import ./summary { Share }
+import ./trace { parse_arrival }
 import ./traffic { Shape }
-import ./units { Bytes, exact_bytes_text }
+import ./units { Arrival, Bytes, exact_bytes_text }
 
 // Replays requests against a group of servers that take turns to collect garbage.
 // A trace has a line "ARRIVAL WORK BYTES" for each request, with times in microseconds.
@@ -32,12 +33,16 @@ pub data GroupOptions {
   copy_rate: Quantity = mebibytes(256),  // how much a collection copies in a second
   drain: PositiveTime = 100ms,           // the longest that a turn waits for requests to end
   outages: cli.File?,                    // a line "AT SERVER LENGTH KIND" for each crash or restart
+  collect_at: TraceTime?,                // the microsecond when each grown heap is due a turn
 }
   where (required else 1) <= servers, "--required is larger than --servers",
     copy_rate.bytes > 0, "--copy-rate can't be 0"
 
 GroupOptions is cli.Cli {
-  resident as "--resident SIZE", copy_rate as "--copy-rate SIZE", outages as "--outages FILE"
+  resident as "--resident SIZE",
+  copy_rate as "--copy-rate SIZE",
+  outages as "--outages FILE",
+  collect_at as "--collect-at AT"
 }
 
 type Positive = Int where it >= 1, "must be at least 1"
@@ -56,6 +61,7 @@ pub fn GroupOptions.setup(self, heap: Quantity) -> Setup {
     base_pause: @pause.micros(),
     copy_rate: @copy_rate.bytes,
     drain_limit: @drain.micros(),
+    collect_at: @collect_at?.micros,
   }
 }
 
@@ -97,6 +103,19 @@ TrafficOptions is cli.Cli { bytes as "--bytes SIZE" }
 
 pub fn TrafficOptions.shape(self) -> Shape {
   Shape { per_second: @rate, work: @work.micros(), bytes: @bytes.bytes }
+}
+
+// A point on the trace's clock, which is written just as an arrival is.
+pub data TraceTime { micros: Arrival }
+
+pub TraceTime is Shown {
+  fn text(self) -> Text { "{@micros}" }
+}
+
+pub TraceTime is FromText {
+  misfit = "must be a whole number of microseconds, from 0 to 10^17"
+
+  fn read(text: Str) -> TraceTime? { TraceTime { micros: try parse_arrival(text) } }
 }
 
 // A number of bytes, which may be written with a unit.
