@@ -29,6 +29,8 @@ pub type Coordinator {
 }
 
 pub fn Coordinator.new(setup: Setup, start: Int) -> Coordinator {
+  claim result.due == []
+
   shortest_pause = setup.pause_for(setup.resident)
   watch = Watch { meter: Meter.new(start, setup.resident), survived: setup.resident }
   Coordinator {
@@ -48,6 +50,11 @@ fn Coordinator.headroom(self) -> Bytes { min(@largest_request.bytes(), @max_head
 
 // How many bytes each server's heap held at the end of its last pause.
 pub spec fn Coordinator.survivors(self) -> [Bytes] { @watches.map(watch => watch.survived) }
+
+spec fn Coordinator.has_grown(self, servers: [Server], server: Int) -> Bool {
+  0 <= server < min(servers.size, @watches.size)
+    and servers[server].heap.used != @watches[server].survived
+}
 
 // In how many microseconds a server is predicted to fill, if it could be given a turn.
 pub spec fn Coordinator.prediction(self, servers: [Server], phases: [Phase], server: Int) -> Int? {
@@ -75,6 +82,30 @@ spec fn Coordinator.predictions(self, servers: [Server], phases: [Phase], count:
   before + [Waiting { server: count - 1, fills_in }]
 }
 
+// It's due a turn, and could begin one now.
+spec fn Coordinator.is_due(self, servers: [Server], phases: [Phase], server: Size) -> Bool {
+  @due.has(server) and phases.get(server) == :serving and @has_grown(servers, server)
+}
+
+// Its prediction, or a time later than any if it has none.
+spec fn Coordinator.fills_in(self, servers: [Server], phases: [Phase], server: Int) -> Int {
+  @prediction(servers, phases, server) else never_fills
+}
+
+// It's short of time by its prediction, or it's due a turn.
+spec fn Coordinator.waits(
+  self,
+  servers: [Server],
+  phases: [Phase],
+  line: Line,
+  server: Size,
+) -> Bool {
+  predicted = @predictions(servers, phases, @watches.size)
+  @is_due(servers, phases, server)
+    or (@prediction(servers, phases, server) is some(fills_in)
+      and has_to_wait(Waiting { server, fills_in }, predicted, line))
+}
+
 // Each of these servers fills no later than any that isn't listed before it.
 spec fn goes_by_urgency(servers: [Size], forecasts: [Waiting]) -> Bool {
   every place, server in servers {
@@ -89,6 +120,13 @@ spec fn goes_by_urgency(servers: [Size], forecasts: [Waiting]) -> Bool {
 // Makes each server whose heap has grown due a turn, unless it's paused or down. If there's any,
 // the next look isn't put off.
 pub fn Coordinator.call_for_turns(edit self, now: Int, servers: [Server], rota: Rota) {
+  claim every server: Size {
+    @due.has(server)
+      == (@has_grown(servers, server) and rota.phases.get(server) is some(:serving | :draining(_)))
+  }
+
+  claim @next_look == if @due.is_empty() { old @next_look } else { now }
+
   @due.clear()
   for server, watch in @watches {
     has_grown = servers[server].heap.used != watch.survived
@@ -102,24 +140,30 @@ pub fn Coordinator.call_for_turns(edit self, now: Int, servers: [Server], rota: 
 pub fn Coordinator.look(edit self, now: Int, servers: [Server], edit rota: Rota) -> List<Size> {
   spec phases = old rota.phases
 
-  // Each turn goes to the server that's predicted to fill first, of all that are still serving.
-  claim goes_by_urgency(result, @predictions(servers, phases, @watches.size))
+  // With none due, each turn goes to the server that's predicted to fill first, of all that are
+  // still serving.
+  claim if @due.is_empty() {
+    goes_by_urgency(result, @predictions(servers, phases, @watches.size))
+  }
 
-  // If a look is due, a server that has to wait gets its turn, unless the group can spare no more.
-  // No other server gets one.
+  // If it's time to look, a server that waits gets its turn, unless the group can spare no more. No
+  // other server gets one. Each turn goes to the one that will fill first, of those still waiting.
   claim if now >= old @next_look and phases.count(is_available) > rota.required {
-    spec predicted = @predictions(servers, phases, @watches.size)
     spec line = Line {
       slots: servers.size - rota.required,
       away: servers.size - phases.count(is_available),
       turn_length: @turn_length.expected,
     }
 
-    every each in predicted {
-      if has_to_wait(each, predicted, line) {
-        result.has(each.server) or rota.phases.count(is_available) == rota.required
+    every server: Size {
+      if @waits(servers, phases, line, server) {
+        (result.has(server) or rota.phases.count(is_available) == rota.required)
+          and every place, chosen in result {
+            @fills_in(servers, phases, chosen) <= @fills_in(servers, phases, server)
+              or result[..place].has(server)
+          }
       } else {
-        not result.has(each.server)
+        not result.has(server)
       }
     }
   } else {
@@ -135,6 +179,7 @@ pub fn Coordinator.look(edit self, now: Int, servers: [Server], edit rota: Rota)
       and servers[server].heap.used != @survivors()[server]
   }
 
+  claim @due == old @due
   claim terminates
 
   // Those servers begin to drain, and the rest are left alone.
@@ -159,6 +204,17 @@ pub fn Coordinator.look(edit self, now: Int, servers: [Server], edit rota: Rota)
   waiting.append(@due_forecasts(servers, rota))
   spec before = rota
   spec all_waiting = waiting
+  prove every each in all_waiting {
+    @waits(servers, phases, line, each.server)
+      and each.fills_in == @fills_in(servers, phases, each.server)
+  }
+
+  prove every server: Size {
+    if @waits(servers, phases, line, server) {
+      all_waiting.has(Waiting { server, fills_in: @fills_in(servers, phases, server) })
+    }
+  }
+
   while rota.begin_turn(waiting) is some(server) {
     invariant rota.phases.size == before.phases.size and rota.required == before.required
     invariant rota.phases.count(is_available) >= rota.required
@@ -211,11 +267,18 @@ fn Coordinator.forecasts(self, servers: [Server], rota: Rota) -> List<Waiting> {
 
 // Those of the due servers that could begin a turn now.
 fn Coordinator.due_forecasts(self, servers: [Server], rota: Rota) -> List<Waiting> {
+  claim every each: Waiting {
+    result.has(each)
+      == (@is_due(servers, rota.phases, each.server)
+        and each.fills_in == @fills_in(servers, rota.phases, each.server))
+  }
+
   var forecasts = List<Waiting>()
   for server in @due {
-    if not is_available(rota.phases[server]) { continue }
-    free = servers[server].heap.free()
-    fills_in = predict(@watches[server].meter, free, @headroom(), @turn_length.expected)
+    watch = @watches[server]
+    heap = servers[server].heap
+    if not is_available(rota.phases[server]) or heap.used == watch.survived { continue }
+    fills_in = predict(watch.meter, heap.free(), @headroom(), @turn_length.expected)
     forecasts.push(Waiting { server, fills_in: fills_in else never_fills })
   }
 
@@ -232,6 +295,9 @@ pub fn Coordinator.note_turn_ended(edit self, length: Int) { @turn_length.record
 // The next look isn't put off, since somebody may be waiting for this server to come back.
 pub fn Coordinator.note_pause_ended(edit self, now: Int, server: Size, survived: Bytes) {
   claim @survivors() == (old self).survivors().with_item_at(server, survived)
+  claim every other: Size {
+    @due.has(other) == ((old @due).has(other) and other != server)
+  }
 
   // An outage can end before any traffic, and that lull would make a heap seem slow to fill.
   since = max(now, @start)

@@ -130,11 +130,18 @@ pub fn run(trace: Trace, setup: Setup, policy: Policy, outages: [Outage] = []) -
     }
   }
 
+  // Servers are made due at most once, at the time that the user gave, and only if coordinated.
+  claim Coordinator.call_for_turns.calls.size <= 1
+  claim before Coordinator.call_for_turns(_, at, _, _) {
+    policy is :coordinated and setup.collect_at == at
+  }
+
   // Each of these has one caller, whose claims say when it's called.
   claim never uses Rota.begin_turn except [Coordinator.look]
   claim never uses Ledger.settle except [Group.settle]
   claim never uses Server.accept except [Group.admit_next]
   claim never uses Server.collect except [Group.collect]
+  claim never uses Rota.end_pause except [Group.resume]
 
   start = trace.requests.first()?.arrival else 0
   var group = Group {
@@ -157,7 +164,13 @@ pub fn run(trace: Trace, setup: Setup, policy: Policy, outages: [Outage] = []) -
   while group.next_event() is some(due) {
     invariant group.is_in_order() and group.setup == setup and group.requests == trace.requests
     invariant group.crashes == crashes
+    invariant group.collect_at == not_due
+      or (policy is :coordinated
+        and setup.collect_at == group.collect_at
+        and Coordinator.call_for_turns.calls.size == 0)
+    invariant Coordinator.call_for_turns.calls.size <= 1
     decreases (
+      not_due - group.collect_at,
       group.requests.size - group.arrived,
       group.requests.size - group.ended,
       group.crashes.size - group.crashed,
@@ -460,6 +473,8 @@ fn Group.go_down(edit self, server: Size) {
 
 // If no server is due, the clock stays where it is, so that the coordinator takes no extra look.
 fn Group.call_for_turns(edit self) {
+  claim @collect_at == not_due
+
   at = replace(edit @collect_at, not_due)
   @coordinator.call_for_turns(at, @servers, @rota)
   if not @coordinator.due.is_empty() { @now = at }
@@ -527,6 +542,8 @@ fn Group.end_phase(edit self, server: Size) {
 }
 
 fn Group.resume(edit self, server: Size) {
+  // A server is never due a turn once it has collected or been down.
+  claim not @coordinator.due.has(server)
   claim @phases_left() < (old self).phases_left()
 
   @rota.end_pause(server)
