@@ -110,6 +110,51 @@ A restart's delay runs from AT until its server goes down. `size` counts a lost 
 as a response that missed the target, so if there are too many, no heap is enough. Its default
 target ignores the outages, and printed percentiles leave out failed requests.
 
+## Collecting before a sale
+The forecast only sees the past, so it can't know when a sale opens. The same four commands take
+`--collect-at AT`, in microseconds on the trace's clock. At AT, every server whose heap has grown
+since it last collected is due an ordinary turn, however much room it has. One that's paused or down
+at AT needs none, nor does one that then collects or goes down for another reason. The uncoordinated
+replay ignores the option, and an AT outside the trace does nothing.
+
+Here some 30 seconds at 100 requests a second are followed by 2,000 in a fifth of a second. Without
+the option, every heap fills in the rush, and 1,170 shoppers wait even with turns. If the servers
+start collecting a second before it, nobody does.
+
+    $ tmp/turns generate --requests 3000 --rate 100 > tmp/sale
+    $ tmp/turns generate --requests 2000 --rate 10000 | awk '{ $1 += 30000000; print }' >> tmp/sale
+    $ tmp/turns compare tmp/sale | grep -e waited -e forced
+      of which waited                 1,155        1,170
+    forced collections                    8            8
+
+    $ tmp/turns compare tmp/sale --collect-at 29000000
+                              uncoordinated  coordinated
+    requests finished                 5,000        5,000
+      of which waited                 1,155            0
+    requests failed                       0            0
+    wait, mean                    37.100 ms     0.000 ms
+    wait, 99%                    206.625 ms     0.000 ms
+    wait, 99.9%                  212.004 ms     0.000 ms
+    wait, longest                213.194 ms     0.000 ms
+    response, median              42.317 ms    37.050 ms
+    response, 99%                256.360 ms    91.587 ms
+    response, 99.9%              280.749 ms   125.772 ms
+    planned collections                   0            9
+    forced collections                    8            0
+    turns called off                      0            0
+    fewest servers available              0            7
+    pause, mean                  168.166 ms    33.250 ms
+    pause, longest               206.625 ms    33.250 ms
+    bytes copied                  340.3 MiB     72.0 MiB
+
+AT is when the turns begin, and the group still spares only so many servers at once. So leave time
+for all of them: with AT at 30000000, just as the sale opens, 1,100 shoppers wait.
+
+`size` uses the option at every size that it tries, and its default target doesn't change. For this
+sale it asks for 296M with turns, where it needed 712M. These turns count as collections, so they
+can end its warning that not every server collects, however short the trace is. They also happen in
+the largest heap, so if their own pauses miss the goal there, `size` says that none is enough.
+
 ## What's simulated
 - A request goes to the server with the fewest unfinished requests, apart from those that are down,
   on a turn or draining for a restart. It queues there if all `--workers` are busy. Its objects live
@@ -129,9 +174,12 @@ target ignores the outages, and printed percentiles leave out failed requests.
 - **Requests that outlast `--drain`** are paused all the same, and may wait more than with no turns.
 - **A sudden crowd** that's admitted all at once can fill a heap before its turn, as can a request
   that's far larger than recent ones. A trace with times rounded to whole seconds looks like that.
+  `--collect-at` helps with a crowd that you expect, if it fits in fresh heaps.
 - **A group that can't spare enough servers** for all the turns it needs still has forced
-  collections. Servers that are down count against those it can spare, and the coordinator expects
-  them back within a turn's length, so a long outage makes some turns late.
+  collections. Servers that are down count against those it can spare.
+- **A long outage** isn't planned around. The coordinator expects a server that's down to be back
+  within a turn's length, so some turns are late. On the first trace at 264M with `--required 6`,
+  1,236 shoppers wait if one of eight servers is down throughout, and 977 in a group of seven.
 
 `size` tries only some sizes, and a pause's timing is partly luck. So a heap a little larger than
 the one it recommends can miss the goal: in the first example, 2400M does when uncoordinated.
@@ -153,11 +201,19 @@ request is only lost if the outages have a crash of its server at that moment, a
 every server is down or closed to it. When a server goes down and returns is only tested.
 
 **The server that's predicted to fill first goes next** (src/coordinator.stet, src/forecast.stet).
-Whenever the coordinator looks, each turn goes to the one that's predicted to fill first, of all
-that are available, have a prediction and have grown since they last collected. Every server that
-has to wait, by the rule in NOTES.md, gets a turn unless the group can spare no more, and no other
-server gets one. The predictions themselves, the expected length of a turn, and when the coordinator
-looks are only tested.
+A server waits if it's available, has grown since it last collected, and is either short of time, by
+the rule in NOTES.md, or due a turn for `--collect-at`. Whenever the coordinator looks, every server
+that waits gets a turn unless the group can spare no more, and no other server gets one. Each turn
+goes to the one that's predicted to fill first of those that wait, and one with no prediction goes
+last. If none is due, no other that's available and has grown is predicted to fill sooner. The
+predictions themselves, the expected length of a turn, and when the coordinator looks are only
+tested.
+
+**`--collect-at` calls for turns at most once** (src/coordinator.stet, src/replay.stet). That's only
+in a coordinated replay with the option. The call makes due exactly the servers that have grown and
+aren't paused or down, and a server isn't due as it comes back from a pause or an outage. That the
+call comes at AT, and that a whole replay gains no turn before AT and at most one collection of the
+option's own for each server, are only tested.
 
 **Every request ends exactly once** (src/replay.stet). No request ends twice, none is left without
 an end, and a replay can't run for ever. A server only finishes a request that has allocated all its
@@ -192,6 +248,8 @@ for a server that's paused. If either broke, the program would stop and print no
   generated traces, and random quiet ones, check that turns do spare shoppers their waits.
 - The order of restarts, and that one whose drain is cut short waits again. The plain model has
   crashes and restarts too, and is compared on random outages.
+- When the turns for `--collect-at` begin, and that one which is called off waits again. The plain
+  model has the option too, and is compared on random times, with and without outages.
 - The summary's waits, means, pauses, bytes, restarts and turns called off, the default goal, and
   `size`'s warning.
 - That an overloaded group still replays in seconds (test/speed.sh).

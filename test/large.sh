@@ -65,10 +65,22 @@ within 30 "$PROGRAM" compare long --heap 1T --required 5 --outages restarts > re
 check "$(figure 'requests failed' 2)" -eq 0
 check "$(figure 'fewest servers available' 2)" -eq 5
 
+# With room to spare, each of the most servers that a group can have collects once for a sale,
+# whether they go one at a time or nearly all together.
+for required in 1023 1; do
+  within 30 "$PROGRAM" compare medium --servers 1024 --required $required --heap 1T \
+    --collect-at 2000000 > report
+  check_all_accounted_for 100000
+  check "$(figure 'planned collections' 2)" -eq 1024
+  check "$(figure 'fewest servers available' 2)" -eq $required
+done
+
 "$PROGRAM" compare medium --servers 1024 --required 500 --heap 32M > report
 check_all_accounted_for 100000
 
 "$PROGRAM" generate --requests 50000 --rate 1 --work 1h --bytes 1T > heavy
 echo '100000000000000000 3600000000 1099511627776' >> heavy
 "$PROGRAM" compare heavy --heap 1T --pause 1h --drain 1h > report
+check_all_accounted_for 50001
+"$PROGRAM" compare heavy --heap 1T --pause 1h --drain 1h --collect-at 100000000000000000 > report
 check_all_accounted_for 50001

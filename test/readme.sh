@@ -10,6 +10,7 @@ tmp/turns generate > tmp/trace
 awk '/^    \$ /{ shown = 1 } /^[^ ]/{ shown = 0 } shown && NF { print substr($0, 5) }' \
   "$(dirname "$0")/../README.md" > shown
 grep -q -- --outages shown
+grep -q -- --collect-at shown
 
 sed -n 's/^\$ //p' shown | while read -r command; do
   echo "\$ $command"
