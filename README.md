@@ -185,60 +185,63 @@ the largest heap, so if their own pauses miss the goal there, `size` says that n
 the one it recommends can miss the goal: in the first example, 2400M does when uncoordinated.
 
 ## What's proved
-These hold for every trace, group and list of outages. None of them says that the program can't stop
-with a panic, as it would if the clock overflowed, but it then prints no report.
+These hold for every trace, group and list of outages, once they've been read. Reading them and
+printing the reports are only tested. It isn't proved that the program can't stop with a panic or an
+error, as it does if the clock overflows, but it then prints no report.
 
-**Enough servers stay available** (src/rota.stet, src/replay.stet). A drain for a turn or a restart,
-and later its planned pause or its going down, only begins if that leaves the required number
-available. No server is left draining while the group is short. A forced collection or a crash can
-still leave it short, and then calls off the drain that began last. Apart from that, no server's
-turn, pause or outage changes another's. A server gets no new request while it drains or is on its
-turn.
+**Enough servers stay available** (src/rota.stet, src/replay.stet). A server only begins to drain,
+takes a planned pause or goes down for a restart if that leaves the required number available. A
+forced collection or a crash can still leave the group short. The drain that began last is then
+called off, so no server drains while the group is short. A drain is never called off unless the
+group needs that server. A server gets no new request while it drains or is on its turn.
 
 **A server that's down does nothing, and a restart loses nothing** (src/replay.stet). While it's
 down, a server holds no request, gets none and ends none, and its heap has only the resident data. A
 request is only lost if the outages have a crash of its server at that moment, and only refused if
 every server is down or closed to it. When a server goes down and returns is only tested.
 
-**The server that's predicted to fill first goes next** (src/coordinator.stet, src/forecast.stet).
-A server waits if it's available, has grown since it last collected, and is either short of time, by
-the rule in NOTES.md, or due a turn for `--collect-at`. Whenever the coordinator looks, every server
-that waits gets a turn unless the group can spare no more, and no other server gets one. Each turn
-goes to the one that's predicted to fill first of those that wait, and one with no prediction goes
-last. If none is due, no other that's available and has grown is predicted to fill sooner. The
-predictions themselves, the expected length of a turn, and when the coordinator looks are only
-tested.
+**Of the servers that wait, the one predicted to fill first goes next** (src/coordinator.stet,
+src/forecast.stet). A server waits if it's available, has grown since it last collected, and is
+either short of time, by the rule in NOTES.md, or due a turn for `--collect-at`. Each time the
+coordinator looks at the heaps, it gives turns to those servers alone, until none is left or the
+group can spare no more. One with no prediction goes last. A server that's due may go before one
+that will fill sooner but isn't waiting. If none is due, no available server that has grown is
+passed over for one that will fill later. The predictions themselves, the expected length of a turn,
+and when the coordinator looks are only tested.
 
-**`--collect-at` calls for turns at most once** (src/coordinator.stet, src/replay.stet). That's only
-in a coordinated replay with the option. The call makes due exactly the servers that have grown and
-aren't paused or down, and a server isn't due as it comes back from a pause or an outage. That the
-call comes at AT, and that a whole replay gains no turn before AT and at most one collection of the
-option's own for each server, are only tested.
+**`--collect-at` makes servers due a turn at most once** (src/coordinator.stet, src/replay.stet).
+That never happens without the option, or in the uncoordinated replay. It picks exactly the servers
+that have grown and aren't paused or down, and a server is no longer due once it's back from a pause
+or an outage. The rest is only tested: that it does happen at AT, that a heap which was never used
+hasn't grown, and that the option adds no turn before AT and at most one collection of its own for
+each server.
 
 **Every request ends exactly once** (src/replay.stet). No request ends twice, none is left without
 an end, and a replay can't run for ever. A server only finishes a request that has allocated all its
 objects, and only runs one out of memory if its next object doesn't fit. That it tries a collection
 first, and that the replay records the right ending, server and time, are only tested.
 
-**Forced collections are counted apart** (src/replay.stet, src/summary.stet). Each collection is
-listed as planned or forced, to match the pause that the rota has its server in. The summary's
+**Forced collections are counted apart** (src/replay.stet, src/summary.stet). Every collection is
+listed once, as planned or forced, and only as planned if it's that server's turn. The summary's
 counts of planned and forced collections, and of finished, failed, lost and refused requests, are
-exactly those in the replay's lists. That a pause begins at the right moment is only tested.
+exactly those in the replay's lists. That a heap which fills during its own turn counts as forced,
+and that a pause begins at the right moment, are only tested.
 
 **A collection copies all that's in use and nothing else** (src/heap.stet, src/server.stet). The
 bytes that it reports, and that the heap holds afterward, are the resident data plus the objects of
 running requests. Each of those requests can still reach all its objects. How a request's bytes are
 split into objects is only tested.
 
-**A recommended heap size met the goal** (src/sizing.stet). The search checks each size by replaying
-at it. It's proved that at the size which it returns, with the outages, no request ran out of memory
-and a large enough share of all requests finished quickly, and that the figures beside it are that
-replay's. It only says that none is enough if the largest heap misses. That the size is near the
-least is only tested. A percentile is proved to be the least time that covers its share.
+**A recommended heap size met the goal** (src/sizing.stet). `size` checks each size by replaying at
+it, with the outages and `--collect-at`. At the size that it recommends, no request ran out of
+memory, the chosen share of all requests finished within the target, and the figures beside it are
+that replay's. "None is enough" only means that the largest heap, 1 TiB, missed the goal, and a
+smaller one may still meet it. That the recommended size is near the least is only tested. A
+percentile is the least time that covers its share of the finished requests.
 
 ## What's checked as it runs
-No heap holds more than its size. The rota also refuses a step that's out of order, such as a turn
-for a server that's paused. If either broke, the program would stop and print no report.
+No heap holds more than its size. No server takes a step out of order, such as a turn while it's
+paused. If either rule broke, the program would stop and print no report.
 
 ## What's only tested
 - The timing of a replay, the balancer's choices, the predictions, and whether turns come in time.
