@@ -55,3 +55,75 @@ README.md or NOTES.md names the first three. They're in order of harm.
    `echo 0 100000 400 | turns requests --collect-at 0` ends it at 133252, and with a WORK of 99999
    it ends at 99999. README.md only warns of requests that outlast `--drain`, and NOTES.md's order
    within a microsecond leaves out the end of a drain. Traces with round times will meet this tie.
+
+## 2027-01-08, at 3c2b7b8, a second look
+The code is as the review above found it, so I looked elsewhere. I found no wrong replay, lost
+request or panic. There's one more bug of speed, and four more cases for the owner. `tmp/trace` and
+`tmp/deploy` are README.md's. I didn't check its "What's proved" again.
+
+### What I tried
+- 10,000 random small groups with queues, tiny heaps, ties, crashes and restarts. The uncoordinated
+  replay matched a separate model, which I wrote in Python, in every request and collection, and in
+  its restarts done and longest delay. For both policies, `compare`'s counts of requests and
+  collections, and its waits, responses and pauses, matched those worked out from the CSV.
+- 400 shops of different shapes, with `size`'s answer checked against smaller and larger heaps, and
+  `size` on short traces against long ones of the same traffic.
+- A restart among slow requests, and outages on the wrong clock.
+- Ten million requests (4 s and 900 MB), and a million slow ones on heaps that are too small.
+- Ways of writing sizes, times and percentiles. Links, pipes, closed input, a 50 MB line, bytes that
+  aren't UTF-8, a trace given as the outages, and a trace given twice over or shuffled. Shuffling
+  only matters where arrivals tie.
+
+### Bug: many slow requests in a heap that's a little too small take minutes to replay
+    turns generate --requests 1000000 --rate 5000 --work 60s --bytes 16K > tmp/polls
+    turns compare tmp/polls --workers 30000 --heap 256M
+
+That's 8 servers that hold long polls. **The right answer** comes in seconds: README.md gives about
+a second for a million requests on 8 servers, and says that an overloaded group still replays in
+seconds. **It took 138 s** on an idle machine. With `--heap 320M` it takes 2 s, and with
+`--workers 1000000` it takes 8 s, though that has more collections. `--workers 10000 --heap 64M`
+took 75 s. The user needn't pick a bad heap: `size tmp/polls --workers 30000` took 147 s, where
+README.md implies some fifteen.
+
+### For the owner to decide
+Each follows the rules in NOTES.md. They're in order of harm.
+
+1. **One restart can end all turns for as long as the traffic lasts.** Here one request in 200 takes
+   ten seconds, and one server restarts for five.
+
+       turns generate --requests 1000000 | awk 'NR % 200 == 0 { $2 = 10000000 } 1' > tmp/slow
+       echo 20000000 0 5000000 restart > tmp/one
+       turns compare tmp/slow --outages tmp/one
+
+   With turns, 34,016 shoppers wait, against 5,399 with no restart and 35,126 when uncoordinated.
+   The last planned collection is at 20.1 s of 500. The report says "1 of 1" restarts done, but the
+   delay is 489 s, so it was only done once arrivals had stopped. By the rules, the restart's drain
+   holds up turns, a heap then fills and calls that drain off, and the restart goes first again.
+   With `--required 6` the delay is 10 s, and 5,113 wait. README.md's "Where turns don't help"
+   doesn't have this case. Should turns go ahead of a restart whose drain was called off?
+2. **`size` can recommend half the heap that's needed, with no warning and no `--collect-at`.**
+
+       turns generate --requests 2000 --seed 2 | turns size
+
+   With turns it says 136M, and only warns about the uncoordinated size. On 200,000 requests of the
+   same traffic, 136M gives 180.136 ms against a goal of 140.697 ms, with 1,141 forced collections,
+   and `size` says 264M. Of 40 seeds at this length, none got the warning with turns, and 17 got
+   200M or less. So settling NOTES.md's open question won't be enough. Should `size` also warn when
+   the goal rests on only a few requests, as 99.9% of 2,000 does on two?
+3. **Outages on the wrong clock are reported as done, and change nothing.** Say that the trace is in
+   microseconds since 1970, and the deploy is written from its start.
+
+       awk '{ printf "18%014d %d %d\n", $1, $2, $3 }' tmp/trace > tmp/epoch
+       turns size tmp/epoch --outages tmp/deploy
+
+   It says 264M with turns, where that deploy needs 1032M. `compare` says "8 of 8" restarts done,
+   though all were over before the first request. Should a report say when that's so?
+4. **One unlucky size can make `size` ask for nine times the heap that meets the goal.**
+
+       turns generate --requests 20000 --rate 100 --work 5ms --bytes 4M --seed 369 > tmp/pair
+       turns size tmp/pair --servers 2 --drain 1m
+
+   With turns it says 4616M, since 4104M misses the goal by 0.029 ms. But 2056M, 1032M, 584M and
+   488M all meet it. With the default `--drain` it says 488M, though no request takes over 23 ms.
+   In 6 of my 400 shops, a quarter of the recommended spare heap met the goal. README.md warns that
+   a larger heap can miss, but not that a far smaller one can do. Should `size` look past a miss?
