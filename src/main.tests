@@ -419,6 +419,70 @@ test "a crash calls off a restart, which waits again" with scenarios {
   expect_with_outages("requests --servers 3", outages, input, expected)
 }
 
+const filling_group = "--servers 3 --heap 1100 --resident 100 --pause 1ms --copy-rate 1000000"
+
+// Server 1 is paused from 1,100 to 2,400, and server 0 drains from 100 until it's empty at 6,000.
+test "another server's forced pause doesn't call off a restart's drain" with scenarios {
+  input = """
+    0 6000 0
+    0 400 800
+    0 3000 0
+    1000 400 800
+    1500 9000 0
+    1600 9000 0
+    7999 100 0
+    8000 100 0
+
+    """
+  expected = """
+    line,server,arrived_us,ended_us,outcome
+    1,0,0,6000,finished
+    2,1,0,400,finished
+    3,2,0,3000,finished
+    4,1,1000,2700,finished
+    5,2,1500,10500,finished
+    6,1,1600,11400,finished
+    7,2,7999,8099,finished
+    8,0,8000,8100,finished
+
+    """
+  command = "requests --policy uncoordinated {filling_group}"
+  expect_with_outages(command, "100 0 2000 restart\n", input, expected)
+}
+
+// Server 0 empties at 2,000, during that same pause. It drains again from 2,400 to 3,100.
+test "a restart's server reopens if it empties while the group is short" with scenarios {
+  input = """
+    0 2000 0
+    0 400 800
+    0 3000 0
+    1000 400 800
+    2100 1000 0
+    2500 100 0
+    5099 100 0
+    5100 5000 0
+    5100 5000 0
+    5100 5000 0
+
+    """
+  expected = """
+    line,server,arrived_us,ended_us,outcome
+    1,0,0,2000,finished
+    2,1,0,400,finished
+    3,2,0,3000,finished
+    4,1,1000,2700,finished
+    5,0,2100,3100,finished
+    6,1,2500,2600,finished
+    7,2,5099,5199,finished
+    8,0,5100,10100,finished
+    9,1,5100,10100,finished
+    10,2,5100,10100,finished
+
+    """
+  command = "requests --policy uncoordinated {filling_group}"
+  expect_with_outages(command, "100 0 2000 restart\n", input, expected)
+}
+
 test "compare says what was lost, and which restarts were done" with scenarios {
   outages = "100 0 2000 restart\n1000 1 3000 crash\n20000 2 2000 restart\n"
   input = "0 6000 0\n0 2000 0\n0 2000 0\n1500 100 0\n4500 100 0\n6500 100 0\n9000 100 0\n"

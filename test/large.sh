@@ -65,6 +65,15 @@ within 30 "$PROGRAM" compare long --heap 1T --required 5 --outages restarts > re
 check "$(figure 'requests failed' 2)" -eq 0
 check "$(figure 'fewest servers available' 2)" -eq 5
 
+# A restart among ten-second requests is done in about that time, and then turns resume.
+awk 'NR % 200 == 0 { $2 = 10000000 } 1' long > slow
+"$PROGRAM" compare slow > report
+usually_waited=$(figure 'of which waited' 2)
+echo 20000000 0 5000000 restart > one
+"$PROGRAM" compare slow --outages one > report
+check "$(figure 'restart delay, longest' 2 | sed 's/\..* ms//')" -lt 15000
+check "$(figure 'of which waited' 2)" -lt $((usually_waited * 5 / 4))
+
 # With room to spare, each of the most servers that a group can have collects once for a sale,
 # whether they go one at a time or nearly all together.
 for required in 1023 1; do
