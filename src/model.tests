@@ -103,6 +103,7 @@ fn Model.is_over(self) -> Bool { @outcomes.size == @requests.size }
 fn PlainServer.is_open(self) -> Bool { @drain is none and @down_left == 0 }
 fn PlainServer.is_available(self) -> Bool { @is_open() and @pause_left == 0 }
 fn PlainServer.is_draining(self) -> Bool { @drain is not none and @pause_left == 0 }
+fn PlainServer.is_draining_for_a_turn(self) -> Bool { @is_draining() and @drain?.restart is none }
 fn Model.available(self) -> Int { @servers.count(server => server.is_available()) }
 
 fn pause_to_copy(bytes: Int, setup: Setup) -> Int {
@@ -206,8 +207,9 @@ fn Model.begin_drain(edit self, server: Size, restart: Outage?) {
 
 fn Model.end_drain(edit self, server: Size) {
   outage = @servers[server].drain?.restart else return @collect(server, :planned)
-  expect @available() >= @setup.required
   @servers[server].drain = none
+  if @available() - 1 < @setup.required { return }  // The others aren't enough, so it reopens.
+
   @servers[server].down_left = outage.length
   @servers[server].is_due = false
   _ = @to_restart.remove(@to_restart.find(outage) else panic("done twice"))
@@ -224,12 +226,13 @@ fn Model.end_long_drains(edit self) {
   }
 }
 
-fn Model.call_off_drains(edit self) {
-  while @available() < @setup.required and @servers.any(server => server.is_draining()) {
-    latest = @servers.find_max_by(server => (server.is_draining(), server.drain?.number else 0))
-    drain = @servers[latest else panic("no server")].drain.take()
-    if drain?.restart is none { @called_off += 1 }
-  }
+// If the group is short, this calls off the drain that began last, of those that it may.
+fn Model.call_off_a_drain(edit self, may_call_off: fn(PlainServer) -> Bool) {
+  if @available() >= @setup.required or not @servers.any(may_call_off) { return }
+  latest = @servers.find_max_by(server => (may_call_off(server), server.drain?.number else 0))
+  drain = @servers[latest else panic("no server")].drain.take()
+  if drain?.restart is none { @called_off += 1 }
+  expect @available() >= @setup.required or not @servers.any(each => each.is_draining_for_a_turn())
 }
 
 fn Model.crash(edit self, index: Size, length: Int) {
@@ -244,7 +247,7 @@ fn Model.crash(edit self, index: Size, length: Int) {
   server.pause_left = 0
   server.is_due = false
   server.down_left = max(server.down_left, length)
-  @call_off_drains()
+  @call_off_a_drain(each => each.is_draining())
   @fewest_available = min(@fewest_available, @available())
 }
 
@@ -327,7 +330,7 @@ fn Model.take_step(edit self, server: Size, place: Size) {
   } else if objects < 4 and not retries {
     @servers[server].requests[place].retries = true
     @collect(server, :forced)
-    @call_off_drains()
+    @call_off_a_drain(each => each.is_draining_for_a_turn())
     @fewest_available = min(@fewest_available, @available())
   } else {
     _ = @servers[server].requests.remove(place)

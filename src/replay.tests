@@ -277,6 +277,40 @@ test "the random bad days lose and refuse requests, and do, delay and leave rest
   expect [lost, refused, prompt, delayed, left].all(count => count >= 100)
 }
 
+// This knows nothing of the model. Nobody is away at the restart's time, so that's when it drains.
+test "whatever the other servers' heaps do, a restart's server stays closed until it's empty" {
+  var paused_meanwhile = 0
+  for seed in 0..2000 {
+    (trace, setup) = random_case(u64(seed))
+    (at, server) = (seed % 100, seed / 100 % setup.servers)
+    for policy in Policy.all {
+      replay = run(trace, setup, policy, [restart(at, server, 9)])
+      is_anyone_away = replay.turns.any(turn => turn.began_at < at)
+        or replay.collections.any(row => row.paused_at <= at < row.paused_at + row.pause)
+      if is_anyone_away or setup.required == setup.servers { continue }
+
+      var empty_at = at, next_arrival = Int.max_value()
+      for index, outcome in replay.outcomes {
+        if outcome.server != server { continue }
+        arrival = trace.requests[index].arrival
+        if arrival <= at {
+          empty_at = max(empty_at, outcome.ended_at)
+        } else {
+          next_arrival = min(next_arrival, arrival)
+        }
+      }
+
+      // Only its own heap can end the drain early.
+      meanwhile = replay.collections.filter(row => at < row.paused_at <= empty_at)
+      if meanwhile.any(row => row.server == server) { continue }
+      expect next_arrival >= empty_at
+      paused_meanwhile += Int(meanwhile.any(row => row.cause is :forced))
+    }
+  }
+
+  expect paused_meanwhile >= 100
+}
+
 fn expect_agreement_on_a_bad_day(seed: u64) {
   (trace, setup, outages) = random_bad_day(seed)
   for policy in Policy.all {
