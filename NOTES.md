@@ -7,8 +7,9 @@
   reports' form, so the warning's rule is left as it is.
 
 ## Rules that must always hold
-1. Neither a planned collection nor a restart ever leaves fewer than the required number of servers
-   available.
+1. A turn or a restart never begins to drain, and a server never takes a planned pause or goes down
+   for a restart, if that leaves fewer than the required number available. No server drains for a
+   turn while the group is short.
 2. Among servers that wait for a turn, the one predicted to fill first goes next.
 3. Every request finishes or is reported as failed, exactly once.
 4. Forced collections are counted apart from planned ones.
@@ -28,9 +29,9 @@
   so it may send a request to a server that's stopped. A server that fills during its own drain gets
   none until that pause ends, and its collection counts as forced.
 - A draining server still works through its queue.
-- If a forced pause or a crash leaves the group short, the drain that began last is called off,
-  whether it's for a turn or a restart. A planned pause that has begun can't be, so the group then
-  stays short until a server is back.
+- If a forced pause leaves the group short, the turn that began draining last is called off, if
+  any. A restart's drain goes on. A planned pause that has begun can't be called off either, so the
+  group may stay short until a server is back.
 - A prediction uses how fast that heap has lately filled, and never looks ahead in the trace. A heap
   with no room for the largest of the last 64 to 127 finished requests is predicted to fill within a
   turn's length, and the sooner the less room it has. That only applies once over half its spare
@@ -64,11 +65,14 @@
   end. It returns with only its resident data, and is predicted as if just collected.
 - A crash loses its server's running and queued requests, and ends its drain or pause. That
   collection still counts in full.
+- If the group is short after a crash, the one drain that began last is called off, whether it's for
+  a turn or a restart. That's so even if the crashed server was already unavailable.
 - An arrival is refused if every server is down or closed to new requests. That doesn't move the
   balancer's rotation.
 - A restart waits from AT until its server is available and the group can spare it. It then drains,
-  ignoring `--drain`, and is done when the server is empty and goes down. If the drain is called
-  off, or its server fills or crashes, the restart waits again and keeps its place.
+  ignoring `--drain`, and is done when the server is empty and goes down. If it empties while the
+  group is short, it reopens. Then, or if a crash calls the drain off, or its server fills or
+  crashes, the restart waits again and keeps its place.
 - Restarts go before turns: earliest AT first, then lowest server, then file order. One whose server
   is unavailable holds up nothing.
 - "turns called off" leaves out restarts, and turns whose own server crashes. Neither of those
@@ -77,8 +81,8 @@
   lowest server, arrivals, restarts, and last turns.
 - Outages before the first request happen, but the coordinator only measures from that request on.
 - Nothing happens after the last request ends, even in the same microsecond. If its end empties a
-  server that's draining for a restart, that restart is done. "restarts done" is out of all those
-  in the file.
+  server that's draining for a restart, that restart is done, unless the group is short.
+  "restarts done" is out of all those in the file.
 - If the outages and the trace are both wrong, it's the outages that are reported.
 
 ### Collecting before a sale

@@ -60,51 +60,53 @@ outage, in any order and with comments as in a trace. AT is on the trace's clock
 - A `crash` takes the server down at AT. Its running and queued requests fail as `lost`.
 - A `restart` waits from AT until its server is available and the group can spare it. The server
   then drains, however long that takes, and goes down once it's empty. Restarts go before turns.
+  Another server's forced pause doesn't stop the drain, but if the group is short when the server
+  empties, it reopens, and the restart waits again.
 
 A server returns with only its resident data. A request that finds every server down or closed to it
 fails as `refused`.
 
 Here a deploy begins 20 seconds in, and each server takes 5 seconds to restart. The group can spare
 only one, so they go one at a time, and nobody gets a turn until the deploy is over. At the 264M
-that was recommended above, 5,569 shoppers now wait where 570 did, and the day needs four times the
-spare heap.
+that was recommended above, 5,828 shoppers now wait where 570 did, and the day needs over six times
+the spare heap.
 
     $ for n in 0 1 2 3 4 5 6 7; do echo "20000000 $n 5000000 restart"; done > tmp/deploy
     $ tmp/turns compare tmp/trace --heap 264M --outages tmp/deploy
                               uncoordinated   coordinated
     requests finished               200,000       200,000
-      of which waited                12,305         5,569
+      of which waited                12,257         5,828
     requests failed                       0             0
       of which lost                       0             0
       of which refused                    0             0
-    wait, mean                     3.798 ms      1.735 ms
-    wait, 99%                     76.252 ms     68.451 ms
-    wait, 99.9%                  102.783 ms     94.112 ms
-    wait, longest                154.572 ms    125.265 ms
-    response, median              37.848 ms     37.314 ms
-    response, 99%                132.577 ms    120.117 ms
-    response, 99.9%              176.661 ms    162.513 ms
-    planned collections                   0           546
-    forced collections                  800           343
-    turns called off                      0             2
-    fewest servers available              3             4
-    pause, mean                   64.038 ms     45.655 ms
-    pause, longest               154.572 ms    125.265 ms
-    bytes copied                   12.4 GiB       9.7 GiB
+    wait, mean                     3.766 ms      1.834 ms
+    wait, 99%                     76.336 ms     70.149 ms
+    wait, 99.9%                  102.783 ms     96.329 ms
+    wait, longest                154.572 ms    110.172 ms
+    response, median              37.851 ms     37.338 ms
+    response, 99%                132.952 ms    121.193 ms
+    response, 99.9%              175.101 ms    164.536 ms
+    planned collections                   0           539
+    forced collections                  798           356
+    turns called off                      0             6
+    fewest servers available              3             3
+    pause, mean                   63.877 ms     46.307 ms
+    pause, longest               154.572 ms    110.172 ms
+    bytes copied                   12.3 GiB       9.9 GiB
     restarts done                    8 of 8        8 of 8
-    restart delay, longest     35889.991 ms  35861.419 ms
+    restart delay, longest     35913.845 ms  36332.463 ms
 
     $ tmp/turns size tmp/trace --outages tmp/deploy
     The goal is 99.9% of responses within 139.980 ms, and no request out of memory.
     With no collections, 99.9% would be within 127.255 ms.
 
                                 uncoordinated  coordinated
-    spare heap for each server        2.0 GiB      1.0 GiB
-    spare heap for the group         16.0 GiB      8.0 GiB
-    --heap to use                       2056M        1032M
-    response, 99.9%                137.884 ms   139.264 ms
-    planned collections                     0          118
-    forced collections                     90           74
+    spare heap for each server        2.0 GiB      1.6 GiB
+    spare heap for the group         16.0 GiB     13.0 GiB
+    --heap to use                       2056M        1672M
+    response, 99.9%                137.884 ms   135.604 ms
+    planned collections                     0           72
+    forced collections                     90           43
 
 A restart's delay runs from AT until its server goes down. `size` counts a lost or refused request
 as a response that missed the target, so if there are too many, no heap is enough. Its default
@@ -191,9 +193,11 @@ error, as it does if the clock overflows, but it then prints no report.
 
 **Enough servers stay available** (src/rota.stet, src/replay.stet). A server only begins to drain,
 takes a planned pause or goes down for a restart if that leaves the required number available. A
-forced collection or a crash can still leave the group short. The drain that began last is then
-called off, so no server drains while the group is short. A drain is never called off unless the
-group needs that server. A server gets no new request while it drains or is on its turn.
+forced collection or a crash can still leave the group short. A forced pause then calls off the
+turn that began draining last, and never another server's restart. A crash calls off the drain that
+began last, of either kind. So no server drains for a turn while the group is short. A drain is
+never called off unless the group needs that server. A server gets no new request while it drains or
+is on its turn.
 
 **A server that's down does nothing, and a restart loses nothing** (src/replay.stet). While it's
 down, a server holds no request, gets none and ends none, and its heap has only the resident data. A

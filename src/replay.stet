@@ -8,7 +8,7 @@ import ./coordinator { Coordinator }
 import ./ledger { Ending, Ledger, Outcome }
 import ./outage { Outage }
 import ./restarts { Restarts }
-import ./rota { Rota, is_available, is_draining, takes_requests }
+import ./rota { Rota, is_available, takes_requests }
 import ./server { Server, an_idle_server_holds_nothing }
 import ./setup { Setup }
 import ./trace { Request, Trace }
@@ -49,14 +49,11 @@ fn is_earlier(a: Step, b: Step) -> Bool { (a.due, a.request) < (b.due, b.request
 // A step's rank in the agenda is its request, so the end of a drain or a pause comes before any.
 const alarm_rank = -1
 
-// What a server drains for.
-type Purpose = turn(began_at: Int) | restart
-
 type Timing {
   steps: Heap<Step> = Heap(),
   paused_for: Int = 0,  // How far the server's clock is behind, once its latest pause is over.
   resumes_at: Int = 0,  // When its latest pause or outage ends.
-  purpose: Purpose = :turn(0),  // That of its latest drain.
+  turn_began_at: Int? = none,  // It's none if its latest drain was for a restart.
 }
 
 type Group {
@@ -239,16 +236,14 @@ fn Group.update_agenda(edit self, server: Size) {
   step = timing.steps.peek()
     .map(first => Event { due: first.due + timing.paused_for, rank: first.request, server })
   event = match @rota.phases[server] {
-    :serving => step
-    :draining(_) => match timing.purpose {
-      :restart => step
-      :turn(began_at) => {
-        limit = began_at + @setup.drain_limit
-        if step is some(next) and next.due < limit {
-          step
-        } else {
-          Event { due: limit, rank: alarm_rank, server }
-        }
+    :serving | :restarting(_) => step
+    :draining(_) => {
+      began_at = timing.turn_began_at else panic("a turn's beginning is noted")
+      limit = began_at + @setup.drain_limit
+      if step is some(next) and next.due < limit {
+        step
+      } else {
+        Event { due: limit, rank: alarm_rank, server }
       }
     }
     :collecting | :overrun | :stalled | :down => Event {
@@ -303,7 +298,7 @@ fn Group.admit_next(edit self) {
 
   // A server that's down or taking its turn gets no new requests.
   claim every server, phase in @rota.phases {
-    if phase is :draining(_) | :collecting | :overrun | :down {
+    if phase is :draining(_) | :restarting(_) | :collecting | :overrun | :down {
       identical(@servers[server], (old @servers)[server])
     }
   }
@@ -381,7 +376,9 @@ fn Group.settle(edit self, request: Size, ending: Ending, server: Size?) {
 
   // A request is only refused if every server is down or closed to it.
   proved require if ending is :refused {
-    every phase in @rota.phases { phase is :down | :draining(_) | :collecting | :overrun }
+    every phase in @rota.phases {
+      phase is :down | :draining(_) | :restarting(_) | :collecting | :overrun
+    }
   }
 
   @ledger.settle(request, Outcome { ending, server, ended_at: @now })
@@ -441,7 +438,7 @@ fn Group.lose_requests(edit self, server: Size) {
 fn Group.call_off(edit self, server: Size) {
   proved require @agenda.events().size == @timings.size
 
-  if @timings[server].purpose is :turn(_) { @called_off += 1 }
+  if @timings[server].turn_began_at is not none { @called_off += 1 }
   @update_agenda(server)
 }
 
@@ -451,21 +448,27 @@ fn Group.begin_restart(edit self) {
 
   server = @to_restart.next(@rota)?.server else panic("a restart was due")
   @rota.begin_restart(server)
-  @timings[server].purpose = :restart
+  @timings[server].turn_began_at = none
   proof fewer_phases_left(old self, self, server)
   @note_availability()
   @end_drain_if_empty(server)
   @update_agenda(server)
 }
 
-fn Group.go_down(edit self, server: Size) {
+// If the group is short, the server reopens instead, and its restart is still the first it has.
+fn Group.try_to_go_down(edit self, server: Size) {
   // A restart loses nothing, since its server is empty.
   proved require @servers.get(server)?.unfinished == 0
-  claim @moves_no_request(old self) and @to_restart.left < old @to_restart.left
+  claim @moves_no_request(old self)
+  claim if (old @rota).phases.count(is_available) >= @setup.required {
+    @to_restart.left < old @to_restart.left
+  }
+
   claim if (old self).is_only_short_by_force() { @is_only_short_by_force() }
 
+  if not @rota.try_to_go_down(server) { return @note_availability() }
+
   outage = @to_restart.finish(server)
-  @rota.go_down(server)
   @servers[server].wipe()
   @timings[server].resumes_at = @now + outage.length
   @restarts.push(Restart { outage, down_at: @now })
@@ -495,14 +498,14 @@ fn Group.begin_turns(edit self) -> Bool {
     invariant @to_restart.left == old @to_restart.left
     invariant every other in 0..@servers.size {
       if begun.has(other) {
-        @rota.phases[other] is not :serving and (old self).phases_left_for(other) == 4
+        @rota.phases[other] is :draining(_) | :collecting and (old self).phases_left_for(other) == 4
       } else {
         @phases_left_for(other) == (old self).phases_left_for(other)
       }
     }
 
     @turns.push(Turn { server, began_at: @now })
-    @timings[server].purpose = :turn(@now)
+    @timings[server].turn_began_at = @now
     @note_availability()
     @end_drain_if_empty(server)
     @update_agenda(server)
@@ -528,11 +531,11 @@ fn Group.end_phase(edit self, server: Size) {
 
   match @rota.phases[server] {
     :serving => panic("only a drain, a pause or an outage has an end")
-    :draining(_) if @timings[server].purpose is :restart => panic("a restart's drain has no limit")
+    :restarting(_) => panic("a restart's drain has no limit")
     :draining(_) => @collect_as_planned(server)
     :stalled | :down => @resume(server)
     :collecting | :overrun => {
-      if @timings[server].purpose is :turn(began_at) {
+      if @timings[server].turn_began_at is some(began_at) {
         @coordinator.note_turn_ended(@now - began_at)
       }
 
@@ -556,15 +559,16 @@ fn Group.end_drain_if_empty(edit self, server: Size) {
   claim @moves_no_request(old self)
   claim if (old self).is_only_short_by_force() { @is_only_short_by_force() }
 
-  if @servers[server].unfinished > 0 or not is_draining(@rota.phases[server]) { return }
-  match @timings[server].purpose {
-    :turn(_) => @collect_as_planned(server)
-    :restart => @go_down(server)
+  if @servers[server].unfinished > 0 { return }
+  match @rota.phases[server] {
+    :draining(_) => @collect_as_planned(server)
+    :restarting(_) => @try_to_go_down(server)
+    else => {}
   }
 }
 
 fn Group.collect_as_planned(edit self, server: Size) {
-  proved require @timings.get(server)?.purpose is some(:turn(_))
+  proved require @rota.phases.get(server) is some(:draining(_))
   claim if succeeds { @phases_left() < (old self).phases_left() }
 
   @rota.begin_planned_pause(server)

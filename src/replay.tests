@@ -280,7 +280,7 @@ test "the random bad days lose and refuse requests, and do, delay and leave rest
 // This knows nothing of the model. Nobody is away at the restart's time, so that's when it drains.
 test "whatever the other servers' heaps do, a restart's server stays closed until it's empty" {
   var paused_meanwhile = 0
-  for seed in 0..2000 {
+  for seed in 0..4000 {
     (trace, setup) = random_case(u64(seed))
     (at, server) = (seed % 100, seed / 100 % setup.servers)
     for policy in Policy.all {

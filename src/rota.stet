@@ -3,16 +3,19 @@
 
 pub type Phase =
   | serving
-  | draining(turn: Int)  // For a turn or a restart. Drains are numbered in the order they begin.
-  | collecting           // It's in a planned pause.
-  | overrun              // It filled up as it drained, and is in a forced pause.
-  | stalled              // It filled up as it served, and is in a forced pause.
-  | down                 // It's in an outage.
+  | draining(drain: Int)  // For a turn. Drains of both kinds are numbered in the order they begin.
+  | restarting(drain: Int)  // It's draining for a restart.
+  | collecting  // It's in a planned pause.
+  | overrun  // It filled up as it drained, and is in a forced pause.
+  | stalled  // It filled up as it served, and is in a forced pause.
+  | down  // It's in an outage.
 
 pub fn is_available(phase: Phase) -> Bool { phase is :serving }
-pub fn is_draining(phase: Phase) -> Bool { phase is :draining(_) }
+pub fn is_draining(phase: Phase) -> Bool { phase is :draining(_) }  // For a turn, that is.
 
-pub fn is_on_turn(phase: Phase) -> Bool { phase is :draining(_) | :collecting | :overrun }
+pub fn is_on_turn(phase: Phase) -> Bool {
+  phase is :draining(_) | :restarting(_) | :collecting | :overrun
+}
 
 // The balancer sends nothing to a server that's down or on its turn. It isn't told about a stall.
 pub fn takes_requests(phase: Phase) -> Bool { phase is :serving | :stalled }
@@ -20,14 +23,14 @@ pub fn takes_requests(phase: Phase) -> Bool { phase is :serving | :stalled }
 // A server that wants a turn, and in how many microseconds it's predicted to fill.
 pub data Waiting { server: Size, fills_in: Int }
 
-pub type Rota { pub readonly phases: List<Phase>, pub readonly required: Int, turns: Int = 0 }
-  // Turns alone never account for more servers than the group can spare.
+pub type Rota { pub readonly phases: List<Phase>, pub readonly required: Int, drains: Int = 0 }
+  // Turns and restarts alone never account for more servers than the group can spare.
   claim @phases.count(is_on_turn) <= @phases.size - @required
-  // Nobody is left draining while the group is short, whatever made it so.
+  // Nobody is left draining for a turn while the group is short, whatever made it so.
   claim @phases.count(is_draining) == 0 or @phases.count(is_available) >= @required
-  // A turn that begins has a higher number than any before it.
+  // A drain that begins has a higher number than any before it.
   claim every phase in @phases {
-    if phase is :draining(turn) { turn < @turns }
+    if phase is :draining(drain) | :restarting(drain) { drain < @drains }
   }
 
 pub fn Rota.new(servers: Size, required: Int) -> Rota {
@@ -52,7 +55,7 @@ pub fn Rota.begin_turn(edit self, waiting: [Waiting]) -> Size? {
 
   claim if result is some(server) {
     (old @phases)[server] is :serving
-      and @phases == (old @phases).with_item_at(server, :draining(old @turns))
+      and @phases == (old @phases).with_item_at(server, :draining(old @drains))
       and @phases.count(phase => phase is :serving) >= @required
   } else {
     @phases == old @phases
@@ -63,30 +66,34 @@ pub fn Rota.begin_turn(edit self, waiting: [Waiting]) -> Size? {
   if @available() <= @required { return none }
   server = (try waiting.min_by(each => each.fills_in)).server
   if @phases[server] is not :serving { panic("only a server that's serving can wait for a turn") }
-  @phases[server] = :draining(@turns)
-  @turns += 1
+  @phases[server] = :draining(@drains)
+  @drains += 1
   server
 }
 
-// From here until the server goes down, the rota treats a restart as a turn.
 pub fn Rota.begin_restart(edit self, server: Size) {
   proved require server < @phases.size and @phases[server] is :serving
   proved require @phases.count(is_available) > @required
-  claim @phases == (old @phases).with_item_at(server, :draining(old @turns))
+  claim @phases == (old @phases).with_item_at(server, :restarting(old @drains))
   claim @phases.count(phase => phase is :serving) >= @required
   claim @required == old @required
 
-  @phases[server] = :draining(@turns)
-  @turns += 1
+  @phases[server] = :restarting(@drains)
+  @drains += 1
 }
 
-pub fn Rota.go_down(edit self, server: Size) {
-  require 0 <= server < @phases.size and @phases[server] is :draining(_)
-  claim @phases == (old @phases).with_item_at(server, :down)
-  claim @phases.count(phase => phase is :serving) >= @required
+// Ends a restart's drain, and returns whether its server went down. If the group is short, the
+// server goes back to work instead.
+pub fn Rota.try_to_go_down(edit self, server: Size) -> Bool {
+  require 0 <= server < @phases.size and @phases[server] is :restarting(_)
+  claim result == ((old @phases).count(phase => phase is :serving) >= @required)
+  claim @phases == (old @phases).with_item_at(server, if result { :down } else { :serving })
+  claim if result { @phases.count(phase => phase is :serving) >= @required }
   claim @required == old @required
 
-  @phases[server] = :down
+  can_be_spared = @available() >= @required
+  @phases[server] = if can_be_spared { :down } else { :serving }
+  can_be_spared
 }
 
 pub fn Rota.begin_planned_pause(edit self, server: Size) {
@@ -98,6 +105,14 @@ pub fn Rota.begin_planned_pause(edit self, server: Size) {
   @phases[server] = :collecting
 }
 
+// The number of a drain that this may call off. A restart's drain can be far longer than the time
+// between forced pauses, so if those called it off, it might start over for ever.
+table drain_to_call_off(cause: Phase, phase: Phase) -> Int? {
+  _     | :draining(drain)   => drain
+  :down | :restarting(drain) => drain
+  _     | _                  => none
+}
+
 // All that a forced pause or a crash on one server does to the others.
 spec fn is_interruption(before: Rota, after: Rota, server: Size, recalled: Size?) -> Bool {
   after.required == before.required
@@ -106,23 +121,28 @@ spec fn is_interruption(before: Rota, after: Rota, server: Size, recalled: Size?
       other == server or recalled == other or after.phases[other] == phase
     })
     and if recalled is some(back) {
-      // A drain is only called off if the group needs that server, and it's the latest one.
-      before.phases.get(back) is some(:draining(last))
+      // A drain is only called off if the group needs that server, and no later turn goes on.
+      before.phases.get(back) is some(:draining(last) | :restarting(last))
         and after.phases[back] is :serving
-        and after.phases.count(phase => phase is :serving) == after.required
+        and after.phases.count(phase => phase is :serving) <= after.required
         and every phase in after.phases {
-          if phase is :draining(turn) { turn <= last }
+          if phase is :draining(drain) { drain <= last }
         }
     } else {
       true
     }
 }
 
-// Returns the server whose drain is called off, if any.
+// Returns the server whose turn is called off, if any.
 pub fn Rota.begin_forced_pause(edit self, server: Size) -> Size? {
-  require 0 <= server < @phases.size and @phases[server] is :serving | :draining(_)
+  require 0 <= server < @phases.size and @phases[server] is :serving | :draining(_) | :restarting(_)
   claim @phases[server] == if (old @phases)[server] is :serving { :stalled } else { :overrun }
   claim is_interruption(old self, self, server, result)
+
+  // Another server's restart goes on draining, and calling off one turn is always enough.
+  claim if result is some(back) {
+    (old @phases)[back] is :draining(_) and @phases.count(phase => phase is :serving) == @required
+  }
 
   @interrupt(server, if @phases[server] is :serving { :stalled } else { :overrun })
 }
@@ -133,26 +153,39 @@ pub fn Rota.crash(edit self, server: Size) -> Size? {
   claim @phases[server] is :down
   claim is_interruption(old self, self, server, result)
 
+  // A restart goes on draining only if the group isn't short, or a later drain is called off.
+  claim every phase in @phases {
+    if phase is :restarting(drain) {
+      if result is some(back) {
+        (old @phases)[back] is :draining(last) | :restarting(last) and drain <= last
+      } else {
+        @phases.count(each => each is :serving) >= @required
+      }
+    }
+  }
+
   @interrupt(server, :down)
 }
 
-// Nothing can refuse a forced pause or a crash. If it leaves the group short, the draining server
-// that began last goes back to work, since it was the least urgent. Returns that server.
+// Nothing can refuse a forced pause or a crash. If it leaves the group short, it calls off the last
+// to begin of the drains that it may, since that was the least urgent. Returns that server.
 fn Rota.interrupt(edit self, server: Size, next: Phase) -> Size? {
   proved require server < @phases.size
-  proved require next is :stalled | :down or (next is :overrun and is_draining(@phases[server]))
+  proved require next is :stalled | :down or (next is :overrun and is_on_turn(@phases[server]))
 
   @phases[server] = next
-  if @phases.count(is_available) >= @required or @phases.count(is_draining) == 0 { return none }
+  if @phases.count(is_available) >= @required { return none }
+  if @phases.all(phase => drain_to_call_off(next, phase) is none) { return none }
 
-  latest = @phases.find_max_by(turn_number) else panic("a server is draining")
+  latest = @phases.find_max_by(phase => drain_order(drain_to_call_off(next, phase)))
+    else panic("a server is draining")
   @phases[latest] = :serving
   latest
 }
 
-// Sorts every server that isn't draining before those that are.
-fn turn_number(phase: Phase) -> (Bool, Int) {
-  if phase is :draining(turn) { (true, turn) } else { (false, 0) }
+// Sorts every server that has no such drain before those that do.
+fn drain_order(drain: Int?) -> (Bool, Int) {
+  if drain is some(number) { (true, number) } else { (false, 0) }
 }
 
 // An outage ends just as a pause does.

@@ -51,3 +51,23 @@ test "a crash calls off the latest drain, but only if it leaves the group short"
   expect rota.crash(2) is none
   expect rota.phases == [:down, :serving, :down, :down, :serving]
 }
+
+test "a stall calls off the latest turn, and not a restart that began after it" {
+  var rota = Rota.new(5, 2)
+  expect rota.begin_turn(waiting([(2, 5)])) == 2 and rota.begin_turn(waiting([(1, 5)])) == 1
+  rota.begin_restart(0)
+  expect rota.begin_forced_pause(3) == 1 and rota.begin_forced_pause(4) == 2
+  expect rota.begin_forced_pause(1) is none
+  expect rota.phases == [:restarting(2), :stalled, :serving, :stalled, :stalled]
+
+  expect not rota.try_to_go_down(0) and rota.phases[0] is :serving
+}
+
+test "a crash in a group that's already short calls off just one restart" {
+  var rota = Rota.new(5, 3)
+  rota.begin_restart(1)
+  rota.begin_restart(0)
+  expect rota.begin_forced_pause(2) is none and rota.begin_forced_pause(3) is none
+  expect rota.crash(each(3, 4)) == 0 and rota.available() < 3
+  expect rota.phases[1] == :restarting(0)
+}

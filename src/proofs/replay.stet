@@ -135,7 +135,8 @@ spec fn Group.phases_left_for(self, server: Int) -> Int {
     } else {
       4
     }
-    :draining(_) => if @timings.get(server)?.purpose == :restart { 0 } else { 3 }
+    :draining(_) => 3
+    :restarting(_) => 0
     :collecting | :overrun | :stalled | :down => 2
   }
 }
