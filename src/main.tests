@@ -286,6 +286,64 @@ test "size warns of a server that never collects, however often another does" wi
   })
 }
 
+const lone_server = "--servers 1 --resident 100 --pause 1ms --copy-rate 1000000 --target 5ms"
+
+fn expect_sizes(options: Str, input: Str, expected: Str) {
+  with_tool(() => {
+    expect run_command("size {options}", input: input) == CommandResult { stdout: expected }
+  })
+}
+
+test "size warns of a server that collects only twice" with scenarios {
+  input = "0 1000 1024\n10000 1000 1024\n20000 1000 1024\n"
+  expected = """
+    The goal is 99.9% of responses within 5.000 ms, and no failed request.
+    With no collections, 99.9% would be within 1.000 ms.
+
+                                uncoordinated  coordinated
+    spare heap for each server        1.0 KiB      1.0 KiB
+    spare heap for the group          1.0 KiB      1.0 KiB
+    --heap to use                        1124         1124
+    response, 99.9%                  2.100 ms     2.100 ms
+    planned collections                     0            0
+    forced collections                      2            2
+
+    At the uncoordinated size, not every server collects three times. A longer trace may need more.
+
+    At the coordinated size, not every server collects three times. A longer trace may need more.
+
+    """
+  expect_sizes(lone_server, input, expected)
+}
+
+test "size doesn't warn of a server that collects three times" with scenarios {
+  input = "0 1000 1024\n10000 1000 1024\n20000 1000 1024\n30000 1000 1024\n"
+  expected = """
+    The goal is 99.9% of responses within 5.000 ms, and no failed request.
+    With no collections, 99.9% would be within 1.000 ms.
+
+                                uncoordinated  coordinated
+    spare heap for each server        1.0 KiB      1.0 KiB
+    spare heap for the group          1.0 KiB      1.0 KiB
+    --heap to use                        1124         1124
+    response, 99.9%                  2.100 ms     2.100 ms
+    planned collections                     0            0
+    forced collections                      3            3
+
+    """
+  expect_sizes(lone_server, input, expected)
+}
+
+test "size warns of a second's traffic, in which each server collects once or twice"
+    with scenarios {
+  with_tool(() => {
+    input = run_command("generate --requests 2000 --seed 2").stdout
+    report = run_command("size", input: input).stdout
+    expect figures_in(report, "--heap to use")[1] == "136M"
+    expect report.contains("At the coordinated size, not every server collects three times.")
+  })
+}
+
 test "size warns just when some server never collects at the size that it prints" with scenarios {
   (input, setup) = random_case(u64(each(0..30)))
   if input.requests.is_empty() { return }
