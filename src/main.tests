@@ -206,6 +206,10 @@ fn options_for(setup: Setup) -> Text {
 
 fn text_of(input: Trace) -> Text { input.requests.map(request => request.to_line()).join("") }
 
+fn text_of_outages(outages: [Outage]) -> Text {
+  outages.map(each => "{each.at} {each.server} {each.length} {each.kind.name}\n").join("")
+}
+
 fn expect_lists_of_the_model(input: Trace, setup: Setup, policy: Policy, outages: List<Outage>?) {
   if input.requests.is_empty() { return }
 
@@ -225,8 +229,7 @@ fn expect_lists_of_the_model(input: Trace, setup: Setup, policy: Policy, outages
   var options = "{options_for(setup)} --heap {setup.heap} --policy {policy.name}"
   with_tool(() => {
     if outages is some(listed) {
-      lines = listed.map(each => "{each.at} {each.server} {each.length} {each.kind.name}\n")
-      write_file("night", lines.join(""))
+      write_file("night", text_of_outages(listed))
       options.add(" --outages night")
     }
 
@@ -344,20 +347,36 @@ test "size warns of a second's traffic, in which each server collects once or tw
   })
 }
 
-test "size warns just when some server never collects at the size that it prints" with scenarios {
-  (input, setup) = random_case(u64(each(0..30)))
+fn expect_warnings_of_the_model(input: Trace, setup: Setup, outages: List<Outage>) {
   if input.requests.is_empty() { return }
 
   with_tool(() => {
-    report = run_command("size {options_for(setup)} --percentile 50", input: text_of(input)).stdout
+    command = "size {options_for(setup)} --percentile 50"
+    report = run_with_outages(command, text_of_outages(outages), text_of(input)).stdout
     for column, policy in [Policy.uncoordinated, :coordinated] {
-      heap =
-        options.Quantity.read(figures_in(report, "--heap to use")[column]) else panic("no size")
-      listed = model.run(input.requests, Setup { ..setup, heap: heap.bytes }, policy).collections
-      expect report.contains("At the {policy.name} size, not every server collects.")
-        == any server in 0..setup.servers { listed.all(row => row.server != server) }
+      warns = report.contains("At the {policy.name} size, not every server collects three times.")
+      figure = figures_in(report, "--heap to use")[column]
+      if figure == "-" {
+        expect not warns and not outages.is_empty()
+        continue
+      }
+
+      heap = (options.Quantity.read(figure) else panic("no size")).bytes
+      listed = model.run(input.requests, Setup { ..setup, heap }, policy, outages).collections
+      expect warns
+        == any server in 0..setup.servers { listed.count(row => row.server == server) < 3 }
     }
   })
+}
+
+test "size warns just when some server collects under three times at its size" with scenarios {
+  (input, setup) = random_case(u64(each(0..30)))
+  expect_warnings_of_the_model(input, setup, [])
+}
+
+test "size's warning counts turns for --collect-at, and doesn't count outages" with scenarios {
+  (input, setup, outages) = random_sale(u64(each(0..30)))
+  expect_warnings_of_the_model(input, setup, outages)
 }
 
 fn run_with_outages(command: Str, outages: Str, input: Str) -> CommandResult {
