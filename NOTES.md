@@ -1,10 +1,7 @@
 # Notes
 
 ## Open questions
-- **Should `size` still warn when a server's only collection is for `--collect-at`?** It warns that
-  a longer trace may need more if some server never collected. The option can have every server
-  collect once, which ends the warning though no heap came near filling. The ticket keeps the
-  reports' form, so the warning's rule is left as it is.
+None.
 
 ## Rules that must always hold
 1. A turn or a restart never begins to drain, and a server never takes a planned pause or goes down
@@ -54,8 +51,7 @@
   be with no collections and no outages.
 - `size` halves the spare heap until it misses the goal, and then comes down from the last good size
   in eighths of the one that missed. It reports the last size before a miss, with no margin, so a
-  smaller one might also pass and a larger one might miss. It warns if some server never collected
-  at that size.
+  smaller one might also pass and a larger one might miss.
 - So that arithmetic can't overflow, a size is at most 1 TiB, a length of time an hour, an arrival
   10^17 microseconds, and a group 1,024 servers. K, M, G and T are powers of 1,024.
 - A trace with no requests is refused.

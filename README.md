@@ -154,7 +154,7 @@ for all of them: with AT at 30000000, just as the sale opens, 1,100 shoppers wai
 
 `size` uses the option at every size that it tries, and its default target doesn't change. For this
 sale it asks for 296M with turns, where it needed 712M. These turns count as collections, so they
-can end its warning that not every server collects, however short the trace is. They also happen in
+are among the three that its warning asks for. They also happen in
 the largest heap, so if their own pauses miss the goal there, `size` says that none is enough.
 
 ## What's simulated
@@ -185,6 +185,10 @@ the largest heap, so if their own pauses miss the goal there, `size` says that n
 
 `size` tries only some sizes, and a pause's timing is partly luck. So a heap a little larger than
 the one it recommends can miss the goal: in the first example, 2400M does when uncoordinated.
+
+`size` warns that a longer trace may need more, unless every server collects at least three times at
+the recommended size. Planned and forced collections both count. No warning is no guarantee: a
+longer trace of the same traffic may still need a larger heap.
 
 ## What's proved
 These hold for every trace, group and list of outages, once they've been read. Reading them and

@@ -158,9 +158,9 @@ test "size reports the spare heap, and warns when the trace is too short to tell
     planned collections                     0            0
     forced collections                      0            0
 
-    At the uncoordinated size, not every server collects. A longer trace may need more.
+    At the uncoordinated size, not every server collects three times. A longer trace may need more.
 
-    At the coordinated size, not every server collects. A longer trace may need more.
+    At the coordinated size, not every server collects three times. A longer trace may need more.
 
     """
   with_tool(() => {
@@ -285,7 +285,7 @@ test "size warns of a server that never collects, however often another does" wi
   with_tool(() => {
     report = run_command("size --servers 2 --target 1s", input: input).stdout
     expect counts_in(report, "forced collections").0 == 9
-    expect report.contains("At the uncoordinated size, not every server collects.")
+    expect report.contains("At the uncoordinated size, not every server collects three times.")
   })
 }
 
@@ -357,7 +357,7 @@ fn expect_warnings_of_the_model(input: Trace, setup: Setup, outages: List<Outage
       warns = report.contains("At the {policy.name} size, not every server collects three times.")
       figure = figures_in(report, "--heap to use")[column]
       if figure == "-" {
-        expect not warns and not outages.is_empty()
+        expect not warns and (not outages.is_empty() or setup.collect_at is not none)
         continue
       }
 
@@ -627,9 +627,9 @@ test "size counts a lost request as a slow response" with scenarios {
     planned collections                     0            0
     forced collections                      0            0
 
-    At the uncoordinated size, not every server collects. A longer trace may need more.
+    At the uncoordinated size, not every server collects three times. A longer trace may need more.
 
-    At the coordinated size, not every server collects. A longer trace may need more.
+    At the coordinated size, not every server collects three times. A longer trace may need more.
 
     """
   expect_with_outages("size --servers 1 --resident 0 --percentile 70", outages, input, expected)

@@ -76,11 +76,11 @@ fn fit_figures(fit: Fit?, servers: Int, share: Share) -> List<(Text, Text)> {
   ]
 }
 
-// A heap that outlasts the trace meets any goal, but wouldn't go on doing so.
+// A heap that fills only once or twice in the trace may meet a goal that it wouldn't go on meeting.
 fn short_trace_warning(fit: Fit?, servers: Int, policy: Str) -> Text {
   found = fit else return ""
-  if found.summary.servers_collected >= servers { return "" }
-  "\nAt the {policy} size, not every server collects. A longer trace may need more.\n"
+  if found.summary.collections_by_server.count((_, count) => count >= 3) >= servers { return "" }
+  "\nAt the {policy} size, not every server collects three times. A longer trace may need more.\n"
 }
 
 pub fn sizes(

@@ -12,7 +12,9 @@ fn summary_of(scale: Int) -> Summary {
     waits: Times.new(List.filled_by(2000, index => (index + 1) * 2 * scale)),
     planned: 3 * scale,
     forced: 4 * scale,
-    servers_collected: 7 * scale,
+    collections_by_server: Map.of_pairs(
+      List.filled_by(8, server => (server, (9 - server) * scale))
+    ),
     called_off: 17 * scale,
     fewest_available: 19 * scale,
     pauses: Times.new([1000 * scale, 2000 * scale, 18_000 * scale]),
@@ -58,7 +60,7 @@ test "with outages, a comparison has four more rows" {
   ]
 }
 
-// In the first, one server never collects.
+// In the first, one server only collects twice.
 test "a report of sizes has each figure in its own row and column" {
   goal = Goal { share: 900_000, target: 2_000_000 }
   alone = Fit { spare: 3 << 20, heap: 4 << 20, summary: summary_of(1) }
@@ -75,7 +77,7 @@ test "a report of sizes has each figure in its own row and column" {
     planned collections                     3           30
     forced collections                      4           40
 
-    At the uncoordinated size, not every server collects. A longer trace may need more.
+    At the uncoordinated size, not every server collects three times. A longer trace may need more.
 
     """
   expect not sizes(goal, 150_000, 7, alone, together).contains("not every server")

@@ -1,6 +1,6 @@
 // The figures that describe a replay.
 import ./ledger { Outcome }
-import ./replay { Replay }
+import ./replay { Collection, Replay }
 import ./trace { Request, Trace }
 
 // A share of the requests, in millionths.
@@ -50,7 +50,7 @@ pub data Summary {
   waits: Times,      // The part of each response that was spent behind a pause or in a queue.
   planned: Int,
   forced: Int,
-  servers_collected: Int,  // How many servers collected at least once.
+  collections_by_server: Map<Size, Int>,  // A server that never collected is left out.
   called_off: Int,
   fewest_available: Int,
   pauses: Times,
@@ -65,6 +65,12 @@ pub spec fn finished_within(requests: [Request], outcomes: [Outcome], limit: Int
     outcomes[index].ending is :finished
       and outcomes[index].ended_at - requests[index].arrival <= limit
   })
+}
+
+fn count_by_server(collections: [Collection]) -> Map<Size, Int> {
+  var counts = Map<Size, Int>()
+  for collection in collections { counts.increment(collection.server) }
+  counts
 }
 
 pub fn summarize(trace: Trace, replay: Replay) -> Summary {
@@ -102,7 +108,7 @@ pub fn summarize(trace: Trace, replay: Replay) -> Summary {
     waits: Times.new(waits),
     planned: replay.collections.count(collection => collection.cause is :planned),
     forced: replay.collections.count(collection => collection.cause is :forced),
-    servers_collected: Set.of(replay.collections.map(collection => collection.server)).size,
+    collections_by_server: count_by_server(replay.collections),
     called_off: replay.called_off,
     fewest_available: replay.fewest_available,
     pauses: Times.new(replay.collections.map(collection => collection.pause)),

@@ -53,7 +53,7 @@ test "a summary keeps failed requests out of its times, and each cause in its ow
     waits: Times.new([0, 1, 7]),
     planned: 1,
     forced: 2,
-    servers_collected: 1,
+    collections_by_server: Map.of_pairs([(0, 3)]),
     called_off: 6,
     fewest_available: 7,
     pauses: Times.new([5, 20, 30]),
