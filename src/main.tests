@@ -804,6 +804,39 @@ test "size uses --collect-at for the coordinated heap, but not for the target" w
   })
 }
 
+// In the largest heap, the turns for the sale miss the goal.
+test "size finds an ordinary heap, though the largest isn't enough" with scenarios {
+  with_tool(() => {
+    input = run_command("generate --requests 3000 --rate 200 --work 200ms --seed 3").stdout
+    report = run_command("size --resident 64M --collect-at 5000000", input: input).stdout
+    expect figures_in(report, "--heap to use")[1] == "320M"
+  })
+}
+
+test "a turn for --collect-at doesn't hide size's warning" with scenarios {
+  input = "0 1000 4096\n2000 1000 0\n8000 20000 0\n"
+  expected = """
+    The goal is 99.9% of responses within 22.000 ms, and no failed request.
+    With no collections, 99.9% would be within 20.000 ms.
+
+                                uncoordinated  coordinated
+    spare heap for each server        4.0 KiB      4.0 KiB
+    spare heap for the group          8.0 KiB      8.0 KiB
+    --heap to use                        4196         4196
+    response, 99.9%                 20.000 ms    20.000 ms
+    planned collections                     0            1
+    forced collections                      0            0
+
+    At the uncoordinated size, not every server collects three times. A longer trace may need more.
+
+    At the coordinated size, not every server collects three times. A longer trace may need more.
+
+    """
+  options =
+    "--servers 2 --resident 100 --pause 3ms --copy-rate 1000000 --drain 5ms --collect-at 10000"
+  expect_sizes(options, input, expected)
+}
+
 test "with any time to collect, what's listed is what the plain model does" with scenarios {
   (input, setup, outages) = random_sale(u64(each(0..20)))
   expect_lists_of_the_model(input, setup, each(Policy.all), outages)
