@@ -1,4 +1,4 @@
-import ./cases { crash, random_bad_day, random_case }
+import ./cases { crash, random_bad_day, random_case, random_sale }
 import ./model
 
 // The last size that the search found to be enough.
@@ -133,4 +133,45 @@ test "with outages, the plain model meets the goal at the size that's found, or 
   heap = fit(trace, setup, policy, goal, outages)?.heap
   expect model_meets(goal, trace, Setup { ..setup, heap: heap else max_bytes }, policy, outages)
     == (heap is not none)
+}
+
+// The first of the usual sizes that the plain model meets the goal at, unless a request runs out of
+// memory before that.
+fn first_good_spare(goal: Goal, trace: Trace, setup: Setup, outages: [Outage]) -> Int? {
+  powers = List.filled_by(40, index => 1 << (39 - index))
+  for spare in [max_bytes - setup.resident] + powers + [0] {
+    sized = Setup { ..setup, heap: setup.resident + spare }
+    if model_meets(goal, trace, sized, :coordinated, outages) { return spare }
+    outcomes = model.run(trace.requests, sized, :coordinated, outages).outcomes
+    if outcomes.any(outcome => outcome.ending is :out_of_memory) { return none }
+  }
+
+  none
+}
+
+test "none is enough only if no usual size meets the goal before one runs out of memory" {
+  set_time_limit(120s)
+  var rescued = 0, hopeless = 0
+  for seed in 0..3000 {
+    (trace, setup, outages) = random_sale(u64(seed))
+    if trace.requests.is_empty() { continue }
+
+    // The goal is just out of the largest heap's reach.
+    largest = replay.run(trace, Setup { ..setup, heap: max_bytes }, :coordinated, outages)
+    share = 500_000 + seed % 6 * 100_000
+    time = summarize(trace, largest).responses.percentile(share) else continue
+    goal = Goal { share, target: time - 1 }
+    found = fit(trace, setup, :coordinated, goal, outages)
+    if first_good_spare(goal, trace, setup, outages) is some(spare) {
+      expect found is some(Fit { heap, .. })
+        and heap <= setup.resident + spare
+        and model_meets(goal, trace, Setup { ..setup, heap }, :coordinated, outages)
+      rescued += 1
+    } else {
+      expect found is none
+      hopeless += 1
+    }
+  }
+
+  expect rescued >= 10 and hopeless >= 10
 }
