@@ -49,9 +49,11 @@ None.
   that share of them.
 - Unless the user gives a target, it's 10% above what the chosen percentile of response times would
   be with no collections and no outages.
-- `size` halves the spare heap until it misses the goal, and then comes down from the last good size
-  in eighths of the one that missed. It reports the last size before a miss, with no margin, so a
-  smaller one might also pass and a larger one might miss.
+- `size` tries a heap of 1 TiB, then each smaller power of two as the spare heap, and last no spare
+  heap. It says "none is enough" if none of those meets the goal, or one runs a request out of
+  memory first. Once one meets it, `size` goes on until one misses, and then comes down from the
+  last good size in eighths of the one that missed. It reports the last size before a miss, with no
+  margin, so a smaller one might also pass and a larger one might miss.
 - So that arithmetic can't overflow, a size is at most 1 TiB, a length of time an hour, an arrival
   10^17 microseconds, and a group 1,024 servers. K, M, G and T are powers of 1,024.
 - A trace with no requests is refused.

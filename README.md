@@ -155,7 +155,7 @@ for all of them: with AT at 30000000, just as the sale opens, 1,100 shoppers wai
 `size` uses the option at every size that it tries, and its default target doesn't change. For this
 sale it asks for 296M with turns, where it needed 712M. These turns count as collections, so they
 are among the three that its warning asks for. They also happen in
-the largest heap, so if their own pauses miss the goal there, `size` says that none is enough.
+the largest heap, so their own pauses can miss the goal there, where a smaller heap meets it.
 
 ## What's simulated
 - A request goes to the server with the fewest unfinished requests, apart from those that are down,
@@ -184,7 +184,9 @@ the largest heap, so if their own pauses miss the goal there, `size` says that n
   1,236 shoppers wait if one of eight servers is down throughout, and 977 in a group of seven.
 
 `size` tries only some sizes, and a pause's timing is partly luck. So a heap a little larger than
-the one it recommends can miss the goal: in the first example, 2400M does when uncoordinated.
+the one it recommends can miss the goal: in the first example, 2400M does when uncoordinated. It
+says "none is enough" once it has halved the spare heap from the largest, 1 TiB, until a request
+runs out of memory or no size is left, and no size met the goal.
 
 `size` warns that a longer trace may need more, unless every server collects at least three times at
 the recommended size. Planned and forced collections both count. No warning is no guarantee: a
@@ -243,9 +245,9 @@ split into objects is only tested.
 **A recommended heap size met the goal** (src/sizing.stet). `size` checks each size by replaying at
 it, with the outages and `--collect-at`. At the size that it recommends, no request ran out of
 memory, the chosen share of all requests finished within the target, and the figures beside it are
-that replay's. "None is enough" only means that the largest heap, 1 TiB, missed the goal, and a
-smaller one may still meet it. That the recommended size is near the least is only tested. A
-percentile is the least time that covers its share of the finished requests.
+that replay's. It never says "none is enough" if the largest heap meets the goal. That it tries the
+smaller sizes first, and that the recommended size is near the least, are only tested. A percentile
+is the least time that covers its share of the finished requests.
 
 ## What's checked as it runs
 No heap holds more than its size. No server takes a step out of order, such as a turn while it's

@@ -13,6 +13,8 @@ pub data Goal { share: Share, target: Int }
 
 pub data Fit { spare: Bytes, heap: Bytes, summary: Summary }
 
+type Verdict = enough | too_slow | out_of_memory
+
 // No request ran out of memory, and enough of them were quick. This is the goal as a shopper sees
 // it, without the summary or its percentiles.
 spec fn is_good_enough(requests: [Request], outcomes: [Outcome], goal: Goal) -> Bool {
@@ -22,10 +24,14 @@ spec fn is_good_enough(requests: [Request], outcomes: [Outcome], goal: Goal) -> 
 
 // Failing a request is never a way to make the rest look quick. No heap could save one that's lost
 // or refused, so it only counts as a slow response.
-fn Goal.is_met_by(self, summary: Summary) -> Bool {
+fn Goal.judge(self, summary: Summary) -> Verdict {
+  if summary.failed != summary.lost + summary.refused { return :out_of_memory }
   quick = summary.responses.sorted.count(time => time <= @target)
-  summary.failed == summary.lost + summary.refused
-    and quick * 1_000_000 >= (summary.finished + summary.failed) * @share
+  if quick * 1_000_000 >= (summary.finished + summary.failed) * @share {
+    :enough
+  } else {
+    :too_slow
+  }
 }
 
 // The response time that this share would be within if no server ever collected or went down.
@@ -41,7 +47,7 @@ pub fn default_target(without_collections: Int) -> Int {
   without_collections + without_collections / 10
 }
 
-// Returns none if even the largest heap misses the goal. The setup's own heap size isn't used.
+// Returns none if every size that it tries misses the goal. The setup's own heap size isn't used.
 pub fn fit(trace: Trace, setup: Setup, policy: Policy, goal: Goal, outages: [Outage] = []) -> Fit? {
   // A replay at the size that's recommended meets the goal, and the figures are that replay's.
   claim if succeeds and result is some(found) {
@@ -52,7 +58,7 @@ pub fn fit(trace: Trace, setup: Setup, policy: Policy, goal: Goal, outages: [Out
       and found.summary == summarize(trace, replayed)
   }
 
-  // It only gives up if the largest heap misses the goal.
+  // It never gives up if the largest heap meets the goal.
   claim if succeeds and result is none and trace.requests.size > 0 {
     spec replayed = replay.run(trace, Setup { ..setup, heap: max_bytes }, policy, outages)
     not is_good_enough(trace.requests, replayed.outcomes, goal)
@@ -63,26 +69,34 @@ pub fn fit(trace: Trace, setup: Setup, policy: Policy, goal: Goal, outages: [Out
     heap = setup.resident + spare
     replayed = replay.run(trace, Setup { ..setup, heap }, policy, outages)
     summary = summarize(trace, replayed)
-    if not goal.is_met_by(summary) { return false }
+    verdict = goal.judge(summary)
+    if verdict is not :enough { return verdict }
 
     // The summary's test of the goal agrees with the shopper's.
     prove is_good_enough(trace.requests, replayed.outcomes, goal)
     best = Fit { spare, heap, summary }
-    true
+    verdict
   })
 
   best
 }
 
-// Tries smaller and smaller sizes: powers of two until one isn't enough, and then the eighths that
-// lie between that and the one before. A smaller heap is sometimes lucky, so this doesn't bisect,
-// and never goes below a size that wasn't enough.
-fn descend<E>(most: Bytes, is_enough: fn(Bytes) -> Bool fails E) {
-  if not is_enough(most) { return }
-
+// Tries smaller and smaller sizes: the most, and then powers of two. A larger heap is sometimes
+// unlucky, so until one is enough, only running out of memory ends the search. After that it goes
+// on until one isn't enough, and then tries the eighths that lie between that and the one before. A
+// smaller heap is sometimes lucky, so this doesn't bisect, and never goes below that miss.
+fn descend<E>(most: Bytes, try_size: fn(Bytes) -> Verdict fails E) {
   var enough = most, power = max_bytes
   while power >= enough and power > 0 { power /= 2 }
-  while enough > 0 and is_enough(power) {
+  loop {
+    verdict = try_size(enough)
+    if verdict is :enough { break }
+    if verdict is :out_of_memory or enough == 0 { return }
+    enough = power
+    power /= 2
+  }
+
+  while enough > 0 and try_size(power) is :enough {
     enough = power
     power /= 2
   }
@@ -90,6 +104,6 @@ fn descend<E>(most: Bytes, is_enough: fn(Bytes) -> Bool fails E) {
   step = max(power / 8, 1)
   for count in reverse 1..8 {
     size = power + count * step
-    if size < enough and not is_enough(size) { return }
+    if size < enough and try_size(size) is not :enough { return }
   }
 }

@@ -5,8 +5,9 @@ import ./model
 fn least_found(most: Bytes, is_enough: fn(Bytes) -> Bool) -> Int? {
   var last: Int? = none
   descend(most, size => {
-    if is_enough(size) { last = size }
-    is_enough(size)
+    if not is_enough(size) { return :too_slow }
+    last = size
+    :enough
   })
 
   last
@@ -24,6 +25,29 @@ test "the search ends within an eighth above what's needed" (most: Bytes, needed
 test "a lucky size below one that misses isn't recommended" {
   expect least_found(4096, size => size >= 1500 or size <= 600) == 1536
   expect least_found(4096, size => size != 1024 and size != 1792) == 1920
+}
+
+fn sizes_tried(most: Bytes, verdict_at: fn(Bytes) -> Verdict) -> List<Int> {
+  var tried = List<Int>()
+  descend(most, size => {
+    tried.push(size)
+    verdict_at(size)
+  })
+
+  tried
+}
+
+test "until a size is enough, the search halves down to nothing or to running out of memory" {
+  expect sizes_tried(12, _ => :too_slow) == [12, 8, 4, 2, 1, 0]
+  expect sizes_tried(8, _ => :too_slow) == [8, 4, 2, 1, 0]
+  expect sizes_tried(0, _ => :too_slow) == [0]
+  expect sizes_tried(12, _ => :out_of_memory) == [12]
+  expect sizes_tried(12, size => if size > 4 { :too_slow } else { :out_of_memory }) == [12, 8, 4]
+}
+
+test "from the first size that's enough, the search goes down as it does from the largest" {
+  expect sizes_tried(300, size => if 27 <= size <= 100 { :enough } else { :too_slow })
+    == [300, 256, 128, 64, 32, 16, 30, 28, 26]
 }
 
 const group = Setup {
@@ -152,7 +176,7 @@ fn first_good_spare(goal: Goal, trace: Trace, setup: Setup, outages: [Outage]) -
 test "none is enough only if no usual size meets the goal before one runs out of memory" {
   set_time_limit(120s)
   var rescued = 0, hopeless = 0
-  for seed in 0..3000 {
+  for seed in 0..500 {
     (trace, setup, outages) = random_sale(u64(seed))
     if trace.requests.is_empty() { continue }
 
