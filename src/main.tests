@@ -654,6 +654,15 @@ test "outages that are wrong or missing are refused" with scenarios {
   })
 }
 
+test "a second file of outages is refused, and doesn't hide the first" with scenarios {
+  with_tool(() => {
+    write_file("crashes", "50 0 1000 crash\n")
+    write_file("deploy", "20 1 1000 restart\n")
+    expect run_command("compare --outages crashes --outages=deploy", input: "0 100 10\n")
+      == CommandResult { exit_code: 2, stderr: "turns: --outages was given twice (see --help)\n" }
+  })
+}
+
 test "an empty file of outages changes only the reports' wording" with scenarios {
   with_tool(() => {
     report = run_with_outages("compare", "", two_requests).stdout
