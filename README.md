@@ -50,8 +50,8 @@ it takes undisturbed, both in microseconds, and how much it allocates. `#` start
 file, the trace is read from standard input. `compare` takes about a second and 100 MB for each
 million requests on 8 servers, and twenty seconds on 1,024. `size` takes some fifteen times as long.
 
-The exit code is 1 for a trace or outages that can't be replayed, 2 for a bad option or a file that
-can't be read, and 3 if output was lost.
+The exit code is 1 for a trace or outages that can't be replayed, 2 for an option that's bad or given
+twice or a file that can't be read, and 3 if output was lost.
 
 ## Crashes and rolling restarts
 All four of those commands take `--outages FILE`, which has a line `AT SERVER LENGTH KIND` for each

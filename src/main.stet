@@ -132,7 +132,7 @@ fn report_error(exit_code: u8, message: Str) -> u8 {
 }
 
 fn main() -> u8 {
-  command = cli.read<Command>("turns") catch e { return cli.report(e) }
+  command = cli.read<Command>("turns", reject_repeats: true) catch e { return cli.report(e) }
   run(command) catch e {
     return match e {
       Failure(:bad_input(message)) => report_error(1, message)

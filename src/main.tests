@@ -88,6 +88,27 @@ test "an option that's out of range is refused" with scenarios {
   })
 }
 
+table good_value(kind: Str) -> Str {
+  "SIZE" => "8M"
+  "TIME" => "1ms"
+  "NAME" => "coordinated"
+  else   => "1"
+}
+
+// The options come from the help, so this covers any that's added.
+test "every option that's given twice is refused, even if the values agree" with scenarios {
+  command = each("compare", "size", "requests", "collections", "generate")
+  with_tool(() => {
+    listed = run_command("{command} --help").stdout.lines().filter(line => line.starts_with("  --"))
+    expect listed.size >= 5
+    for line in listed {
+      [name, kind, ..] = line.words().list() else panic("each option takes a value")
+      expect run_command("{command} {name} {good_value(kind)} {name}={good_value(kind)}")
+        == CommandResult { exit_code: 2, stderr: "turns: {name} was given twice (see --help)\n" }
+    }
+  })
+}
+
 test "generate repeats for a seed, and compare can read what it prints" with scenarios {
   with_tool(() => {
     made = run_command("generate --requests 30 --seed 7").stdout
