@@ -684,6 +684,18 @@ test "a second file of outages is refused, and doesn't hide the first" with scen
   })
 }
 
+test "a comment doesn't swallow what follows a carriage return" with scenarios {
+  problem = "a comment goes on after a carriage return, but only a line feed ends a line\n"
+  with_tool(() => {
+    expect run_command("requests", input: "0 100 10\r# note\r5 100 10\r")
+      == CommandResult { exit_code: 1, stderr: "turns: line 1: {problem}" }
+    expect run_command("requests", input: "0 100 10\r\n1 100 10\r# note\r5 100 10\r")
+      == CommandResult { exit_code: 1, stderr: "turns: line 2: {problem}" }
+    expect run_with_outages("requests", "# a bad night\r50 0 1000 crash\r", "0 100 10\n")
+      == CommandResult { exit_code: 1, stderr: "turns: outages, line 1: {problem}" }
+  })
+}
+
 test "an empty file of outages changes only the reports' wording" with scenarios {
   with_tool(() => {
     report = run_with_outages("compare", "", two_requests).stdout
