@@ -696,6 +696,40 @@ test "a comment doesn't swallow what follows a carriage return" with scenarios {
   })
 }
 
+// However a file's lines end, it's either refused or read in full. With line feeds, it's read.
+fn expect_all_or_nothing(entry: Str, read: fn(Str) -> CommandResult, count: fn(Str) -> Int) {
+  kinds: List<Text> = [entry, "{entry} # note", "# note", "#", " \t"]
+  lines = [each(kinds), each(kinds), entry]
+  for ending in ["\n", "\r\n", "\r \t\r\n", "\r", "\r\r", "\r "] {
+    result = read(lines.join(ending) + ending)
+    if result.exit_code == 0 {
+      expect count(result.stdout) == lines.count(line => line.starts_with(entry))
+    } else {
+      expect result.exit_code == 1 and result.stderr.contains("line 1: ") and not ending.has('\n')
+    }
+  }
+}
+
+test "no request goes missing, however the lines end" with scenarios {
+  with_tool(() => {
+    expect_all_or_nothing(
+      "0 100 10",
+      text => run_command("compare", input: text),
+      report => counts_in(report, "requests finished").0,
+    )
+  })
+}
+
+test "no outage goes missing, however the lines end" with scenarios {
+  with_tool(() => {
+    expect_all_or_nothing(
+      "0 0 1 restart",
+      text => run_with_outages("compare", text, two_requests),
+      report => counts_in(report, "restarts done").1,
+    )
+  })
+}
+
 test "an empty file of outages changes only the reports' wording" with scenarios {
   with_tool(() => {
     report = run_with_outages("compare", "", two_requests).stdout
