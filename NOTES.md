@@ -57,6 +57,8 @@ None.
 - So that arithmetic can't overflow, a size is at most 1 TiB, a length of time an hour, an arrival
   10^17 microseconds, and a group 1,024 servers. K, M, G and T are powers of 1,024.
 - A trace with no requests is refused.
+- In a trace or outages, only line feeds count lines. Outside a comment, a carriage return is a
+  blank, as are a space, a tab and a form feed.
 
 ### Outages
 - A server stays down for an outage's LENGTH, and a crash while it's down has it return at the later

@@ -46,7 +46,8 @@ Two more commands list what happened, as CSV. Each command's `--help` has its op
     tmp/turns collections tmp/trace --servers 12 --required 10 --policy coordinated
 
 A trace has a line `ARRIVAL WORK BYTES` for each request, in any order: when it arrives and how long
-it takes undisturbed, both in microseconds, and how much it allocates. `#` starts a comment. With no
+it takes undisturbed, both in microseconds, and how much it allocates. `#` starts a comment. Lines
+end in LF or CR LF, and a comment with more than blanks after a carriage return is refused. With no
 file, the trace is read from standard input. `compare` takes about a second and 100 MB for each
 million requests on 8 servers, and twenty seconds on 1,024. `size` takes some fifteen times as long.
 

@@ -18,6 +18,11 @@ test "a bad line says what's wrong with it" {
   expect parse_line("1 2 99999999999999999999999", 1) fails BadLine { problem: :bad_bytes, .. }
 }
 
+test "a comment may only have blanks after a carriage return" {
+  expect strip_comment("1\r2 3\r# a{each("", "\r", "\r \t\r")}") == "1\r2 3\r".bytes
+  expect strip_comment("1 2 3 #{each("\rb", "a\r \r b", "a\r# b")}") is none
+}
+
 test "any request can be written as a line" (request: Request) {
   expect parse_line(request.to_line(), request.line) == request
 }
