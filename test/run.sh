@@ -32,4 +32,7 @@ expect_text out usage
 if [ -w /dev/full ]; then
   expect_exit 3 sh -c '"$0" requests in > /dev/full' "$PROGRAM"
   expect_text err 'the output is incomplete'
+
+  expect_exit 3 sh -c '"$0" --help > /dev/full' "$PROGRAM"
+  expect_text err 'the output is incomplete'
 fi
