@@ -28,11 +28,19 @@ expect_text err 'no such file or folder'
 expect_exit 0 "$PROGRAM" --help
 expect_text out usage
 
-# A list of outcomes that's cut short mustn't pass for a whole one.
-if [ -w /dev/full ]; then
-  expect_exit 3 sh -c '"$0" requests in > /dev/full' "$PROGRAM"
+expect_lost_output() {
+  expect_exit 3 sh -c '"$0" "$@" < in > /dev/full' "$PROGRAM" "$@"
   expect_text err 'the output is incomplete'
+}
 
-  expect_exit 3 sh -c '"$0" --help > /dev/full' "$PROGRAM"
-  expect_text err 'the output is incomplete'
+# No output that's cut short may pass for whole. The commands come from the help.
+if [ -w /dev/full ]; then
+  commands=$("$PROGRAM" --help | sed -n 's/^  \([a-z][a-z]*\) .*/\1/p')
+  test -n "$commands"
+  for command in $commands ''; do
+    if [ -n "$command" ]; then expect_lost_output $command; fi
+    expect_lost_output $command --help
+    expect_lost_output $command -h
+    expect_lost_output help $command
+  done
 fi
