@@ -131,10 +131,20 @@ fn report_error(exit_code: u8, message: Str) -> u8 {
   io.report(exit_code, "turns: {system.unquoted_line(message)}")
 }
 
+// The help is printed here, so that losing it is reported as for any other output.
+fn run_command_line() {
+  command = cli.read<Command>("turns", reject_repeats: true, prints_help: false) catch e {
+    if e.reason is not :help { fail e }
+    return print(e.help.map(line => "{line}\n").join(""))
+  }
+
+  run(command)
+}
+
 fn main() -> u8 {
-  command = cli.read<Command>("turns", reject_repeats: true) catch e { return cli.report(e) }
-  run(command) catch e {
+  run_command_line() catch e {
     return match e {
+      cli.Error(problem) => cli.report(problem)
       Failure(:bad_input(message)) => report_error(1, message)
       Failure(:read_failed(message)) => report_error(2, message)
       Failure(:write_failed(message)) => report_error(3, message)
