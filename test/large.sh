@@ -93,3 +93,13 @@ echo '100000000000000000 3600000000 1099511627776' >> heavy
 check_all_accounted_for 50001
 "$PROGRAM" compare heavy --heap 1T --pause 1h --drain 1h --collect-at 100000000000000000 > report
 check_all_accounted_for 50001
+
+# Long polls nearly fill each heap, so every collection frees little and finds thousands alive.
+"$PROGRAM" generate --requests 1000000 --rate 5000 --work 60s --bytes 16K > polls
+within 30 "$PROGRAM" compare polls --workers 30000 --heap 256M > report
+check "$(figure 'requests failed' 1) $(figure 'requests failed' 2)" = '172399 179238'
+check "$(figure 'forced collections' 1) $(figure 'forced collections' 2)" = '477278 479752'
+check "$(figure 'wait, mean' 1) $(figure 'wait, mean' 2)" = '39607422.502 ms 39692592.499 ms'
+
+within 120 "$PROGRAM" size polls --workers 30000 > report
+check "$(figure '--heap to use' 1) $(figure '--heap to use' 2)" = '392M 424M'
