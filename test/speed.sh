@@ -11,15 +11,28 @@ set -eu
 head -n 300000 steady >> crowd
 
 status=0
+expect_quick() {
+  (ulimit -t 15; exec "$PROGRAM" compare "$@" > report) || {
+    echo "failed, or was too slow: compare $*"
+    status=1
+  }
+}
+
 for trace in steady rush crowd; do
   for workers in 1 64 1000000; do
     for heap in 9M 32M 512M; do
-      options="$trace --workers $workers --heap $heap"
-      (ulimit -t 15; exec "$PROGRAM" compare $options > report) || {
-        echo "failed, or was too slow: compare $options"
-        status=1
-      }
+      expect_quick $trace --workers $workers --heap $heap
     done
+  done
+done
+
+# A collection mustn't cost more for all that stays alive. These heaps hold thousands of slow
+# requests, and go from far too small for what the workers keep alive to a little more than enough.
+"$PROGRAM" generate --requests 400000 --rate 5000 --work 60s --bytes 1K > polls
+for workers in 10000 40000; do
+  for bytes_per_worker in 250 500 750 1000; do
+    expect_quick polls --servers 2 --resident 0 --workers $workers \
+      --heap $((workers * bytes_per_worker))
   done
 done
 
