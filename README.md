@@ -266,6 +266,7 @@ paused. If either rule broke, the program would stop and print no report.
   model has the option too, and is compared on random times, with and without outages.
 - The summary's waits, means, pauses, bytes, restarts and turns called off, the default goal, and
   `size`'s warning.
-- That an overloaded group still replays in seconds (test/speed.sh).
+- That an overloaded group still replays in seconds, even with thousands of slow requests in a tight
+  heap (test/speed.sh, and slow/size.sh, which is run by hand).
 - Reading a trace, the outages and the options, printing the reports, and `generate`. The reports on
   this page are what their commands print (test/readme.sh).

@@ -2,6 +2,10 @@
 //
 // Only an object's header is stored, with its size and its one pointer, since nothing ever reads
 // the rest. So a heap of many gigabytes costs no more to simulate than a small one.
+//
+// A tight heap can collect again and again with thousands of objects alive, and free only a few. So
+// a collection only moves the headers once half of them are dead, and until then just frees the
+// dead objects' bytes. That way, all the collections together cost no more than the allocations.
 
 import ./units { Bytes }
 
@@ -18,30 +22,36 @@ type Header =
 // request's objects are a chain from its newest, and every chain ends here.
 const resident_address: Address = 0
 
+// What's in a root's chain. Following the pointers to find that out would miss the cache.
+type Tally { objects: Size = 0, bytes: Bytes = 0 }
+
 pub type CopyingHeap {
   pub readonly capacity: Bytes,
   pub readonly used: Bytes,
   space: List<Header>,
   reserve: List<Header> = [],  // Empty between collections, and kept for its memory.
-  // A root is none until something is allocated for it, and again once a collection finds it empty.
+  // A root is none until something is allocated for it, and again once a move finds it empty.
   roots: List<Address?> = [],
   // The roots that aren't none. A collection only visits these, since there may be far more others.
   active_roots: List<Size> = [],
-  has_garbage: Bool = false,
+  tallies: List<Tally> = [],  // One for each root.
+  live: Bytes,                // The part of `used` that a collection would copy.
+  dead_headers: Size = 0,
   pub readonly resident: ProofOnly<Bytes>,
   // For each root, the sizes of the objects that were allocated for it since it was last cleared.
   pub readonly in_use: ProofOnly<List<List<Bytes>>> = proof_only([]),
   labels: ProofOnly<List<Label>>,
 } where used <= capacity
-  claim @used == @space.sum(size_of) and @reserve.is_empty()
+  claim @live <= @used <= @space.sum(size_of) and @reserve.is_empty()
   // Following the pointers from a root finds just the objects that it has in use.
   claim is_labeled(@space, @labels, @resident)
-  claim @roots.size == @in_use.size
+  claim @roots.size == @in_use.size == @tallies.size
   claim every root, address in @roots {
     leads_to(@labels, address else resident_address, root, @in_use[root])
   }
   claim lists_active(@active_roots, @roots)
-  claim @has_garbage or @used == @resident + @in_use.sum(sizes => sizes.sum())
+  claim every root, tally in @tallies { tally.bytes == @in_use[root].sum() }
+  claim @live == @resident + @in_use.sum(sizes => sizes.sum())
 
 pub fn CopyingHeap.new(capacity: Bytes, resident: Bytes) -> CopyingHeap {
   require resident <= capacity
@@ -51,6 +61,7 @@ pub fn CopyingHeap.new(capacity: Bytes, resident: Bytes) -> CopyingHeap {
   CopyingHeap {
     capacity,
     used: resident,
+    live: resident,
     space: [:object(resident, resident_address)],
     resident: proof_only(resident),
     labels: proof_only([Label { root: no_root, chain: [] }]),
@@ -64,6 +75,7 @@ pub fn CopyingHeap.add_root(edit self) {
   claim @in_use == old @in_use + [[]]
 
   @roots.push(none)
+  @tallies.push(Tally {})
   @in_use = proof_only(@in_use + [[]])
 }
 
@@ -83,6 +95,9 @@ pub fn CopyingHeap.allocate(edit self, root: Size, bytes: Bytes) -> Bool {
   @space.push(:object(bytes, @roots[root] else resident_address))
   @roots[root] = @space.size - 1
   @used += bytes
+  @live += bytes
+  @tallies[root].objects += 1
+  @tallies[root].bytes += bytes
   @in_use = proof_only(@in_use.with_item_at(root, @in_use[root] + [bytes]))
   @labels = proof_only(@labels + [Label { root, chain: @in_use[root] }])
   true
@@ -90,13 +105,12 @@ pub fn CopyingHeap.allocate(edit self, root: Size, bytes: Bytes) -> Bool {
 
 // Lets the root's objects die. Their room only comes back at the next collection.
 pub fn CopyingHeap.clear_root(edit self, root: Size) {
-  claim @in_use == (old @in_use).with_item_at(root, [])
+  claim @in_use == (old @in_use).with_item_at(root, []) and @used == old @used
 
-  if @roots[root] is not none {
-    @roots[root] = resident_address
-    @has_garbage = true
-  }
-
+  chain = replace(edit @tallies[root], Tally {})
+  @live -= chain.bytes
+  @dead_headers += chain.objects
+  if @roots[root] is not none { @roots[root] = resident_address }
   @in_use = proof_only(@in_use.with_item_at(root, []))
 }
 
@@ -107,8 +121,10 @@ pub fn CopyingHeap.collect(edit self) -> Bytes {
   claim @in_use == old @in_use
   claim terminates
 
-  // A full heap can be collected again and again with nothing to free, and each copy is the same.
-  if not @has_garbage { return @used }
+  if 2 * @dead_headers < @space.size {
+    @used = @live
+    return @used
+  }
 
   @retire_empty_roots()
   spec was = @space
@@ -187,7 +203,7 @@ pub fn CopyingHeap.collect(edit self) -> Bytes {
   @reserve.clear()
   @labels = proof_only(copies.labels)
   @used = copied
-  @has_garbage = false
+  @dead_headers = 0
   copied
 }
 

@@ -16,7 +16,8 @@ type Root = Int where 0 <= it < 3
 type Operation = allocate(Root, u8) | clear(Root) | collect
 
 test "a heap agrees with a count of each root's bytes" (resident: u8, operations: List<Operation>) {
-  var heap = CopyingHeap.new(600, resident), held = [0; 3], used = Int(resident)
+  var heap = CopyingHeap.new(600, resident), held = [0; 3], objects = [0; 3]
+  var used = Int(resident)
   for _ in 0..3 { heap.add_root() }
 
   for operation in operations {
@@ -26,16 +27,21 @@ test "a heap agrees with a count of each root's bytes" (resident: u8, operations
         expect heap.allocate(root, bytes) == fits
         if fits {
           held[root] += bytes
+          objects[root] += 1
           used += bytes
         }
       }
       :clear(root) => {
         heap.clear_root(root)
         held[root] = 0
+        objects[root] = 0
       }
       :collect => {
         used = held.sum() + resident
         expect heap.collect() == used
+
+        // However long the dead headers are left, they're never the most of them.
+        expect heap.space.size <= 2 * objects.sum() + 1
       }
     }
 

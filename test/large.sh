@@ -100,6 +100,3 @@ within 30 "$PROGRAM" compare polls --workers 30000 --heap 256M > report
 check "$(figure 'requests failed' 1) $(figure 'requests failed' 2)" = '172399 179238'
 check "$(figure 'forced collections' 1) $(figure 'forced collections' 2)" = '477278 479752'
 check "$(figure 'wait, mean' 1) $(figure 'wait, mean' 2)" = '39607422.502 ms 39692592.499 ms'
-
-within 120 "$PROGRAM" size polls --workers 30000 > report
-check "$(figure '--heap to use' 1) $(figure '--heap to use' 2)" = '392M 424M'
