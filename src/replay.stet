@@ -361,6 +361,8 @@ fn Group.take_step(edit self, server: Size) {
       @schedule(server, worker, 0)
     }
     :ends(ending) => {
+      prove @servers[server].holds(request) >= 1 and @is_balanced()
+      prove @is_open(request)
       @settle(request, ending, server)
       if ending is :finished { @coordinator.note_request_finished(@requests[request]) }
       if @servers[server].release(worker) { @schedule(server, worker, 0) }
