@@ -575,7 +575,6 @@ fn Group.collect_as_planned(edit self, server: Size) {
 
   @rota.begin_planned_pause(server)
   @collect(server, :planned)
-  proof fewer_phases_left(old self, self, server)
 }
 
 fn Group.collect_by_force(edit self, server: Size) {
