@@ -1,7 +1,10 @@
 # Notes
 
 ## Open questions
-None.
+- **Should a crash call off a restart's drain if the crashed server was already paused or down?** A
+  restart may now drain while the group is short, so such a crash can find it short without making
+  it any shorter. "A crash that leaves the group short" is taken to mean that the group is short
+  afterward, so it does call off one drain.
 
 ## Rules that must always hold
 1. A turn or a restart never begins to drain, and a server never takes a planned pause or goes down
@@ -66,7 +69,7 @@ None.
 - A crash loses its server's running and queued requests, and ends its drain or pause. That
   collection still counts in full.
 - If the group is short after a crash, the one drain that began last is called off, whether it's for
-  a turn or a restart. That's so even if the crashed server was already unavailable.
+  a turn or a restart.
 - An arrival is refused if every server is down or closed to new requests. That doesn't move the
   balancer's rotation.
 - A restart waits from AT until its server is available and the group can spare it. It then drains,

@@ -49,10 +49,11 @@ A trace has a line `ARRIVAL WORK BYTES` for each request, in any order: when it 
 it takes undisturbed, both in microseconds, and how much it allocates. `#` starts a comment. Lines
 end in LF or CR LF, and a comment with more than blanks after a carriage return is refused. With no
 file, the trace is read from standard input. `compare` takes about a second and 100 MB for each
-million requests on 8 servers, and twenty seconds on 1,024. `size` takes some fifteen times as long.
+million requests on 8 servers, or a few seconds if thousands run at once. On 1,024 servers it takes
+twenty seconds, or minutes if pauses are very short. `size` takes some fifteen times as long.
 
-The exit code is 1 for a trace or outages that can't be replayed, 2 for an option that's bad or given
-twice or a file that can't be read, and 3 if output was lost.
+The exit code is 1 for a trace or outages that can't be replayed, 2 for an option that's bad or
+given twice or a file that can't be read, and 3 if output was lost.
 
 ## Crashes and rolling restarts
 All four of those commands take `--outages FILE`, which has a line `AT SERVER LENGTH KIND` for each
@@ -155,8 +156,8 @@ for all of them: with AT at 30000000, just as the sale opens, 1,100 shoppers wai
 
 `size` uses the option at every size that it tries, and its default target doesn't change. For this
 sale it asks for 296M with turns, where it needed 712M. These turns count as collections, so they
-are among the three that its warning asks for. They also happen in
-the largest heap, so their own pauses can miss the goal there, where a smaller heap meets it.
+are among the three that its warning asks for. They also happen in the largest heap, so their own
+pauses can miss the goal there, where a smaller heap meets it.
 
 ## What's simulated
 - A request goes to the server with the fewest unfinished requests, apart from those that are down,
@@ -180,6 +181,8 @@ the largest heap, so their own pauses can miss the goal there, where a smaller h
   `--collect-at` helps with a crowd that you expect, if it fits in fresh heaps.
 - **A group that can't spare enough servers** for all the turns it needs still has forced
   collections. Servers that are down count against those it can spare.
+- **A restart among slow requests** drains until the slowest ends. If the group can spare no other
+  server, nobody gets a turn meanwhile.
 - **A long outage** isn't planned around. The coordinator expects a server that's down to be back
   within a turn's length, so some turns are late. On the first trace at 264M with `--required 6`,
   1,236 shoppers wait if one of eight servers is down throughout, and 977 in a group of seven.
@@ -200,11 +203,11 @@ error, as it does if the clock overflows, but it then prints no report.
 
 **Enough servers stay available** (src/rota.stet, src/replay.stet). A server only begins to drain,
 takes a planned pause or goes down for a restart if that leaves the required number available. A
-forced collection or a crash can still leave the group short. A forced pause then calls off the
-turn that began draining last, and never another server's restart. A crash calls off the drain that
-began last, of either kind. So no server drains for a turn while the group is short. A drain is
-never called off unless the group needs that server. A server gets no new request while it drains or
-is on its turn.
+forced collection or a crash can still leave the group short. A forced pause then calls off the turn
+that began draining last, and never another server's restart. A crash calls off the drain that began
+last, of either kind. So no server drains for a turn while the group is short. A drain is never
+called off unless the group needs that server. A server gets no new request while it drains or is on
+its turn.
 
 **A server that's down does nothing, and a restart loses nothing** (src/replay.stet). While it's
 down, a server holds no request, gets none and ends none, and its heap has only the resident data. A
@@ -260,8 +263,8 @@ paused. If either rule broke, the program would stop and print no report.
   of tracing objects, and chooses its own turns (src/model.tests). It predicts by the same formula,
   so that shows that the formula is followed, and not that it's a good one. A few steady and
   generated traces, and random quiet ones, check that turns do spare shoppers their waits.
-- The order of restarts, and that one whose drain is cut short waits again. The plain model has
-  crashes and restarts too, and is compared on random outages.
+- The order of restarts, and that one whose drain is cut short or whose server reopens waits again.
+  The plain model has crashes and restarts too, and is compared on random outages.
 - When the turns for `--collect-at` begin, and that one which is called off waits again. The plain
   model has the option too, and is compared on random times, with and without outages.
 - The summary's waits, means, pauses, bytes, restarts and turns called off, the default goal, and
