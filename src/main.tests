@@ -9,6 +9,36 @@ fn with_tool(scene: fn()) {
   scenarios.run(main, autostart: false, files: [("trace", two_requests)], scene)
 }
 
+fn run_with_outages(command: Str, outages: Str, input: Str) -> CommandResult {
+  write_file("night", outages)
+  run_command("{command} --outages night", input: input)
+}
+
+// Starts a machine of its own, on which the command has to succeed and print just this.
+fn expect_output(command: Str, input: Str, expected: Str, outages: Str? = none) {
+  with_tool(() => {
+    result = if outages is some(text) {
+      run_with_outages(command, text, input)
+    } else {
+      run_command(command, input: input)
+    }
+
+    expect result == CommandResult { stdout: expected }
+  })
+}
+
+// The uncoordinated and coordinated figures in a report's row, as they're printed.
+fn figures_in(report: Str, label: Str) -> List<Text> {
+  line = report.lines().first_where(each => each.starts_with(label)) else panic("no such row")
+  line.split_text("  ").filter(cell => not cell.is_blank())[1..].map(cell => copy cell.trim())
+}
+
+// The number that each of those figures ends in.
+fn counts_in(report: Str, label: Str) -> List<Int> {
+  figures_in(report, label)
+    .map(figure => figure.replace(",", "").words().last()?.to_int() else panic("not a count"))
+}
+
 test "a trace comes from a file or from standard input" with scenarios {
   with_tool(() => {
     from_file = run_command("compare trace")
@@ -121,22 +151,14 @@ test "generate repeats for a seed, and compare can read what it prints" with sce
   })
 }
 
-// The uncoordinated and coordinated figures in one of compare's rows of counts.
-fn counts_in(report: Str, label: Str) -> (Int, Int) {
-  line = report.lines().first_where(each => each.starts_with(label)) else panic("no such row")
-  [.., left, right] = line.replace(",", "").words().filter_map(word => word.to_int())
-    else panic("not a row of counts")
-  (left, right)
-}
-
 test "with the defaults, taking turns spares nearly every shopper a wait" with scenarios {
   with_tool(() => {
     report = run_command("compare", input: run_command("generate --requests 9000").stdout).stdout
-    expect counts_in(report, "requests finished") == (9000, 9000)
-    expect counts_in(report, "planned collections") is (0, planned) and planned >= 16
-    expect counts_in(report, "forced collections") is (forced, 0) and forced >= 16
-    expect counts_in(report, "fewest servers available") is (fewest, 7) and fewest < 7
-    expect counts_in(report, "  of which waited") is (before, after) and after * 20 < before
+    expect counts_in(report, "requests finished") == [9000, 9000]
+    expect counts_in(report, "planned collections") is [0, planned] and planned >= 16
+    expect counts_in(report, "forced collections") is [forced, 0] and forced >= 16
+    expect counts_in(report, "fewest servers available") is [fewest, 7] and fewest < 7
+    expect counts_in(report, "  of which waited") is [before, after] and after * 20 < before
   })
 }
 
@@ -247,18 +269,10 @@ fn expect_lists_of_the_model(input: Trace, setup: Setup, policy: Policy, outages
     collections.add("{row.server},{row.paused_at},{row.pause},{row.copied},{row.cause.name}\n")
   }
 
-  var options = "{options_for(setup)} --heap {setup.heap} --policy {policy.name}"
-  with_tool(() => {
-    if outages is some(listed) {
-      write_file("night", text_of_outages(listed))
-      options.add(" --outages night")
-    }
-
-    expect run_command("requests {options}", input: text_of(input))
-      == CommandResult { stdout: requests }
-    expect run_command("collections {options}", input: text_of(input))
-      == CommandResult { stdout: collections }
-  })
+  options = "{options_for(setup)} --heap {setup.heap} --policy {policy.name}"
+  night = outages.map(listed => text_of_outages(listed))
+  expect_output("requests {options}", text_of(input), requests, night)
+  expect_output("collections {options}", text_of(input), collections, night)
 }
 
 test "with any options, what's listed is what the plain model does" with scenarios {
@@ -269,12 +283,6 @@ test "with any options, what's listed is what the plain model does" with scenari
 test "with any outages, what's listed is what the plain model does" with scenarios {
   (input, setup, outages) = random_bad_day(u64(each(0..20)))
   expect_lists_of_the_model(input, setup, each(Policy.all), outages)
-}
-
-// The two figures in a row, as they're printed.
-fn figures_in(report: Str, label: Str) -> List<Text> {
-  line = report.lines().first_where(each => each.starts_with(label)) else panic("no such row")
-  line.split_text("  ").filter(cell => not cell.is_blank())[1..].map(cell => copy cell.trim())
 }
 
 test "each heap that size prints meets the goal under its own policy" with scenarios {
@@ -305,18 +313,12 @@ test "size warns of a server that never collects, however often another does" wi
   input = List.filled_by(20, index => "{index * 100_000} 10 {1000 * (1 - index % 2)}\n").join("")
   with_tool(() => {
     report = run_command("size --servers 2 --target 1s", input: input).stdout
-    expect counts_in(report, "forced collections").0 == 9
+    expect counts_in(report, "forced collections")[0] == 9
     expect report.contains("At the uncoordinated size, not every server collects three times.")
   })
 }
 
 const lone_server = "--servers 1 --resident 100 --pause 1ms --copy-rate 1000000 --target 5ms"
-
-fn expect_sizes(options: Str, input: Str, expected: Str) {
-  with_tool(() => {
-    expect run_command("size {options}", input: input) == CommandResult { stdout: expected }
-  })
-}
 
 test "size warns of a server that collects only twice" with scenarios {
   input = "0 1000 1024\n10000 1000 1024\n20000 1000 1024\n"
@@ -337,7 +339,7 @@ test "size warns of a server that collects only twice" with scenarios {
     At the coordinated size, not every server collects three times. A longer trace may need more.
 
     """
-  expect_sizes(lone_server, input, expected)
+  expect_output("size {lone_server}", input, expected)
 }
 
 test "size doesn't warn of a server that collects three times" with scenarios {
@@ -355,7 +357,7 @@ test "size doesn't warn of a server that collects three times" with scenarios {
     forced collections                      3            3
 
     """
-  expect_sizes(lone_server, input, expected)
+  expect_output("size {lone_server}", input, expected)
 }
 
 test "size warns of a second's traffic, in which each server collects once or twice"
@@ -400,17 +402,6 @@ test "size's warning counts turns for --collect-at, and doesn't count outages" w
   expect_warnings_of_the_model(input, setup, outages)
 }
 
-fn run_with_outages(command: Str, outages: Str, input: Str) -> CommandResult {
-  write_file("night", outages)
-  run_command("{command} --outages night", input: input)
-}
-
-fn expect_with_outages(command: Str, outages: Str, input: Str, expected: Str) {
-  with_tool(() => {
-    expect run_with_outages(command, outages, input) == CommandResult { stdout: expected }
-  })
-}
-
 test "a crash comes after steps and before arrivals, and its server returns before both"
     with scenarios {
   outages = "1000 0 2000 crash\n"
@@ -437,7 +428,7 @@ test "a crash comes after steps and before arrivals, and its server returns befo
     8,0,3000,3100,finished
 
     """
-  expect_with_outages("requests --servers 2 --workers 1", outages, input, expected)
+  expect_output("requests --servers 2 --workers 1", input, expected, outages)
 }
 
 test "crashes may overlap, come in any order, and come before the first request" with scenarios {
@@ -461,7 +452,7 @@ test "crashes may overlap, come in any order, and come before the first request"
     6,0,1500,1510,finished
 
     """
-  expect_with_outages("requests --servers 1", outages, input, expected)
+  expect_output("requests --servers 1", input, expected, outages)
 }
 
 test "a rolling restart takes one server at a time, and ignores --drain" with scenarios {
@@ -497,7 +488,7 @@ test "a rolling restart takes one server at a time, and ignores --drain" with sc
     12,1,12000,12100,finished
 
     """
-  expect_with_outages("requests --servers 3 --drain 1ms", outages, input, expected)
+  expect_output("requests --servers 3 --drain 1ms", input, expected, outages)
 }
 
 test "a crash calls off a restart, which waits again" with scenarios {
@@ -514,7 +505,7 @@ test "a crash calls off a restart, which waits again" with scenarios {
     7,0,9000,9100,finished
 
     """
-  expect_with_outages("requests --servers 3", outages, input, expected)
+  expect_output("requests --servers 3", input, expected, outages)
 }
 
 const filling_group = "--servers 3 --heap 1100 --resident 100 --pause 1ms --copy-rate 1000000"
@@ -545,7 +536,7 @@ test "another server's forced pause doesn't call off a restart's drain" with sce
 
     """
   command = "requests --policy uncoordinated {filling_group}"
-  expect_with_outages(command, "100 0 2000 restart\n", input, expected)
+  expect_output(command, input, expected, "100 0 2000 restart\n")
 }
 
 // Server 0 empties at 2,000, during that same pause. It drains again from 2,400 to 3,100.
@@ -578,7 +569,7 @@ test "a restart's server reopens if it empties while the group is short" with sc
 
     """
   command = "requests --policy uncoordinated {filling_group}"
-  expect_with_outages(command, "100 0 2000 restart\n", input, expected)
+  expect_output(command, input, expected, "100 0 2000 restart\n")
 }
 
 test "compare says what was lost, and which restarts were done" with scenarios {
@@ -609,7 +600,7 @@ test "compare says what was lost, and which restarts were done" with scenarios {
     restart delay, longest         5.900 ms     5.900 ms
 
     """
-  expect_with_outages("compare --servers 3", outages, input, expected)
+  expect_output("compare --servers 3", input, expected, outages)
 }
 
 test "a server that crashes in a pause returns with only its resident data" with scenarios {
@@ -630,7 +621,7 @@ test "a server that crashes in a pause returns with only its resident data" with
 
     """
   command = "collections --policy coordinated --servers 2 --heap 1100 --resident 100 --pause 1ms --copy-rate 1000000"
-  expect_with_outages(command, outages, input, expected)
+  expect_output(command, input, expected, outages)
 }
 
 test "size counts a lost request as a slow response" with scenarios {
@@ -653,7 +644,7 @@ test "size counts a lost request as a slow response" with scenarios {
     At the coordinated size, not every server collects three times. A longer trace may need more.
 
     """
-  expect_with_outages("size --servers 1 --resident 0 --percentile 70", outages, input, expected)
+  expect_output("size --servers 1 --resident 0 --percentile 70", input, expected, outages)
 }
 
 test "outages that are wrong or missing are refused" with scenarios {
@@ -715,7 +706,7 @@ test "no request goes missing, however the lines end" with scenarios {
     expect_all_or_nothing(
       "0 100 10",
       text => run_command("compare", input: text),
-      report => counts_in(report, "requests finished").0,
+      report => counts_in(report, "requests finished")[0],
     )
   })
 }
@@ -725,7 +716,7 @@ test "no outage goes missing, however the lines end" with scenarios {
     expect_all_or_nothing(
       "0 0 1 restart",
       text => run_with_outages("compare", text, two_requests),
-      report => counts_in(report, "restarts done").1,
+      report => counts_in(report, "restarts done")[1],
     )
   })
 }
@@ -753,23 +744,17 @@ test "size's default target ignores the outages, but its replays don't" with sce
 test "compare has no times to print if every request is refused" with scenarios {
   with_tool(() => {
     report = run_with_outages("compare --servers 1", "0 0 9000 crash", two_requests).stdout
-    expect counts_in(report, "  of which refused") == (2, 2)
+    expect counts_in(report, "  of which refused") == [2, 2]
     expect figures_in(report, "response, median") == ["-", "-"]
   })
 }
 
 const sale_group = "--required 1 --resident 100 --pause 1ms --copy-rate 1000000 --drain 5ms"
 
-fn expect_sale(command: Str, input: Str, expected: Str) {
-  with_tool(() => {
-    expect run_command("{command} {sale_group}", input: input) == CommandResult { stdout: expected }
-  })
-}
-
 test "an idle server collects at --collect-at, though nothing else happens then" with scenarios {
   input = "0 1000 400\n50000 1000 400\n"
   expected = "server,paused_at_us,pause_us,copied_bytes,cause\n0,10000,1100,100,planned\n"
-  expect_sale("collections --servers 2 --collect-at 10000", input, expected)
+  expect_output("collections --servers 2 --collect-at 10000 {sale_group}", input, expected)
 }
 
 test "a due server drains until it's empty or --drain is up" with scenarios {
@@ -781,7 +766,7 @@ test "a due server drains until it's empty or --drain is up" with scenarios {
     2,15000,1300,300,planned
 
     """
-  expect_sale("collections --servers 4 --collect-at 10000", input, expected)
+  expect_output("collections --servers 4 --collect-at 10000 {sale_group}", input, expected)
 }
 
 test "--collect-at comes after that microsecond's arrivals" with scenarios {
@@ -794,31 +779,30 @@ test "--collect-at comes after that microsecond's arrivals" with scenarios {
     4,0,13100,14100,finished
 
     """
-  expect_sale("requests --servers 2 --collect-at 10000", input, expected)
+  expect_output("requests --servers 2 --collect-at 10000 {sale_group}", input, expected)
 }
 
 test "the uncoordinated replay ignores --collect-at" with scenarios {
   input = "0 1000 400\n50000 1000 400\n"
   expected = "server,paused_at_us,pause_us,copied_bytes,cause\n"
-  expect_sale("collections --servers 2 --collect-at 10000 --policy uncoordinated", input, expected)
+  expect_output(
+    "collections --servers 2 --collect-at 10000 --policy uncoordinated {sale_group}",
+    input,
+    expected,
+  )
 }
 
 test "--collect-at does nothing before the first request" with scenarios {
   input = "20000 1000 400\n50000 1000 400\n"
   expected = "server,paused_at_us,pause_us,copied_bytes,cause\n"
-  expect_sale("collections --servers 2 --collect-at 19999", input, expected)
+  expect_output("collections --servers 2 --collect-at 19999 {sale_group}", input, expected)
 }
 
 test "a server that's down at --collect-at, or has just returned, needs no turn" with scenarios {
   outages = "5000 0 1000 restart\n9000 1 5000 crash\n"
   input = "0 1000 400\n1 1000 400\n2 1000 400\n50000 1000 400\n"
   expected = "server,paused_at_us,pause_us,copied_bytes,cause\n2,10000,1100,100,planned\n"
-  expect_with_outages(
-    "collections --servers 5 --collect-at 10000 {sale_group}",
-    outages,
-    input,
-    expected,
-  )
+  expect_output("collections --servers 5 --collect-at 10000 {sale_group}", input, expected, outages)
 }
 
 test "compare counts the turns for --collect-at as planned" with scenarios {
@@ -844,7 +828,7 @@ test "compare counts the turns for --collect-at as planned" with scenarios {
     bytes copied                        0 B        600 B
 
     """
-  expect_sale("compare --servers 4 --collect-at 10000", input, expected)
+  expect_output("compare --servers 4 --collect-at 10000 {sale_group}", input, expected)
 }
 
 test "--collect-at takes just what an ARRIVAL may be" with scenarios {
@@ -910,7 +894,7 @@ test "a turn for --collect-at doesn't hide size's warning" with scenarios {
     """
   options =
     "--servers 2 --resident 100 --pause 3ms --copy-rate 1000000 --drain 5ms --collect-at 10000"
-  expect_sizes(options, input, expected)
+  expect_output("size {options}", input, expected)
 }
 
 test "with any time to collect, what's listed is what the plain model does" with scenarios {
