@@ -5,6 +5,9 @@ import ../outage { Outage }
 import ../setup { Setup }
 import ../trace { Trace }
 
+// Each has 1,000 bytes to spare, and a byte takes a microsecond to copy.
+pub const small_heaps = "--heap 1100 --resident 100 --pause 1ms --copy-rate 1000000"
+
 pub const sale_group = "--required 1 --resident 100 --pause 1ms --copy-rate 1000000 --drain 5ms"
 
 pub fn run_with_outages(command: Str, outages: Str, input: Str) -> CommandResult {

@@ -7,7 +7,7 @@ import ../outage { Outage }
 import ../replay { Policy }
 import ../setup { Setup }
 import ../trace { Trace }
-import ./helpers { expect_output, options_for, text_of, text_of_outages }
+import ./helpers { expect_output, options_for, small_heaps, text_of, text_of_outages }
 
 const small_group = "--servers 2 --heap 1000 --resident 100 --pause 10us --copy-rate 1000000"
 
@@ -18,6 +18,19 @@ test "requests lists each request once, by its line, whether it finished or fail
       stdout: "line,server,arrived_us,ended_us,outcome\n3,0,0,110,out_of_memory\n2,1,500,540,finished\n",
     }
   })
+}
+
+test "a request fails if it's over the spare heap, and finishes if it just fits" with scenarios {
+  input = "5000 400 1000\n0 400 1004\n5000 400 0\n"
+  expected = """
+    line,server,arrived_us,ended_us,outcome
+    2,0,0,2153,out_of_memory
+    1,0,5000,6500,finished
+    3,0,5000,6900,finished
+
+    """
+  command = "requests --servers 1 --workers 1 {small_heaps} --drain 5ms"
+  expect_output(command, input, expected)
 }
 
 // By 10 us, server 0 is filling fast. With a turn, its request ends first, and nothing of it is

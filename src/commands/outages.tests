@@ -1,6 +1,6 @@
 // What crashes and restarts do to a replay, in cases that can be followed by hand.
 import server/scenarios
-import ./helpers { expect_output }
+import ./helpers { expect_output, small_heaps }
 
 test "a crash comes after steps and before arrivals, and its server returns before both"
     with scenarios {
@@ -129,8 +129,6 @@ test "a crash calls off a restart, which waits again" with scenarios {
   expect_output("requests --servers 3", input, expected, outages)
 }
 
-const filling_group = "--servers 3 --heap 1100 --resident 100 --pause 1ms --copy-rate 1000000"
-
 // Server 1 is paused from 1,100 to 2,400, and server 0 drains from 100 until it's empty at 6,000.
 test "another server's forced pause doesn't call off a restart's drain" with scenarios {
   input = """
@@ -156,7 +154,7 @@ test "another server's forced pause doesn't call off a restart's drain" with sce
     8,0,8000,8100,finished
 
     """
-  command = "requests --policy uncoordinated {filling_group}"
+  command = "requests --policy uncoordinated --servers 3 {small_heaps}"
   expect_output(command, input, expected, "100 0 2000 restart\n")
 }
 
@@ -189,6 +187,25 @@ test "a restart's server reopens if it empties while the group is short" with sc
     10,2,5100,10100,finished
 
     """
-  command = "requests --policy uncoordinated {filling_group}"
+  command = "requests --policy uncoordinated --servers 3 {small_heaps}"
   expect_output(command, input, expected, "100 0 2000 restart\n")
+}
+
+// Server 1 crashes during that same pause, so server 0 reopens and gets the sixth request.
+test "the crash of a server that was already paused calls off a restart" with scenarios {
+  outages = "100 0 2000 restart\n1500 1 500 crash\n"
+  input = "0 6000 0\n0 400 800\n0 3000 0\n1000 400 800\n1600 9000 0\n1700 100 0\n2100 100 0\n"
+  expected = """
+    line,server,arrived_us,ended_us,outcome
+    1,0,0,6000,finished
+    2,1,0,400,finished
+    3,2,0,3000,finished
+    4,1,1000,1500,lost
+    5,2,1600,10600,finished
+    6,0,1700,1800,finished
+    7,1,2100,2200,finished
+
+    """
+  command = "requests --policy uncoordinated --servers 3 {small_heaps} --drain 5ms"
+  expect_output(command, input, expected, outages)
 }

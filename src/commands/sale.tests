@@ -1,6 +1,6 @@
 // What `--collect-at` does to a replay, in cases that can be followed by hand.
 import server/scenarios
-import ./helpers { expect_output, sale_group }
+import ./helpers { expect_output, sale_group, small_heaps }
 
 test "an idle server collects at --collect-at, though nothing else happens then" with scenarios {
   input = "0 1000 400\n50000 1000 400\n"
@@ -18,6 +18,18 @@ test "a due server drains until it's empty or --drain is up" with scenarios {
 
     """
   expect_output("collections --servers 4 --collect-at 10000 {sale_group}", input, expected)
+}
+
+test "a request that would end just as --drain is up sits through the pause" with scenarios {
+  input = "0 5000 400\n0 4999 400\n"
+  expected = """
+    line,server,arrived_us,ended_us,outcome
+    1,0,0,6500,finished
+    2,1,0,4999,finished
+
+    """
+  command = "requests --servers 3 --required 1 {small_heaps} --drain 5ms --collect-at 0"
+  expect_output(command, input, expected)
 }
 
 test "--collect-at comes after that microsecond's arrivals" with scenarios {

@@ -48,6 +48,25 @@ test "size takes a goal, and says so if no heap meets it" with scenarios {
   })
 }
 
+test "size has no figures or warnings to print if none is enough" with scenarios {
+  input = "0 4000 400\n1000 4000 400\n"
+  expected = """
+    The goal is 50% of responses within 3.999 ms, and no failed request.
+    With no collections, 50% would be within 4.000 ms.
+
+                                 uncoordinated     coordinated
+    spare heap for each server  none is enough  none is enough
+    spare heap for the group                 -               -
+    --heap to use                            -               -
+    response, 50%                            -               -
+    planned collections                      -               -
+    forced collections                       -               -
+
+    """
+  command = "size --percentile 50 --target 3999us"
+  expect_output(command, input, expected)
+}
+
 test "each heap that size prints meets the goal under its own policy" with scenarios {
   group = "--servers 4 --resident 100 --pause 10us --copy-rate 1000000 --drain 200us"
   input = List.filled_by(1000, index => "{index * 25} 150 100\n").join("")
@@ -213,6 +232,30 @@ test "a turn for --collect-at doesn't hide size's warning" with scenarios {
   options =
     "--servers 2 --resident 100 --pause 3ms --copy-rate 1000000 --drain 5ms --collect-at 10000"
   expect_output("size {options}", input, expected)
+}
+
+test "size warns when two servers have four planned collections between them" with scenarios {
+  input = "1000 4000 512\n2000 8000 512\n3000 4000 0\n5000 1000 0\n"
+  expected = """
+    The goal is 99.9% of responses within 8.800 ms, and no failed request.
+    With no collections, 99.9% would be within 8.000 ms.
+
+                                uncoordinated  coordinated
+    spare heap for each server          512 B        512 B
+    spare heap for the group          1.0 KiB      1.0 KiB
+    --heap to use                         512          512
+    response, 99.9%                  8.000 ms     8.152 ms
+    planned collections                     0            4
+    forced collections                      0            0
+
+    At the uncoordinated size, not every server collects three times. A longer trace may need more.
+
+    At the coordinated size, not every server collects three times. A longer trace may need more.
+
+    """
+  command =
+    "size --servers 2 --resident 0 --pause 1ms --copy-rate 1000000 --drain 1ms --collect-at 3000"
+  expect_output(command, input, expected)
 }
 
 fn expect_warnings_of_the_model(input: Trace, setup: Setup, outages: List<Outage>) {
