@@ -4,6 +4,32 @@ import ./outage { Outage }
 import ./setup { Setup }
 import ./trace { Request, Trace }
 
+// A byte takes a microsecond to copy, so that pauses are easy to work out by hand.
+pub const one_server = Setup {
+  servers: 1,
+  required: 1,
+  workers: 4,
+  heap: 500,
+  resident: 100,
+  base_pause: 10,
+  copy_rate: 1_000_000,
+  drain_limit: 50,
+}
+
+// Under steady traffic, four heaps fill at the same moment, about every 16 ms, unless something is
+// done.
+pub const steady_group = Setup {
+  ..one_server,
+  servers: 4,
+  required: 3,
+  heap: 16_000,
+  drain_limit: 200,
+}
+
+pub fn steady_trace(count: Size) -> Trace {
+  trace_of(List.filled_by(count, index => (index * 25, 150, 100)))
+}
+
 // Each row is a request's arrival, work and bytes.
 pub fn trace_of(rows: [(Int, Int, Int)]) -> Trace {
   Trace.new(rows.map(((arrival, work, bytes)) => Request { line: 0, arrival, work, bytes }))
@@ -17,8 +43,10 @@ pub fn restart(at: Int, server: Size, length: Int) -> Outage {
   Outage { at, server, length, kind: :restart }
 }
 
+pub type Day = (Trace, Setup, List<Outage>)
+
 // A small, crowded group, with ties, queues, bursts, lulls and requests that can't fit.
-pub fn random_case(seed: u64) -> (Trace, Setup) {
+pub fn random_case(seed: u64) -> Day {
   var rng = random.new(seed)
   resident = rng.below(40)
   servers = rng.between(1, 5)
@@ -41,12 +69,12 @@ pub fn random_case(seed: u64) -> (Trace, Setup) {
     rows.push((arrival, rng.between(1, 30), bytes))
   }
 
-  (trace_of(rows), setup)
+  (trace_of(rows), setup, [])
 }
 
 // The same with outages, which may overlap, tie, come before the first request or after the last.
-pub fn random_bad_day(seed: u64) -> (Trace, Setup, List<Outage>) {
-  (usual, setup) = random_case(seed)
+pub fn random_bad_day(seed: u64) -> Day {
+  (usual, setup, _) = random_case(seed)
   var rng = random.new(~seed)
   lull = rng.below(60)
   trace = Trace.new(usual.requests.map(each => Request { ..each, arrival: each.arrival + lull }))
@@ -65,7 +93,7 @@ pub fn random_bad_day(seed: u64) -> (Trace, Setup, List<Outage>) {
 }
 
 // Either kind of day with a time to collect at, which is often just when something else happens.
-pub fn random_sale(seed: u64) -> (Trace, Setup, List<Outage>) {
+pub fn random_sale(seed: u64) -> Day {
   (trace, setup, outages) = random_bad_day(seed)
   var rng = random.new(seed ^ 1)
   busy_times = trace.requests.map(each => each.arrival) + outages.map(each => each.at)

@@ -1,19 +1,10 @@
 import random
-import ./cases { crash, random_bad_day, random_case, random_sale, restart, trace_of }
+import ./cases {
+  Day, crash, one_server, random_bad_day, random_case, random_sale, restart, steady_group,
+  steady_trace, trace_of,
+}
 import ./model
 import ./units { max_arrival, max_bytes }
-
-// A byte takes a microsecond to copy, so that pauses are easy to work out by hand.
-const one_server = Setup {
-  servers: 1,
-  required: 1,
-  workers: 4,
-  heap: 500,
-  resident: 100,
-  base_pause: 10,
-  copy_rate: 1_000_000,
-  drain_limit: 50,
-}
 
 fn run_alone(trace: Trace, setup: Setup) -> Replay { run(trace, setup, :uncoordinated) }
 
@@ -58,24 +49,24 @@ test "pauses too long for the clock are refused" {
   expect run_alone(trace_of([(0, 1, 4), (0, 1, 4), (0, 1, 4)]), setup) fails ClockOverflow {}
 }
 
-fn expect_agreement(seed: u64) {
-  (trace, setup) = random_case(seed)
+fn expect_agreement(day: Day) {
+  (trace, setup, outages) = day
   for policy in Policy.all {
-    expect run(trace, setup, policy) == model.run(trace.requests, setup, policy)
+    expect run(trace, setup, policy, outages) == model.run(trace.requests, setup, policy, outages)
   }
 }
 
-test "a replay agrees with the plain model" (seed: u64) { expect_agreement(seed) }
+test "a replay agrees with the plain model" (seed: u64) { expect_agreement(random_case(seed)) }
 
 // Ties between predictions, and events in the same microsecond, take more cases to come up.
 test "a replay agrees with the plain model on a thousand fixed cases" {
-  for seed in 0..1000 { expect_agreement(u64(seed)) }
+  for seed in 0..1000 { expect_agreement(random_case(u64(seed))) }
 }
 
 test "the random cases reach every way that a turn or a request can end" {
   var planned = 0, forced = 0, called_off = 0, cut_short = 0, failed = 0, overtook = 0
   for seed in 0..1000 {
-    (trace, setup) = random_case(u64(seed))
+    (trace, setup, _) = random_case(u64(seed))
     replay = run(trace, setup, :coordinated)
     planned += replay.collections.count(each => each.cause is :planned)
     forced += replay.collections.count(each => each.cause is :forced)
@@ -97,25 +88,18 @@ test "the random cases reach every way that a turn or a request can end" {
   expect overtook >= 10
 }
 
-// Four servers' heaps fill at the same moment, about every 16 ms, unless something is done.
-const steady_group = Setup { ..one_server, servers: 4, required: 3, heap: 16_000, drain_limit: 200 }
-
-fn steady_trace() -> Trace {
-  trace_of(List.filled_by(8000, index => (index * 25, 150, 100)))
-}
-
 test "under steady traffic, taking turns means that nobody waits and only resident data is copied" {
-  replay = run(steady_trace(), steady_group, :coordinated)
+  replay = run(steady_trace(8000), steady_group, :coordinated)
   expect replay.collections.size > 40 and replay.fewest_available == 3
   expect replay.collections.all(each => each.cause is :planned and each.copied == 100)
   for index, outcome in replay.outcomes { expect outcome.ended_at == index * 25 + 150 }
 
-  expect run_alone(steady_trace(), steady_group).fewest_available == 0
+  expect run_alone(steady_trace(8000), steady_group).fewest_available == 0
 }
 
 test "a group that can spare nobody has only forced collections" {
   setup = Setup { ..steady_group, required: 4 }
-  expect run(steady_trace(), setup, :coordinated) == run_alone(steady_trace(), setup)
+  expect run(steady_trace(8000), setup, :coordinated) == run_alone(steady_trace(8000), setup)
 }
 
 // A request comes every 10 ms, so the other servers are always idle, and a turn takes 260 us.
@@ -183,9 +167,10 @@ test "a crash ends a pause, which still counts in full, and the server returns w
 }
 
 test "a turn is counted as called off by another server's crash, but not by its own" {
-  first = run(steady_trace(), steady_group, :coordinated).turns[0]
+  first = run(steady_trace(8000), steady_group, :coordinated).turns[0]
   for server in 0..4 {
-    replay = run(steady_trace(), steady_group, :coordinated, [crash(first.began_at + 1, server, 1)])
+    replay =
+      run(steady_trace(8000), steady_group, :coordinated, [crash(first.began_at + 1, server, 1)])
     expect replay.called_off == Int(server != first.server) and replay.fewest_available == 3
   }
 }
@@ -210,8 +195,8 @@ test "a restart waits for its requests however long they take, and the next wait
 
 test "a restart that the group can never spare changes nothing" {
   setup = Setup { ..steady_group, required: 4 }
-  expect run(steady_trace(), setup, :coordinated, [restart(7, 0, 30)])
-    == Replay { ..run_alone(steady_trace(), setup), restarts_left: 1 }
+  expect run(steady_trace(8000), setup, :coordinated, [restart(7, 0, 30)])
+    == Replay { ..run_alone(steady_trace(8000), setup), restarts_left: 1 }
 }
 
 test "a restart whose drain is cut short waits again, and isn't a turn that's called off" {
@@ -227,9 +212,9 @@ test "a restart whose drain is cut short waits again, and isn't a turn that's ca
 }
 
 test "a restart goes before a turn that's due in the same microsecond" {
-  first = run(steady_trace(), steady_group, :coordinated).turns[0]
+  first = run(steady_trace(8000), steady_group, :coordinated).turns[0]
   other = (first.server + 1) % 4
-  replay = run(steady_trace(), steady_group, :coordinated, [restart(first.began_at, other, 30)])
+  replay = run(steady_trace(8000), steady_group, :coordinated, [restart(first.began_at, other, 30)])
   expect replay.turns[0].began_at >= replay.restarts[0].down_at + 30
 }
 
@@ -281,7 +266,7 @@ test "the random bad days lose and refuse requests, and do, delay and leave rest
 test "whatever the other servers' heaps do, a restart's server stays closed until it's empty" {
   var paused_meanwhile = 0
   for seed in 0..4000 {
-    (trace, setup) = random_case(u64(seed))
+    (trace, setup, _) = random_case(u64(seed))
     (at, server) = (seed % 100, seed / 100 % setup.servers)
     for policy in Policy.all {
       replay = run(trace, setup, policy, [restart(at, server, 9)])
@@ -311,20 +296,13 @@ test "whatever the other servers' heaps do, a restart's server stays closed unti
   expect paused_meanwhile >= 100
 }
 
-fn expect_agreement_on_a_bad_day(seed: u64) {
-  (trace, setup, outages) = random_bad_day(seed)
-  for policy in Policy.all {
-    expect run(trace, setup, policy, outages) == model.run(trace.requests, setup, policy, outages)
-  }
-}
-
 test "a replay with outages agrees with the plain model" (seed: u64) {
-  expect_agreement_on_a_bad_day(seed)
+  expect_agreement(random_bad_day(seed))
 }
 
 test "a replay with outages agrees with the plain model on a thousand fixed cases" {
   set_time_limit(120s)
-  for seed in 0..1000 { expect_agreement_on_a_bad_day(u64(seed)) }
+  for seed in 0..1000 { expect_agreement(random_bad_day(u64(seed))) }
 }
 
 // No heap comes near filling, so every turn here is for the sale.
@@ -400,19 +378,13 @@ test "a time to collect changes nothing before it, and has no server collect twi
   expect roomy.fewest_available >= setup.required or outages.any(each => each.kind is :crash)
 }
 
-fn expect_agreement_on_a_sale(seed: u64) {
-  (trace, setup, outages) = random_sale(seed)
-  expect run(trace, setup, :coordinated, outages)
-    == model.run(trace.requests, setup, :coordinated, outages)
-}
-
 test "a replay with a time to collect agrees with the plain model" (seed: u64) {
-  expect_agreement_on_a_sale(seed)
+  expect_agreement(random_sale(seed))
 }
 
 test "a replay with a time to collect agrees with the plain model on two thousand fixed cases" {
   set_time_limit(120s)
-  for seed in 0..2000 { expect_agreement_on_a_sale(u64(seed)) }
+  for seed in 0..2000 { expect_agreement(random_sale(u64(seed))) }
 }
 
 test "the random sales add turns, and some of those are called off" {

@@ -1,4 +1,4 @@
-import ./cases { crash, random_bad_day, random_case, random_sale }
+import ./cases { crash, random_bad_day, random_case, random_sale, steady_group, steady_trace }
 import ./model
 
 // The last size that the search found to be enough.
@@ -50,25 +50,8 @@ test "from the first size that's enough, the search goes down as it does from th
     == [300, 256, 128, 64, 32, 16, 30, 28, 26]
 }
 
-const group = Setup {
-  servers: 4,
-  required: 3,
-  workers: 4,
-  heap: 100,
-  resident: 100,
-  base_pause: 10,
-  copy_rate: 1_000_000,
-  drain_limit: 200,
-}
-
-fn steady_trace(count: Size) -> Trace {
-  Trace.new(List.filled_by(count, line => Request {
-    line,
-    arrival: line * 25,
-    work: 150,
-    bytes: 100,
-  }))
-}
+// As from the command line, its own heap has no room to spare.
+const group = Setup { ..steady_group, heap: steady_group.resident }
 
 test "taking turns needs far less spare heap, and the size that's found meets the goal" {
   trace = steady_trace(2000)
@@ -79,7 +62,8 @@ test "taking turns needs far less spare heap, and the size that's found meets th
 
   outcomes = replay.run(trace, Setup { ..group, heap: together.heap }, :coordinated).outcomes
   expect outcomes.all(outcome => outcome.ending is :finished)
-  expect trace.requests.count(each => outcomes[each.line].ended_at - each.arrival > 165) <= 2
+  responses = List.filled_by(2000, at => outcomes[at].ended_at - trace.requests[at].arrival)
+  expect responses.count(time => time > 165) <= 2
 }
 
 test "a heap that fails a request isn't enough, however quick the others are" {
@@ -133,7 +117,7 @@ test "on any trace, the plain model meets the goal at the size that's found, and
   share: Share,
   policy: Policy,
 ) {
-  (trace, setup) = random_case(seed)
+  (trace, setup, _) = random_case(seed)
   if trace.requests.is_empty() { return }
   goal = Goal { share, target: default_target(time_without_collections(trace, setup, share)) }
   found = fit(trace, setup, policy, goal) else panic("a heap that never fills meets this goal")

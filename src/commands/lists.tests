@@ -69,7 +69,7 @@ fn expect_lists_of_the_model(input: Trace, setup: Setup, policy: Policy, outages
 }
 
 test "with any options, what's listed is what the plain model does" with scenarios {
-  (input, setup) = random_case(u64(each(0..20)))
+  (input, setup, _) = random_case(u64(each(0..20)))
   expect_lists_of_the_model(input, setup, each(Policy.all), none)
 }
 

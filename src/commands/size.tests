@@ -281,7 +281,7 @@ fn expect_warnings_of_the_model(input: Trace, setup: Setup, outages: List<Outage
 }
 
 test "size warns just when some server collects under three times at its size" with scenarios {
-  (input, setup) = random_case(u64(each(0..30)))
+  (input, setup, _) = random_case(u64(each(0..30)))
   expect_warnings_of_the_model(input, setup, [])
 }
 
