@@ -3,6 +3,7 @@ import cli
 import io
 import parallel
 import system
+import ./fields
 import ./options { Command, GoalOptions, GroupOptions, HeapTooSmall, TrafficOptions }
 import ./outage { Outage }
 import ./replay { ClockOverflow, Policy }
@@ -10,23 +11,39 @@ import ./report
 import ./setup { Setup }
 import ./sizing { Goal }
 import ./summary { summarize }
-import ./trace { BadLine, Request, Trace }
+import ./trace { Trace }
 import ./traffic { Traffic }
 
-type Failure = bad_input(Text) | read_failed(Text) | write_failed(Text)
+type Failure = bad_input(Text) | write_failed(Text)
+
+// Gives `parse` each line and its number, and lists what it returns. In a message, `label` comes
+// before a bad line's number.
+fn read_lines<T: Plain>(
+  take reader: io.Reader,
+  label: Str,
+  parse: fn([u8], Int) -> T? fails fields.Problem | trace.Problem | outage.Problem,
+) -> List<T> {
+  var entries = List<T>(), line = 0
+  reader.each_line(text => {
+    line += 1
+    parsed = parse(text, line) catch e {
+      message = match e {
+        fields.Problem(problem) => problem.message
+        trace.Problem(problem) => problem.message
+        outage.Problem(problem) => problem.message
+      }
+
+      fail Failure.bad_input("{label} {line}: {message}")
+    }
+
+    if parsed is some(entry) { entries.push(entry) }
+  })
+
+  entries
+}
 
 fn read_trace(file: cli.FileOrDash?) -> Trace {
-  var requests = List<Request>(), line = 0
-  io.reader_or_stdin(file?.path()).each_line(text => {
-    line += 1
-    if trace.parse_line(text, line) is some(request) { requests.push(request) }
-  }) catch e {
-    match e {
-      BadLine(bad) => fail Failure.bad_input("line {bad.line}: {bad.problem.message}")
-      io.Error(reason) => fail Failure.read_failed("{reason}")
-    }
-  }
-
+  requests = read_lines(io.reader_or_stdin(file?.path()), "line", trace.parse_line)
   if requests.is_empty() { fail Failure.bad_input("the trace has no requests") }
   Trace.new(requests)
 }
@@ -34,18 +51,11 @@ fn read_trace(file: cli.FileOrDash?) -> Trace {
 // Returns none if the user named no file, which isn't reported in the same way as an empty one.
 fn read_outages(group: GroupOptions) -> List<Outage>? {
   file = try group.outages
-  var outages = List<Outage>(), line = 0
-  io.reader(file.path()).each_line(text => {
-    line += 1
-    if outage.parse_line(text, group.servers) is some(parsed) { outages.push(parsed) }
-  }) catch e {
-    match e {
-      outage.Problem(problem) => fail Failure.bad_input("outages, line {line}: {problem.message}")
-      io.Error(reason) => fail Failure.read_failed("{reason}")
-    }
-  }
-
-  outages
+  read_lines(
+    io.reader(file.path()),
+    "outages, line",
+    (text, _) => outage.parse_line(text, group.servers),
+  )
 }
 
 fn print_with(write: fn(fn([u8]) fails io.Error) fails io.Error) {
@@ -146,7 +156,7 @@ fn main() -> u8 {
     return match e {
       cli.Error(problem) => cli.report(problem)
       Failure(:bad_input(message)) => report_error(1, message)
-      Failure(:read_failed(message)) => report_error(2, message)
+      io.Error(unreadable) => report_error(2, "{unreadable}")
       Failure(:write_failed(message)) => report_error(3, message)
       HeapTooSmall(_) => cli.report(cli.invalid("turns", "--resident is larger than --heap"))
       ClockOverflow(_) => report_error(1, "the pauses add up to more than the clock can count")

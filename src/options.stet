@@ -1,10 +1,10 @@
 // The command line, and the checks on what it says.
 import cli
 import settings
+import ./fields { parse_arrival }
 import ./replay { Policy }
 import ./setup { ServerCount, Setup }
 import ./summary { Share }
-import ./trace { parse_arrival }
 import ./traffic { Shape }
 import ./units { Arrival, Bytes, exact_bytes_text }
 

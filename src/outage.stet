@@ -2,7 +2,7 @@
 // microseconds on the trace's clock.
 must only panic explicitly
 
-import ./trace { parse_arrival, parse_span, runaway_comment_message, strip_comment }
+import ./fields { parse_arrival, parse_span, strip_comment }
 import ./units { Arrival, Span }
 
 pub type Kind = crash | restart
@@ -15,17 +15,15 @@ pub table Problem | message: Str {
   bad_server      | "SERVER must be a whole number, from 0 to one less than --servers"
   bad_length      | "LENGTH must be a whole number of microseconds, from 1 to an hour's worth"
   bad_kind        | "KIND must be crash or restart"
-  runaway_comment | runaway_comment_message
 }
 
 // Returns none for a line that's blank or only has a comment.
 pub fn parse_line(text: [u8], servers: Size) -> Outage? {
   claim if succeeds and result is some(outage) { outage.server < servers }
 
-  content = strip_comment(text) else fail Problem.runaway_comment
-  fields = content.words().list()
-  if fields.is_empty() { return none }
-  [first, second, third, fourth] = fields else fail Problem.wrong_fields
+  words = strip_comment(text).words().list()
+  if words.is_empty() { return none }
+  [first, second, third, fourth] = words else fail Problem.wrong_fields
 
   at = parse_arrival(first) else fail Problem.bad_at
   server = parse_server(second, servers) else fail Problem.bad_server

@@ -5,22 +5,13 @@ test "a line has three numbers, and may have a comment" {
 }
 
 test "a bad line says what's wrong with it" {
-  expect parse_line(each("1", "1 2", "1 2 3 4"), 3) fails BadLine {
-    line: 3,
-    problem: :wrong_fields,
-  }
-
-  expect parse_line("-1 2 3", 1) fails BadLine { problem: :bad_arrival, .. }
-  expect parse_line("100000000000000001 2 3", 1) fails BadLine { problem: :bad_arrival, .. }
-  expect parse_line("1 0 3", 1) fails BadLine { problem: :bad_work, .. }
-  expect parse_line("1 3600000001 3", 1) fails BadLine { problem: :bad_work, .. }
-  expect parse_line("1 2 1099511627777", 1) fails BadLine { problem: :bad_bytes, .. }
-  expect parse_line("1 2 99999999999999999999999", 1) fails BadLine { problem: :bad_bytes, .. }
-}
-
-test "a comment may only have blanks after a carriage return" {
-  expect strip_comment("1\r2 3\r# a{each("", "\r", "\r \t\r")}") == "1\r2 3\r".bytes
-  expect strip_comment("1 2 3 #{each("\rb", "a\r \r b", "a\r# b")}") is none
+  expect parse_line(each("1", "1 2", "1 2 3 4"), 3) fails :wrong_fields
+  expect parse_line("-1 2 3", 1) fails :bad_arrival
+  expect parse_line("100000000000000001 2 3", 1) fails :bad_arrival
+  expect parse_line("1 0 3", 1) fails :bad_work
+  expect parse_line("1 3600000001 3", 1) fails :bad_work
+  expect parse_line("1 2 1099511627777", 1) fails :bad_bytes
+  expect parse_line("1 2 99999999999999999999999", 1) fails :bad_bytes
 }
 
 test "any request can be written as a line" (request: Request) {
