@@ -4,10 +4,10 @@ import io
 import parallel
 import system
 import ./fields
-import ./options { Command, GoalOptions, GroupOptions, HeapTooSmall, TrafficOptions }
+import ./options { Command, GoalOptions, GroupOptions, HeapTooSmall, Quantity, TrafficOptions }
 import ./outage { Outage }
-import ./replay { ClockOverflow, Policy }
-import ./report
+import ./replay { ClockOverflow, Policy, Replay }
+import ./report { Wording }
 import ./setup { Setup }
 import ./sizing { Goal }
 import ./summary { summarize }
@@ -15,6 +15,9 @@ import ./trace { Trace }
 import ./traffic { Traffic }
 
 type Failure = bad_input(Text) | write_failed(Text)
+
+// What the options and their files give a command that replays.
+type Input { setup: Setup, trace: Trace, outages: List<Outage>, wording: Wording }
 
 // Gives `parse` each line and its number, and lists what it returns. In a message, `label` comes
 // before a bad line's number.
@@ -48,15 +51,19 @@ fn read_trace(file: cli.FileOrDash?) -> Trace {
   Trace.new(requests)
 }
 
-// Returns none if the user named no file, which isn't reported in the same way as an empty one.
-fn read_outages(group: GroupOptions) -> List<Outage>? {
-  file = try group.outages
-  read_lines(
-    io.reader(file.path()),
-    "outages, line",
-    (text, _) => outage.parse_line(text, group.servers),
-  )
+fn read_outages(file: cli.File, servers: Size) -> List<Outage> {
+  read_lines(io.reader(file.path()), "outages, line", (text, _) => outage.parse_line(text, servers))
 }
+
+// Only the first mistake is reported, so the order matters here.
+fn read_input(trace_file: cli.FileOrDash?, group: GroupOptions, heap: Quantity) -> Input {
+  setup = group.setup(heap)
+  outages = if group.outages is some(file) { read_outages(file, setup.servers) } else { [] }
+  wording: Wording = if group.outages is none { :plain } else { :with_outages }
+  Input { setup, trace: read_trace(trace_file), outages, wording }
+}
+
+fn Input.replay(self, policy: Policy) -> Replay { replay.run(@trace, @setup, policy, @outages) }
 
 fn print_with(write: fn(fn([u8]) fails io.Error) fails io.Error) {
   io.with_stdout(write) catch e {
@@ -72,44 +79,36 @@ fn for_both_policies<T, E>(work: pure fn(Policy) -> T fails E) -> (T, T) {
   (results.remove(0), results.remove(0))
 }
 
-fn compare(setup: Setup, outages: List<Outage>?, input: Trace) {
+fn compare(input: Input) {
   (uncoordinated, coordinated) =
-    for_both_policies(policy => summarize(input, replay.run(input, setup, policy, outages else [])))
-  print(report.comparison(uncoordinated, coordinated, outages is not none))
+    for_both_policies(policy => summarize(input.trace, input.replay(policy)))
+  print(report.comparison(uncoordinated, coordinated, input.wording))
 }
 
-fn find_sizes(setup: Setup, options: GoalOptions, outages: List<Outage>?, input: Trace) {
+fn find_sizes(input: Input, options: GoalOptions) {
+  Input { setup, outages, wording, .. } = input
   share = options.share()
-  without_collections = sizing.time_without_collections(input, setup, share)
+  without_collections = sizing.time_without_collections(input.trace, setup, share)
   goal = Goal {
     share,
     target: options.target?.micros() else sizing.default_target(without_collections),
   }
 
   (uncoordinated, coordinated) =
-    for_both_policies(policy => sizing.fit(input, setup, policy, goal, outages else []))
-  print(
-    report.sizes(
-      goal,
-      without_collections,
-      setup.servers,
-      uncoordinated,
-      coordinated,
-      outages is not none,
-    )
-  )
+    for_both_policies(policy => sizing.fit(input.trace, setup, policy, goal, outages))
+  print(report.sizes(goal, without_collections, setup.servers, uncoordinated, coordinated, wording))
 }
 
-fn list_requests(setup: Setup, policy: Policy, outages: List<Outage>?, input: Trace) {
-  outcomes = replay.run(input, setup, policy, outages else []).outcomes
+fn list_requests(input: Input, policy: Policy) {
+  outcomes = input.replay(policy).outcomes
   print_with(add => {
     add(report.request_columns)
-    for index, request in input.requests { add(report.request_row(request, outcomes[index])) }
+    for index, request in input.trace.requests { add(report.request_row(request, outcomes[index])) }
   })
 }
 
-fn list_collections(setup: Setup, policy: Policy, outages: List<Outage>?, input: Trace) {
-  collections = replay.run(input, setup, policy, outages else []).collections
+fn list_collections(input: Input, policy: Policy) {
+  collections = input.replay(policy).collections
   print_with(add => {
     add(report.collection_columns)
     for collection in collections { add(report.collection_row(collection)) }
@@ -125,14 +124,12 @@ fn generate(options: TrafficOptions) {
 
 fn run(command: Command) {
   match command {
-    :compare(file, size, group) =>
-      compare(group.setup(size.heap), read_outages(group), read_trace(file))
-    :size(file, goal, group) =>
-      find_sizes(group.setup(group.resident), goal, read_outages(group), read_trace(file))
+    :compare(file, size, group) => compare(read_input(file, group, size.heap))
+    :size(file, goal, group) => find_sizes(read_input(file, group, group.resident), goal)
     :requests(file, size, group, list) =>
-      list_requests(group.setup(size.heap), list.policy, read_outages(group), read_trace(file))
+      list_requests(read_input(file, group, size.heap), list.policy)
     :collections(file, size, group, list) =>
-      list_collections(group.setup(size.heap), list.policy, read_outages(group), read_trace(file))
+      list_collections(read_input(file, group, size.heap), list.policy)
     :generate(options) => generate(options)
   }
 }

@@ -7,9 +7,12 @@ import ./summary { Share, Summary }
 import ./trace { Request }
 import ./units { bytes_text, exact_bytes_text, time_text }
 
+// A report speaks of outages if the user named a file of them, even an empty one.
+pub type Wording = plain | with_outages
+
 fn optional_time(time: Int?) -> Text { time_text(time else return "-") }
 
-fn figures(summary: Summary, has_outages: Bool) -> List<(Text, Text)> {
+fn figures(summary: Summary, wording: Wording) -> List<(Text, Text)> {
   Summary { waits, responses, pauses, restart_delays, .. } = summary
   var rows: List<(Text, Text)> = [
     ("requests finished", summary.finished.with_commas()),
@@ -17,7 +20,7 @@ fn figures(summary: Summary, has_outages: Bool) -> List<(Text, Text)> {
     ("requests failed", summary.failed.with_commas()),
   ]
 
-  if has_outages {
+  if wording is :with_outages {
     rows.push(("  of which lost", summary.lost.with_commas()))
     rows.push(("  of which refused", summary.refused.with_commas()))
   }
@@ -39,7 +42,7 @@ fn figures(summary: Summary, has_outages: Bool) -> List<(Text, Text)> {
     ("bytes copied", bytes_text(summary.copied)),
   ]
 
-  if has_outages {
+  if wording is :with_outages {
     done = restart_delays.sorted.size
     total = done + summary.restarts_left
     rows.push(("restarts done", "{done.with_commas()} of {total.with_commas()}"))
@@ -56,8 +59,8 @@ fn side_by_side(uncoordinated: [(Text, Text)], coordinated: [(Text, Text)]) -> T
   unicode.format_table(rows, [:left, :right, :right])
 }
 
-pub fn comparison(uncoordinated: Summary, coordinated: Summary, has_outages: Bool = false) -> Text {
-  side_by_side(figures(uncoordinated, has_outages), figures(coordinated, has_outages))
+pub fn comparison(uncoordinated: Summary, coordinated: Summary, wording: Wording = :plain) -> Text {
+  side_by_side(figures(uncoordinated, wording), figures(coordinated, wording))
 }
 
 fn percent_text(share: Share) -> Text { "{F64(share) / 10_000.0}%" }
@@ -89,10 +92,10 @@ pub fn sizes(
   servers: Int,
   uncoordinated: Fit?,
   coordinated: Fit?,
-  has_outages: Bool = false,
+  wording: Wording = :plain,
 ) -> Text {
   percent = percent_text(goal.share)
-  ruled_out = if has_outages { "request out of memory" } else { "failed request" }
+  ruled_out = if wording is :with_outages { "request out of memory" } else { "failed request" }
   "The goal is {percent} of responses within {time_text(goal.target)}, and no {ruled_out}.\n"
     + "With no collections, {percent} would be within {time_text(without_collections)}.\n\n"
     + side_by_side(

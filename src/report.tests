@@ -49,7 +49,7 @@ test "a comparison has each figure in its own row and column" {
 }
 
 test "with outages, a comparison has four more rows" {
-  rows = comparison(summary_of(1), summary_of(10), has_outages: true)
+  rows = comparison(summary_of(1), summary_of(10), :with_outages)
     .lines()
     .map(row => row.words().list().join(" "))
   expect rows[3..6] == ["requests failed 11 110", "of which lost 5 50", "of which refused 6 60"]
