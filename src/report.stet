@@ -79,10 +79,9 @@ fn fit_figures(fit: Fit?, servers: Int, share: Share) -> List<(Text, Text)> {
   ]
 }
 
-// A heap that fills only once or twice in the trace may meet a goal that it wouldn't go on meeting.
 fn short_trace_warning(fit: Fit?, servers: Int, policy: Str) -> Text {
   found = fit else return ""
-  if found.summary.collections_by_server.count((_, count) => count >= 3) >= servers { return "" }
+  if not found.is_trace_too_short(servers) { return "" }
   "\nAt the {policy} size, not every server collects three times. A longer trace may need more.\n"
 }
 

@@ -1,10 +1,11 @@
 import ./summary { Times }
 
-// Each of its figures differs from the others, and grows with `scale`.
+// Each figure that's printed differs from the others, and grows with `scale`.
 fn summary_of(scale: Int) -> Summary {
   Summary {
     finished: 2000 * scale,
     failed: 11 * scale,
+    out_of_memory: 0,
     lost: 5 * scale,
     refused: 6 * scale,
     waited: 13 * scale,

@@ -8,6 +8,10 @@ import ./summary { Share, Summary, covers, finished_within, summarize }
 import ./trace { Request, Trace }
 import ./units { Bytes, max_bytes }
 
+// A heap that fills only once or twice in the trace may meet a goal that it wouldn't go on meeting.
+// The warning in report.stet has this number in words.
+const collections_to_trust = 3
+
 // This share of the requests have to finish within the target.
 pub data Goal { share: Share, target: Int }
 
@@ -25,7 +29,7 @@ spec fn is_good_enough(requests: [Request], outcomes: [Outcome], goal: Goal) -> 
 // Failing a request is never a way to make the rest look quick. No heap could save one that's lost
 // or refused, so it only counts as a slow response.
 fn Goal.judge(self, summary: Summary) -> Verdict {
-  if summary.failed != summary.lost + summary.refused { return :out_of_memory }
+  if summary.out_of_memory > 0 { return :out_of_memory }
   quick = summary.responses.sorted.count(time => time <= @target)
   if quick * 1_000_000 >= (summary.finished + summary.failed) * @share {
     :enough
@@ -81,29 +85,42 @@ pub fn fit(trace: Trace, setup: Setup, policy: Policy, goal: Goal, outages: [Out
   best
 }
 
-// Tries smaller and smaller sizes: the most, and then powers of two. A larger heap is sometimes
-// unlucky, so until one is enough, only running out of memory ends the search. After that it goes
-// on until one isn't enough, and then tries the eighths that lie between that and the one before. A
-// smaller heap is sometimes lucky, so this doesn't bisect, and never goes below that miss.
+// Whether some server collected too seldom at this size to show that it would go on being enough.
+pub fn Fit.is_trace_too_short(self, servers: Int) -> Bool {
+  @summary.collections_by_server.count((_, count) => count >= collections_to_trust) < servers
+}
+
+// From the first size that's enough, this halves until one misses, and then comes down toward that
+// in eighths of it. A smaller heap is sometimes lucky, so it doesn't bisect, and never goes below
+// that miss.
 fn descend<E>(most: Bytes, try_size: fn(Bytes) -> Verdict fails E) {
-  var enough = most, power = max_bytes
-  while power >= enough and power > 0 { power /= 2 }
-  loop {
-    verdict = try_size(enough)
-    if verdict is :enough { break }
-    if verdict is :out_of_memory or enough == 0 { return }
-    enough = power
-    power /= 2
-  }
+  var enough = first_enough(most, try_size) else return
+  while enough > 0 and try_size(power_below(enough)) is :enough { enough = power_below(enough) }
+  if enough == 0 { return }
 
-  while enough > 0 and try_size(power) is :enough {
-    enough = power
-    power /= 2
-  }
-
-  step = max(power / 8, 1)
+  missed = power_below(enough)
+  step = max(missed / 8, 1)
   for count in reverse 1..8 {
-    size = power + count * step
+    size = missed + count * step
     if size < enough and try_size(size) is not :enough { return }
   }
+}
+
+// Tries the most, then each smaller power of two, and last 0. A larger heap is sometimes unlucky,
+// so only running out of memory ends this early.
+fn first_enough<E>(most: Bytes, try_size: fn(Bytes) -> Verdict fails E) -> Bytes? {
+  var size = most
+  loop {
+    verdict = try_size(size)
+    if verdict is :enough { return size }
+    if verdict is :out_of_memory or size == 0 { return none }
+    size = power_below(size)
+  }
+}
+
+// The largest power of two that's less than the size, or 0 if there's none.
+fn power_below(size: Bytes) -> Bytes {
+  var power = max_bytes
+  while power >= size and power > 0 { power /= 2 }
+  power
 }

@@ -42,8 +42,9 @@ pub fn Times.mean(self) -> Int? {
 
 pub data Summary {
   finished: Int,
-  failed: Int,
-  lost: Int,  // This and `refused` are among the failed. The rest ran out of memory.
+  failed: Int,  // The sum of the next three.
+  out_of_memory: Int,
+  lost: Int,
   refused: Int,
   waited: Int,       // How many of the finished requests waited at all.
   responses: Times,  // From arrival to finish. Failed requests are in neither this nor `waits`.
@@ -77,6 +78,7 @@ pub fn summarize(trace: Trace, replay: Replay) -> Summary {
   // Each request is counted once, and so is each collection.
   claim result.finished + result.failed == replay.outcomes.size
   claim result.failed == replay.outcomes.count(outcome => outcome.ending is not :finished)
+  claim result.out_of_memory == replay.outcomes.count(outcome => outcome.ending is :out_of_memory)
   claim result.lost == replay.outcomes.count(outcome => outcome.ending is :lost)
   claim result.refused == replay.outcomes.count(outcome => outcome.ending is :refused)
   claim result.planned + result.forced == replay.collections.size
@@ -98,9 +100,11 @@ pub fn summarize(trace: Trace, replay: Replay) -> Summary {
     }
   }
 
+  finished = replay.outcomes.count(outcome => outcome.ending is :finished)
   Summary {
-    finished: replay.outcomes.count(outcome => outcome.ending is :finished),
-    failed: replay.outcomes.count(outcome => outcome.ending is not :finished),
+    finished,
+    failed: replay.outcomes.size - finished,
+    out_of_memory: replay.outcomes.count(outcome => outcome.ending is :out_of_memory),
     lost: replay.outcomes.count(outcome => outcome.ending is :lost),
     refused: replay.outcomes.count(outcome => outcome.ending is :refused),
     waited: waits.count(wait => wait > 0),

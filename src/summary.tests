@@ -46,6 +46,7 @@ test "a summary keeps failed requests out of its times, and each cause in its ow
   expect summarize(trace, replay) == Summary {
     finished: 3,
     failed: 1,
+    out_of_memory: 1,
     lost: 0,
     refused: 0,
     waited: 2,
@@ -76,7 +77,8 @@ test "a summary counts lost and refused requests as failed, and times a restart 
   }
 
   summary = summarize(trace_of(List.filled(5, (0, 10, 0))), replay)
-  expect (summary.finished, summary.failed, summary.lost, summary.refused) == (1, 4, 1, 2)
+  expect (summary.finished, summary.failed) == (1, 4)
+  expect (summary.out_of_memory, summary.lost, summary.refused) == (1, 1, 2)
   expect summary.responses.sorted == [10]
   expect summary.restart_delays.sorted == [7] and summary.restarts_left == 3
 }
