@@ -114,17 +114,24 @@ pub fn CopyingHeap.clear_root(edit self, root: Size) {
   @in_use = proof_only(@in_use.with_item_at(root, []))
 }
 
-// Copies everything that's reachable to the other space, and returns how many bytes that was.
+// Frees the dead objects' bytes, and returns how many bytes a real collector would have copied.
 pub fn CopyingHeap.collect(edit self) -> Bytes {
   // What's copied is the resident data and the objects in use, once each, and nothing else.
   claim result == @resident + @in_use.sum(sizes => sizes.sum()) and @used == result
   claim @in_use == old @in_use
   claim terminates
 
-  if 2 * @dead_headers < @space.size {
-    @used = @live
-    return @used
-  }
+  if 2 * @dead_headers < @space.size { @free_in_place() } else { @move_live_headers() }
+  @used
+}
+
+// Leaves the dead objects' headers for a later move.
+fn CopyingHeap.free_in_place(edit self) { @used = @live }
+
+// Cheney's algorithm, which copies all that's reachable to the other space.
+fn CopyingHeap.move_live_headers(edit self) {
+  claim @used == @live and @in_use == old @in_use
+  claim terminates
 
   @retire_empty_roots()
   spec was = @space
@@ -204,7 +211,6 @@ pub fn CopyingHeap.collect(edit self) -> Bytes {
   @labels = proof_only(copies.labels)
   @used = copied
   @dead_headers = 0
-  copied
 }
 
 fn CopyingHeap.retire_empty_roots(edit self) {
