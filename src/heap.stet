@@ -41,8 +41,11 @@ pub type CopyingHeap {
   // For each root, the sizes of the objects that were allocated for it since it was last cleared.
   pub readonly in_use: ProofOnly<List<List<Bytes>>> = proof_only([]),
   labels: ProofOnly<List<Label>>,
+  freed: ProofOnly<Freed> = proof_only(Freed { bytes: 0 }),
 } where used <= capacity
-  claim @live <= @used <= @space.sum(size_of) and @reserve.is_empty()
+  // An object takes up room until a collection frees it.
+  claim @used == @space.sum(size_of) - @freed.bytes and @freed.bytes >= 0
+  claim @live <= @used and @reserve.is_empty()
   // Following the pointers from a root finds just the objects that it has in use.
   claim is_labeled(@space, @labels, @resident)
   claim @roots.size == @in_use.size == @tallies.size
@@ -72,7 +75,7 @@ pub fn CopyingHeap.free(self) -> Bytes { @capacity - @used }
 
 // Roots are numbered from 0, in the order that they're added.
 pub fn CopyingHeap.add_root(edit self) {
-  claim @in_use == old @in_use + [[]]
+  claim @in_use == old @in_use + [[]] and @used == old @used
 
   @roots.push(none)
   @tallies.push(Tally {})
@@ -126,7 +129,10 @@ pub fn CopyingHeap.collect(edit self) -> Bytes {
 }
 
 // Leaves the dead objects' headers for a later move.
-fn CopyingHeap.free_in_place(edit self) { @used = @live }
+fn CopyingHeap.free_in_place(edit self) {
+  @freed = proof_only(Freed { bytes: @freed.bytes + @used - @live })
+  @used = @live
+}
 
 // Cheney's algorithm, which copies all that's reachable to the other space.
 fn CopyingHeap.move_live_headers(edit self) {
@@ -211,6 +217,7 @@ fn CopyingHeap.move_live_headers(edit self) {
   @labels = proof_only(copies.labels)
   @used = copied
   @dead_headers = 0
+  @freed = proof_only(Freed { bytes: 0 })
 }
 
 fn CopyingHeap.retire_empty_roots(edit self) {

@@ -8,6 +8,9 @@ spec data Label { root: Int, chain: List<Bytes> }
 
 const no_root = -1
 
+// What collections have freed in place since the last move, so that its headers are still there.
+spec data Freed { bytes: Int }
+
 spec fn chain_bytes(label: Label) -> Int { label.chain.sum() }
 
 spec fn size_of(header: Header) -> Int {
