@@ -123,7 +123,7 @@ pub fn Coordinator.call_for_turns(edit self, now: Int, servers: [Server], rota: 
   claim every server: Size {
     @due.has(server)
       == (@has_grown(servers, server)
-        and rota.phases.get(server) is some(:serving | :draining(_) | :restarting(_)))
+        and rota.phases.get(server) is some(:serving | :draining(_, _)))
   }
 
   claim @next_look == if @due.is_empty() { old @next_look } else { now }
@@ -131,9 +131,7 @@ pub fn Coordinator.call_for_turns(edit self, now: Int, servers: [Server], rota: 
   @due.clear()
   for server, watch in @watches {
     has_grown = servers[server].heap.used != watch.survived
-    if has_grown and rota.phases[server] is :serving | :draining(_) | :restarting(_) {
-      @due.push(server)
-    }
+    if has_grown and rota.phases[server] is :serving | :draining(_, _) { @due.push(server) }
   }
 
   if not @due.is_empty() { @next_look = now }

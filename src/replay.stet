@@ -51,9 +51,9 @@ const alarm_rank = -1
 
 type Timing {
   steps: Heap<Step> = Heap(),
-  paused_for: Int = 0,  // How far the server's clock is behind, once its latest pause is over.
-  resumes_at: Int = 0,  // When its latest pause or outage ends.
-  turn_began_at: Int? = none,  // It's none if its latest drain was for a restart.
+  paused_for: Int = 0,     // How far the server's clock is behind, once its latest pause is over.
+  resumes_at: Int = 0,     // When its latest pause or outage ends.
+  turn_began_at: Int = 0,  // When its latest turn began.
 }
 
 type Group {
@@ -78,7 +78,6 @@ type Group {
   collections: List<Collection> = [],
   turns: List<Turn> = [],
   restarts: List<Restart> = [],
-  called_off: Int = 0,
   fewest_available: Int,
 }
   // The rota and the heaps have the limits that the user gave.
@@ -186,7 +185,7 @@ pub fn run(trace: Trace, setup: Setup, policy: Policy, outages: [Outage] = []) -
     outcomes: group.ledger.close(),
     collections: take group.collections,
     turns: take group.turns,
-    called_off: group.called_off,
+    called_off: group.rota.turns_called_off,
     fewest_available: group.fewest_available,
     restarts: take group.restarts,
     restarts_left: group.to_restart.left,
@@ -236,17 +235,16 @@ fn Group.update_agenda(edit self, server: Size) {
   step = timing.steps.peek()
     .map(first => Event { due: first.due + timing.paused_for, rank: first.request, server })
   event = match @rota.phases[server] {
-    :serving | :restarting(_) => step
-    :draining(_) => {
-      began_at = timing.turn_began_at else panic("a turn's beginning is noted")
-      limit = began_at + @setup.drain_limit
+    :serving | :draining(:restart, _) => step
+    :draining(:turn, _) => {
+      limit = timing.turn_began_at + @setup.drain_limit
       if step is some(next) and next.due < limit {
         step
       } else {
         Event { due: limit, rank: alarm_rank, server }
       }
     }
-    :collecting | :overrun | :stalled | :down => Event {
+    :collecting | :overrun(_) | :stalled | :down => Event {
       due: timing.resumes_at,
       rank: alarm_rank,
       server,
@@ -298,7 +296,7 @@ fn Group.admit_next(edit self) {
 
   // A server that's down or taking its turn gets no new requests.
   claim every server, phase in @rota.phases {
-    if phase is :draining(_) | :restarting(_) | :collecting | :overrun | :down {
+    if phase is :draining(_, _) | :collecting | :overrun(_) | :down {
       identical(@servers[server], (old @servers)[server])
     }
   }
@@ -378,9 +376,7 @@ fn Group.settle(edit self, request: Size, ending: Ending, server: Size?) {
 
   // A request is only refused if every server is down or closed to it.
   proved require if ending is :refused {
-    every phase in @rota.phases {
-      phase is :down | :draining(_) | :restarting(_) | :collecting | :overrun
-    }
+    every phase in @rota.phases { phase is :down | :draining(_, _) | :collecting | :overrun(_) }
   }
 
   @ledger.settle(request, Outcome { ending, server, ended_at: @now })
@@ -403,7 +399,7 @@ fn Group.crash_next(edit self) {
   was_down = @rota.phases[server] is :down
   timing.resumes_at = if was_down { max(timing.resumes_at, @now + length) } else { @now + length }
 
-  if @rota.crash(server) is some(recalled) { @call_off(recalled) }
+  if @rota.crash(server) is some(recalled) { @update_agenda(recalled) }
   @note_availability()
   @update_agenda(server)
 }
@@ -436,21 +432,12 @@ fn Group.lose_requests(edit self, server: Size) {
   }
 }
 
-// The rota has put this server back to work.
-fn Group.call_off(edit self, server: Size) {
-  proved require @agenda.events().size == @timings.size
-
-  if @timings[server].turn_began_at is not none { @called_off += 1 }
-  @update_agenda(server)
-}
-
 fn Group.begin_restart(edit self) {
   proved require @is_in_order()
   claim if succeeds { @is_in_order() and @is_further_on(old self) }
 
   server = @to_restart.next(@rota)?.server else panic("a restart was due")
   @rota.begin_restart(server)
-  @timings[server].turn_began_at = none
   proof fewer_phases_left(old self, self, server)
   @note_availability()
   @end_drain_if_empty(server)
@@ -500,7 +487,8 @@ fn Group.begin_turns(edit self) -> Bool {
     invariant @to_restart.left == old @to_restart.left
     invariant every other in 0..@servers.size {
       if begun.has(other) {
-        @rota.phases[other] is :draining(_) | :collecting and (old self).phases_left_for(other) == 4
+        @rota.phases[other] is :draining(:turn, _) | :collecting
+          and (old self).phases_left_for(other) == 4
       } else {
         @phases_left_for(other) == (old self).phases_left_for(other)
       }
@@ -533,14 +521,11 @@ fn Group.end_phase(edit self, server: Size) {
 
   match @rota.phases[server] {
     :serving => panic("only a drain, a pause or an outage has an end")
-    :restarting(_) => panic("a restart's drain has no limit")
-    :draining(_) => @collect_as_planned(server)
-    :stalled | :down => @resume(server)
-    :collecting | :overrun => {
-      if @timings[server].turn_began_at is some(began_at) {
-        @coordinator.note_turn_ended(@now - began_at)
-      }
-
+    :draining(:restart, _) => panic("a restart's drain has no limit")
+    :draining(:turn, _) => @collect_as_planned(server)
+    :stalled | :overrun(:restart) | :down => @resume(server)
+    :collecting | :overrun(:turn) => {
+      @coordinator.note_turn_ended(@now - @timings[server].turn_began_at)
       @resume(server)
     }
   }
@@ -563,14 +548,14 @@ fn Group.end_drain_if_empty(edit self, server: Size) {
 
   if @servers[server].unfinished > 0 { return }
   match @rota.phases[server] {
-    :draining(_) => @collect_as_planned(server)
-    :restarting(_) => @try_to_go_down(server)
+    :draining(:turn, _) => @collect_as_planned(server)
+    :draining(:restart, _) => @try_to_go_down(server)
     else => {}
   }
 }
 
 fn Group.collect_as_planned(edit self, server: Size) {
-  proved require @rota.phases.get(server) is some(:draining(_))
+  proved require @rota.phases.get(server) is some(:draining(:turn, _))
   claim if succeeds { @phases_left() < (old self).phases_left() }
 
   @rota.begin_planned_pause(server)
@@ -582,7 +567,7 @@ fn Group.collect_by_force(edit self, server: Size) {
   claim @moves_no_request(old self) and @are_on_agenda(server)
   claim if succeeds { @has_forced_collection() }
 
-  if @rota.begin_forced_pause(server) is some(recalled) { @call_off(recalled) }
+  if @rota.begin_forced_pause(server) is some(recalled) { @update_agenda(recalled) }
   @note_availability()
   @collect(server, :forced)
 }
@@ -592,7 +577,7 @@ fn Group.collect(edit self, server: Size, cause: Cause) {
   proved require @rota.phases.get(server) is some(phase) and match cause {
     :planned =>
       phase is :collecting and @rota.phases.count(each => each is :serving) >= @setup.required
-    :forced => phase is :stalled | :overrun
+    :forced => phase is :stalled | :overrun(_)
   }
 
   // It's listed once, with the bytes of the resident data and of the running requests' objects.

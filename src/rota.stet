@@ -1,21 +1,21 @@
 // Who may leave the group to collect, and when. The spec's rules about turns are all kept here, so
 // a bad forecast can make a replay slow, but can't make it break them.
 
+// What a server drains for.
+pub type Purpose = turn | restart
+
 pub type Phase =
   | serving
-  | draining(drain: Int)  // For a turn. Drains of both kinds are numbered in the order they begin.
-  | restarting(drain: Int)  // It's draining for a restart.
-  | collecting  // It's in a planned pause.
-  | overrun  // It filled up as it drained, and is in a forced pause.
-  | stalled  // It filled up as it served, and is in a forced pause.
-  | down  // It's in an outage.
+  | draining(Purpose, drain: Int)  // Drains are numbered in the order that they begin.
+  | collecting                     // It's in a planned pause.
+  | overrun(Purpose)               // It filled up as it drained, and is in a forced pause.
+  | stalled                        // It filled up as it served, and is in a forced pause.
+  | down                           // It's in an outage.
 
 pub fn is_available(phase: Phase) -> Bool { phase is :serving }
-pub fn is_draining(phase: Phase) -> Bool { phase is :draining(_) }  // For a turn, that is.
+pub fn is_draining(phase: Phase) -> Bool { phase is :draining(:turn, _) }  // For a turn, that is.
 
-pub fn is_on_turn(phase: Phase) -> Bool {
-  phase is :draining(_) | :restarting(_) | :collecting | :overrun
-}
+pub fn is_on_turn(phase: Phase) -> Bool { phase is :draining(_, _) | :collecting | :overrun(_) }
 
 // The balancer sends nothing to a server that's down or on its turn. It isn't told about a stall.
 pub fn takes_requests(phase: Phase) -> Bool { phase is :serving | :stalled }
@@ -23,14 +23,19 @@ pub fn takes_requests(phase: Phase) -> Bool { phase is :serving | :stalled }
 // A server that wants a turn, and in how many microseconds it's predicted to fill.
 pub data Waiting { server: Size, fills_in: Int }
 
-pub type Rota { pub readonly phases: List<Phase>, pub readonly required: Int, drains: Int = 0 }
+pub type Rota {
+  pub readonly phases: List<Phase>,
+  pub readonly required: Int,
+  pub readonly turns_called_off: Int = 0,
+  drains: Int = 0,
+}
   // Turns and restarts alone never account for more servers than the group can spare.
   claim @phases.count(is_on_turn) <= @phases.size - @required
   // Nobody is left draining for a turn while the group is short, whatever made it so.
   claim @phases.count(is_draining) == 0 or @phases.count(is_available) >= @required
   // A drain that begins has a higher number than any before it.
   claim every phase in @phases {
-    if phase is :draining(drain) | :restarting(drain) { drain < @drains }
+    if phase is :draining(_, drain) { drain < @drains }
   }
 
 pub fn Rota.new(servers: Size, required: Int) -> Rota {
@@ -55,7 +60,7 @@ pub fn Rota.begin_turn(edit self, waiting: [Waiting]) -> Size? {
 
   claim if result is some(server) {
     (old @phases)[server] is :serving
-      and @phases == (old @phases).with_item_at(server, :draining(old @drains))
+      and @phases == (old @phases).with_item_at(server, :draining(:turn, old @drains))
       and @phases.count(phase => phase is :serving) >= @required
   } else {
     @phases == old @phases
@@ -66,7 +71,7 @@ pub fn Rota.begin_turn(edit self, waiting: [Waiting]) -> Size? {
   if @available() <= @required { return none }
   server = (try waiting.min_by(each => each.fills_in)).server
   if @phases[server] is not :serving { panic("only a server that's serving can wait for a turn") }
-  @phases[server] = :draining(@drains)
+  @phases[server] = :draining(:turn, @drains)
   @drains += 1
   server
 }
@@ -74,18 +79,18 @@ pub fn Rota.begin_turn(edit self, waiting: [Waiting]) -> Size? {
 pub fn Rota.begin_restart(edit self, server: Size) {
   proved require server < @phases.size and @phases[server] is :serving
   proved require @phases.count(is_available) > @required
-  claim @phases == (old @phases).with_item_at(server, :restarting(old @drains))
+  claim @phases == (old @phases).with_item_at(server, :draining(:restart, old @drains))
   claim @phases.count(phase => phase is :serving) >= @required
   claim @required == old @required
 
-  @phases[server] = :restarting(@drains)
+  @phases[server] = :draining(:restart, @drains)
   @drains += 1
 }
 
 // Ends a restart's drain, and returns whether its server went down. If the group is short, the
 // server goes back to work instead.
 pub fn Rota.try_to_go_down(edit self, server: Size) -> Bool {
-  require 0 <= server < @phases.size and @phases[server] is :restarting(_)
+  require 0 <= server < @phases.size and @phases[server] is :draining(:restart, _)
   claim result == ((old @phases).count(phase => phase is :serving) >= @required)
   claim @phases == (old @phases).with_item_at(server, if result { :down } else { :serving })
   claim if result { @phases.count(phase => phase is :serving) >= @required }
@@ -97,7 +102,7 @@ pub fn Rota.try_to_go_down(edit self, server: Size) -> Bool {
 }
 
 pub fn Rota.begin_planned_pause(edit self, server: Size) {
-  require 0 <= server < @phases.size and @phases[server] is :draining(_)
+  require 0 <= server < @phases.size and @phases[server] is :draining(:turn, _)
   claim @phases == (old @phases).with_item_at(server, :collecting)
   claim @phases.count(phase => phase is :serving) >= @required
   claim @required == old @required
@@ -105,12 +110,21 @@ pub fn Rota.begin_planned_pause(edit self, server: Size) {
   @phases[server] = :collecting
 }
 
+// What takes a server away whether or not the group can spare it.
+type Interruption = forced_pause | crash
+
+table phase_after(cause: Interruption, phase: Phase) -> Phase {
+  :forced_pause | :draining(purpose, _) => :overrun(purpose)
+  :forced_pause | _                     => :stalled
+  :crash        | _                     => :down
+}
+
 // The number of a drain that this may call off. A restart's drain can be far longer than the time
 // between forced pauses, so if those called it off, it might start over for ever.
-table drain_to_call_off(cause: Phase, phase: Phase) -> Int? {
-  _     | :draining(drain)   => drain
-  :down | :restarting(drain) => drain
-  _     | _                  => none
+table drain_to_call_off(cause: Interruption, phase: Phase) -> Int? {
+  _      | :draining(:turn, drain)    => drain
+  :crash | :draining(:restart, drain) => drain
+  _      | _                          => none
 }
 
 // All that a forced pause or a crash on one server does to the others.
@@ -122,11 +136,11 @@ spec fn is_interruption(before: Rota, after: Rota, server: Size, recalled: Size?
     })
     and if recalled is some(back) {
       // A drain is only called off if the group needs that server, and no later turn goes on.
-      before.phases.get(back) is some(:draining(last) | :restarting(last))
+      before.phases.get(back) is some(:draining(_, last))
         and after.phases[back] is :serving
         and after.phases.count(phase => phase is :serving) <= after.required
         and every phase in after.phases {
-          if phase is :draining(drain) { drain <= last }
+          if phase is :draining(:turn, drain) { drain <= last }
         }
     } else {
       true
@@ -135,16 +149,18 @@ spec fn is_interruption(before: Rota, after: Rota, server: Size, recalled: Size?
 
 // Returns the server whose turn is called off, if any.
 pub fn Rota.begin_forced_pause(edit self, server: Size) -> Size? {
-  require 0 <= server < @phases.size and @phases[server] is :serving | :draining(_) | :restarting(_)
-  claim @phases[server] == if (old @phases)[server] is :serving { :stalled } else { :overrun }
+  require 0 <= server < @phases.size and @phases[server] is :serving | :draining(_, _)
+  claim @phases[server]
+    == if (old @phases)[server] is :draining(purpose, _) { :overrun(purpose) } else { :stalled }
   claim is_interruption(old self, self, server, result)
 
   // Another server's restart goes on draining, and calling off one turn is always enough.
   claim if result is some(back) {
-    (old @phases)[back] is :draining(_) and @phases.count(phase => phase is :serving) == @required
+    (old @phases)[back] is :draining(:turn, _)
+      and @phases.count(phase => phase is :serving) == @required
   }
 
-  @interrupt(server, if @phases[server] is :serving { :stalled } else { :overrun })
+  @interrupt(server, :forced_pause)
 }
 
 // Returns the server whose drain is called off, if any.
@@ -155,30 +171,30 @@ pub fn Rota.crash(edit self, server: Size) -> Size? {
 
   // A restart goes on draining only if the group isn't short, or a later drain is called off.
   claim every phase in @phases {
-    if phase is :restarting(drain) {
+    if phase is :draining(:restart, drain) {
       if result is some(back) {
-        (old @phases)[back] is :draining(last) | :restarting(last) and drain <= last
+        (old @phases)[back] is :draining(_, last) and drain <= last
       } else {
         @phases.count(each => each is :serving) >= @required
       }
     }
   }
 
-  @interrupt(server, :down)
+  @interrupt(server, :crash)
 }
 
 // Nothing can refuse a forced pause or a crash. If it leaves the group short, it calls off the last
 // to begin of the drains that it may, since that was the least urgent. Returns that server.
-fn Rota.interrupt(edit self, server: Size, next: Phase) -> Size? {
+fn Rota.interrupt(edit self, server: Size, cause: Interruption) -> Size? {
   proved require server < @phases.size
-  proved require next is :stalled | :down or (next is :overrun and is_on_turn(@phases[server]))
 
-  @phases[server] = next
+  @phases[server] = phase_after(cause, @phases[server])
   if @phases.count(is_available) >= @required { return none }
-  if @phases.all(phase => drain_to_call_off(next, phase) is none) { return none }
+  if @phases.all(phase => drain_to_call_off(cause, phase) is none) { return none }
 
-  latest = @phases.find_max_by(phase => drain_order(drain_to_call_off(next, phase)))
+  latest = @phases.find_max_by(phase => drain_order(drain_to_call_off(cause, phase)))
     else panic("a server is draining")
+  if @phases[latest] is :draining(:turn, _) { @turns_called_off += 1 }
   @phases[latest] = :serving
   latest
 }
@@ -191,7 +207,7 @@ fn drain_order(drain: Int?) -> (Bool, Int) {
 // An outage ends just as a pause does.
 pub fn Rota.end_pause(edit self, server: Size) {
   require 0 <= server < @phases.size
-  require @phases[server] is :collecting | :overrun | :stalled | :down
+  require @phases[server] is :collecting | :overrun(_) | :stalled | :down
   claim @phases == (old @phases).with_item_at(server, :serving) and @required == old @required
 
   @phases[server] = :serving

@@ -25,7 +25,8 @@ test "a stall that leaves the group short calls off the latest turn" {
   var rota = Rota.new(4, 2)
   expect rota.begin_turn(waiting([(2, 5)])) == 2 and rota.begin_turn(waiting([(1, 5)])) == 1
   expect rota.begin_forced_pause(3) == 1
-  expect rota.phases == [:serving, :serving, :draining(0), :stalled]
+  expect rota.phases == [:serving, :serving, :draining(:turn, 0), :stalled]
+  expect rota.turns_called_off == 1
 }
 
 test "a planned pause can't be called off" {
@@ -40,7 +41,7 @@ test "a server that fills as it drains stays away from the balancer" {
   var rota = Rota.new(2, 1)
   expect rota.begin_turn(waiting([(0, 5)])) == 0
   expect rota.begin_forced_pause(0) is none
-  expect rota.phases == [:overrun, :serving] and is_on_turn(rota.phases[0])
+  expect rota.phases == [:overrun(:turn), :serving] and is_on_turn(rota.phases[0])
 }
 
 test "a crash calls off the latest drain, but only if it leaves the group short" {
@@ -58,7 +59,7 @@ test "a stall calls off the latest turn, and not a restart that began after it" 
   rota.begin_restart(0)
   expect rota.begin_forced_pause(3) == 1 and rota.begin_forced_pause(4) == 2
   expect rota.begin_forced_pause(1) is none
-  expect rota.phases == [:restarting(2), :stalled, :serving, :stalled, :stalled]
+  expect rota.phases == [:draining(:restart, 2), :stalled, :serving, :stalled, :stalled]
 
   expect not rota.try_to_go_down(0) and rota.phases[0] is :serving
 }
@@ -69,5 +70,5 @@ test "a crash in a group that's already short calls off just one restart" {
   rota.begin_restart(0)
   expect rota.begin_forced_pause(2) is none and rota.begin_forced_pause(3) is none
   expect rota.crash(each(3, 4)) == 0 and rota.available() < 3
-  expect rota.phases[1] == :restarting(0)
+  expect rota.phases[1] == :draining(:restart, 0) and rota.turns_called_off == 0
 }

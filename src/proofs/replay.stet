@@ -135,9 +135,9 @@ spec fn Group.phases_left_for(self, server: Int) -> Int {
     } else {
       4
     }
-    :draining(_) => 3
-    :restarting(_) => 0
-    :collecting | :overrun | :stalled | :down => 2
+    :draining(:turn, _) => 3
+    :draining(:restart, _) => 0
+    :collecting | :overrun(_) | :stalled | :down => 2
   }
 }
 
