@@ -1,6 +1,6 @@
 // Watches the heaps, and asks the rota for turns.
 import ./forecast { LargestRequest, Line, Meter, TurnLength, has_to_wait, predict, waiting_servers }
-import ./rota { Phase, Rota, Waiting, is_available, is_draining }
+import ./rota { Phase, Rota, Waiting, is_available, is_draining_for_a_turn }
 import ./server { Server }
 import ./setup { Setup }
 import ./trace { Request }
@@ -48,7 +48,7 @@ pub fn Coordinator.new(setup: Setup, start: Int) -> Coordinator {
 // How much a heap needs to have free, to be safe from its next request.
 fn Coordinator.headroom(self) -> Bytes { min(@largest_request.bytes(), @max_headroom) }
 
-// How many bytes each server's heap held at the end of its last pause.
+// How many bytes each server's heap held at the end of its last pause or outage.
 pub spec fn Coordinator.survivors(self) -> [Bytes] { @watches.map(watch => watch.survived) }
 
 spec fn Coordinator.has_grown(self, servers: [Server], server: Int) -> Bool {
@@ -186,7 +186,7 @@ pub fn Coordinator.look(edit self, now: Int, servers: [Server], edit rota: Rota)
   // Those servers begin to drain, and the rest are left alone.
   claim rota.phases.size == phases.size and rota.required == old rota.required
   claim every server, phase in rota.phases {
-    if result.has(server) { is_draining(phase) } else { phase == phases[server] }
+    if result.has(server) { is_draining_for_a_turn(phase) } else { phase == phases[server] }
   }
 
   if now < @next_look { return [] }
@@ -222,7 +222,7 @@ pub fn Coordinator.look(edit self, now: Int, servers: [Server], edit rota: Rota)
     invariant every each in waiting { all_waiting.has(each) and not begun.has(each.server) }
     invariant every each in all_waiting { waiting.has(each) or begun.has(each.server) }
     invariant every other, phase in rota.phases {
-      if begun.has(other) { is_draining(phase) } else { phase == before.phases[other] }
+      if begun.has(other) { is_draining_for_a_turn(phase) } else { phase == before.phases[other] }
     }
 
     invariant goes_by_urgency(begun, all_waiting)
@@ -294,7 +294,7 @@ pub fn Coordinator.note_request_finished(edit self, request: Request) {
 pub fn Coordinator.note_turn_ended(edit self, length: Int) { @turn_length.record(length) }
 
 // The next look isn't put off, since somebody may be waiting for this server to come back.
-pub fn Coordinator.note_pause_ended(edit self, now: Int, server: Size, survived: Bytes) {
+pub fn Coordinator.note_server_back(edit self, now: Int, server: Size, survived: Bytes) {
   claim @survivors() == (old self).survivors().with_item_at(server, survived)
   claim every other: Size {
     @due.has(other) == ((old @due).has(other) and other != server)

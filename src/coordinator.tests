@@ -43,8 +43,8 @@ test "a heap that hasn't grown since it was collected gets no second turn" {
   servers = servers_with([990, 0, 0])
   expect coordinator.look(100, servers, edit rota) == [0]
   rota.begin_planned_pause(0)
-  rota.end_pause(0)
-  coordinator.note_pause_ended(200, 0, 990)
+  rota.bring_back(0)
+  coordinator.note_server_back(200, 0, 990)
   expect coordinator.look(200, servers, edit rota) == []
 }
 
@@ -81,8 +81,8 @@ test "due servers with no prediction go lowest first, and once each" {
   expect coordinator.look(0, servers_with([1, 2, 0]), edit rota) == [0]
   for server in 0..2 {
     rota.begin_planned_pause(server)
-    rota.end_pause(server)
-    coordinator.note_pause_ended(100 * (server + 1), server, 0)
+    rota.bring_back(server)
+    coordinator.note_server_back(100 * (server + 1), server, 0)
     begun = coordinator.look(100 * (server + 1), servers_with([1, 2, 3]), edit rota)
     expect begun == if server == 0 { [1] } else { [] }
   }

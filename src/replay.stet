@@ -137,7 +137,7 @@ pub fn run(trace: Trace, setup: Setup, policy: Policy, outages: [Outage] = []) -
   claim never uses Ledger.settle except [Group.settle]
   claim never uses Server.accept except [Group.admit_next]
   claim never uses Server.collect except [Group.collect]
-  claim never uses Rota.end_pause except [Group.resume]
+  claim never uses Rota.bring_back except [Group.resume]
 
   start = trace.requests.first()?.arrival else 0
   var group = Group {
@@ -332,7 +332,10 @@ fn Group.schedule(edit self, server: Size, worker: Size, work: Int) {
 fn Group.take_step(edit self, server: Size) {
   proved require @is_in_order()
   claim if succeeds {
-    @is_balanced() and @are_scheduled() and @are_on_agenda(server) and @is_only_short_by_force()
+    @is_balanced()
+      and @are_scheduled()
+      and @are_on_agenda(server)
+      and @is_only_short_if_interrupted()
   }
 
   claim if succeeds {
@@ -453,7 +456,7 @@ fn Group.try_to_go_down(edit self, server: Size) {
     @to_restart.left < old @to_restart.left
   }
 
-  claim if (old self).is_only_short_by_force() { @is_only_short_by_force() }
+  claim if (old self).is_only_short_if_interrupted() { @is_only_short_if_interrupted() }
 
   if not @rota.try_to_go_down(server) { return @note_availability() }
 
@@ -507,7 +510,7 @@ fn Group.begin_turns(edit self) -> Bool {
 
 // This has to follow any change to which servers are available, and any crash.
 fn Group.note_availability(edit self) {
-  claim if (old self).is_only_short_by_force() { @is_only_short_by_force() }
+  claim if (old self).is_only_short_if_interrupted() { @is_only_short_if_interrupted() }
 
   @fewest_available = min(@fewest_available, @rota.available())
   restart_at = max(@to_restart.next(@rota)?.at else not_due, @now)
@@ -516,7 +519,10 @@ fn Group.note_availability(edit self) {
 
 fn Group.end_phase(edit self, server: Size) {
   claim @moves_no_request(old self)
-  claim if succeeds and (old self).is_only_short_by_force() { @is_only_short_by_force() }
+  claim if succeeds and (old self).is_only_short_if_interrupted() {
+    @is_only_short_if_interrupted()
+  }
+
   claim if succeeds { @phases_left() < (old self).phases_left() }
 
   match @rota.phases[server] {
@@ -536,15 +542,15 @@ fn Group.resume(edit self, server: Size) {
   claim not @coordinator.due.has(server)
   claim @phases_left() < (old self).phases_left()
 
-  @rota.end_pause(server)
+  @rota.bring_back(server)
   @note_availability()
-  @coordinator.note_pause_ended(@now, server, @servers[server].heap.used)
+  @coordinator.note_server_back(@now, server, @servers[server].heap.used)
   proof fewer_phases_left(old self, self, server)
 }
 
 fn Group.end_drain_if_empty(edit self, server: Size) {
   claim @moves_no_request(old self)
-  claim if (old self).is_only_short_by_force() { @is_only_short_by_force() }
+  claim if (old self).is_only_short_if_interrupted() { @is_only_short_if_interrupted() }
 
   if @servers[server].unfinished > 0 { return }
   match @rota.phases[server] {

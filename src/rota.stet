@@ -13,11 +13,12 @@ pub type Phase =
   | down                           // It's in an outage.
 
 pub fn is_available(phase: Phase) -> Bool { phase is :serving }
-pub fn is_draining(phase: Phase) -> Bool { phase is :draining(:turn, _) }  // For a turn, that is.
+pub fn is_draining_for_a_turn(phase: Phase) -> Bool { phase is :draining(:turn, _) }
 
-pub fn is_on_turn(phase: Phase) -> Bool { phase is :draining(_, _) | :collecting | :overrun(_) }
+// It's draining for a turn or a restart, or is in the pause that ended that drain.
+fn is_withdrawn(phase: Phase) -> Bool { phase is :draining(_, _) | :collecting | :overrun(_) }
 
-// The balancer sends nothing to a server that's down or on its turn. It isn't told about a stall.
+// The balancer sends nothing to a server that's down or withdrawn. It isn't told about a stall.
 pub fn takes_requests(phase: Phase) -> Bool { phase is :serving | :stalled }
 
 // A server that wants a turn, and in how many microseconds it's predicted to fill.
@@ -30,9 +31,9 @@ pub type Rota {
   drains: Int = 0,
 }
   // Turns and restarts alone never account for more servers than the group can spare.
-  claim @phases.count(is_on_turn) <= @phases.size - @required
+  claim @phases.count(is_withdrawn) <= @phases.size - @required
   // Nobody is left draining for a turn while the group is short, whatever made it so.
-  claim @phases.count(is_draining) == 0 or @phases.count(is_available) >= @required
+  claim @phases.count(is_draining_for_a_turn) == 0 or @phases.count(is_available) >= @required
   // A drain that begins has a higher number than any before it.
   claim every phase in @phases {
     if phase is :draining(_, drain) { drain < @drains }
@@ -204,8 +205,8 @@ fn drain_order(drain: Int?) -> (Bool, Int) {
   if drain is some(number) { (true, number) } else { (false, 0) }
 }
 
-// An outage ends just as a pause does.
-pub fn Rota.end_pause(edit self, server: Size) {
+// Ends a pause or an outage.
+pub fn Rota.bring_back(edit self, server: Size) {
   require 0 <= server < @phases.size
   require @phases[server] is :collecting | :overrun(_) | :stalled | :down
   claim @phases == (old @phases).with_item_at(server, :serving) and @required == old @required

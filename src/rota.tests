@@ -11,7 +11,7 @@ test "turns go to those that fill first, for as long as the group can spare one"
 
   rota.begin_planned_pause(3)
   expect rota.begin_turn(waiting([(0, 0)])) is none
-  rota.end_pause(3)
+  rota.bring_back(3)
   expect rota.begin_turn(waiting([(0, 0)])) == 0
 }
 
@@ -41,7 +41,7 @@ test "a server that fills as it drains stays away from the balancer" {
   var rota = Rota.new(2, 1)
   expect rota.begin_turn(waiting([(0, 5)])) == 0
   expect rota.begin_forced_pause(0) is none
-  expect rota.phases == [:overrun(:turn), :serving] and is_on_turn(rota.phases[0])
+  expect rota.phases == [:overrun(:turn), :serving] and is_withdrawn(rota.phases[0])
 }
 
 test "a crash calls off the latest drain, but only if it leaves the group short" {

@@ -4,7 +4,7 @@ part of replay
 
 // All that holds between two events.
 spec fn Group.is_in_order(self) -> Bool {
-  @is_balanced() and @are_scheduled() and @are_on_agenda(none) and @is_only_short_by_force()
+  @is_balanced() and @are_scheduled() and @are_on_agenda(none) and @is_only_short_if_interrupted()
 }
 
 spec fn is_unsettled(ledger: Ledger, request: Size) -> Bool {
@@ -90,7 +90,8 @@ spec fn Group.has_forced_collection(self) -> Bool {
   @collections.any(collection => collection.cause is :forced)
 }
 
-spec fn Group.is_only_short_by_force(self) -> Bool {
+// The group has never been short, unless there has been a forced pause or a crash.
+spec fn Group.is_only_short_if_interrupted(self) -> Bool {
   @has_forced_collection()
     or @crashed > 0
     or (@fewest_available >= @setup.required
