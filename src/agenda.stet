@@ -3,15 +3,15 @@
 
 part proofs/agenda
 
-// Events that are due together go in order of rank, and then of server.
-pub data Event { due: Int, rank: Int, server: Size }
+// Events at the same time go in order of rank, and then of server.
+pub data Event { at: Int, rank: Int, server: Size }
 
 spec fn is_no_later(a: Event, b: Event) -> Bool {
-  (a.due, a.rank, a.server) <= (b.due, b.rank, b.server)
+  (a.at, a.rank, a.server) <= (b.at, b.rank, b.server)
 }
 
-// It's known by its rank, so that a real event may be due at any time.
-const no_event = Event { due: Int.max_value(), rank: Int.max_value(), server: 0 }
+// It's known by its rank, so that a real event may be at any time.
+const no_event = Event { at: Int.max_value(), rank: Int.max_value(), server: 0 }
 
 // Node n is the earlier of nodes 2n and 2n + 1. The second half has a leaf for each server.
 pub type Agenda { nodes: List<Event> }
@@ -74,7 +74,7 @@ fn Agenda.set_leaf(edit self, server: Size, event: Event) {
     invariant every other in 1..@nodes.size / 2 { other == node / 2 or holds_winner(@nodes, other) }
 
     rival = @nodes[node ^ 1]
-    if (rival.due, rival.rank, rival.server) < (winner.due, winner.rank, winner.server) {
+    if (rival.at, rival.rank, rival.server) < (winner.at, winner.rank, winner.server) {
       winner = rival
     }
 

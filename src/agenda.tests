@@ -8,22 +8,22 @@ test "the first event is the least of a plain list" (
   var agenda = Agenda.new(servers), plain = Map<Int, (Int, Int, Int)>()
   for (choice, change) in changes {
     server = Int(choice) % servers
-    if change is some((due, rank)) {
-      agenda.set(Event { due, rank, server })
-      plain[server] = (due, rank, server)
+    if change is some((at, rank)) {
+      agenda.set(Event { at, rank, server })
+      plain[server] = (at, rank, server)
     } else {
       agenda.clear(server)
       _ = plain.swap_remove(server)
     }
 
     expect agenda.first()
-      == plain.values().min().map(((due, rank, first)) => Event { due, rank, server: first })
+      == plain.values().min().map(((at, rank, first)) => Event { at, rank, server: first })
   }
 }
 
-test "an event that's due at the last possible time isn't taken for no event" {
+test "an event at the last possible time isn't taken for no event" {
   var agenda = Agenda.new(2)
-  event = Event { due: Int.max_value(), rank: 5, server: 1 }
+  event = Event { at: Int.max_value(), rank: 5, server: 1 }
   agenda.set(event)
   expect agenda.first() == event
 }

@@ -105,7 +105,7 @@ pub spec fn has_to_wait(forecast: Waiting, forecasts: [Waiting], line: Line) -> 
 }
 
 // Returns the servers that can't put off their turns. A balancer fills heaps evenly, so several
-// often come due together. If one of them is short of time, all that fill before it have to go too,
+// often fill together. If one of them is short of time, all that fill before it have to go too,
 // however much room they have.
 pub fn waiting_servers(take forecasts: List<Waiting>, line: Line) -> List<Waiting> {
   claim every waiting in result { (old forecasts).has(waiting) }

@@ -78,8 +78,8 @@ pub fn run(requests: [Request], setup: Setup, policy: Policy, outages: [Outage] 
     model.take_steps()
     for server in 0..setup.servers {
       for outage in outages {
-        is_due = (outage.at, outage.server, outage.kind) == (model.now, server, :crash)
-        if is_due and not model.is_over() { model.crash(server, outage.length) }
+        is_now = (outage.at, outage.server, outage.kind) == (model.now, server, :crash)
+        if is_now and not model.is_over() { model.crash(server, outage.length) }
       }
     }
 
@@ -89,7 +89,7 @@ pub fn run(requests: [Request], setup: Setup, policy: Policy, outages: [Outage] 
 
     if not model.is_over() { model.begin_restarts() }
     if setup.collect_at == model.now { model.prepare_for_a_sale() }
-    if policy is :coordinated and model.is_look_due() { model.look() }
+    if policy is :coordinated and model.is_time_to_look() { model.look() }
     model.pass_a_microsecond()
   }
 
@@ -122,7 +122,7 @@ fn Model.prepare_for_a_sale(edit self) {
   }
 }
 
-fn Model.is_look_due(self) -> Bool {
+fn Model.is_time_to_look(self) -> Bool {
   @last_event == @now and @now >= @next_look and not @is_over()
 }
 
@@ -304,17 +304,17 @@ fn Model.end_pause(edit self, index: Size) {
 
 fn Model.take_steps(edit self) {
   loop {
-    var due = List<(Int, Int, Int)>()
+    var ready = List<(Int, Int, Int)>()
     for index, server in @servers {
       if server.pause_left > 0 { continue }
       for place, running in server.requests.first_items(@setup.workers) {
         if running.worked == @requests[running.request].work * running.objects / 4 {
-          due.push((running.request, index, place))
+          ready.push((running.request, index, place))
         }
       }
     }
 
-    (_, server, place) = due.min() else return
+    (_, server, place) = ready.min() else return
     @take_step(server, place)
   }
 }

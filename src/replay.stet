@@ -19,7 +19,8 @@ part proofs/replay
 // Only pauses can take the clock this far, which is some 73,000 years.
 const max_clock = 1 << 61
 
-const not_due = Int.max_value()
+// The time of something that isn't going to happen.
+const unscheduled = Int.max_value()
 
 pub data ClockOverflow {}
 
@@ -42,9 +43,9 @@ pub data Replay {
 
 // When a worker next has something to do, on its server's own clock. That clock stops during a
 // pause, which puts off all of the server's steps without touching them.
-type Step { due: Int, request: Size, worker: Size }
+type Step { at: Int, request: Size, worker: Size }
 
-fn is_earlier(a: Step, b: Step) -> Bool { (a.due, a.request) < (b.due, b.request) }
+fn is_earlier(a: Step, b: Step) -> Bool { (a.at, a.request) < (b.at, b.request) }
 
 // A step's rank in the agenda is its request, so the end of a drain or a pause comes before any.
 const alarm_rank = -1
@@ -67,7 +68,7 @@ type Group {
   crashes: List<Outage>,  // In the order that they happen.
   to_restart: Restarts,
   // When a server next crashes or begins a restart, as things stand.
-  next_outage_at: Int = not_due,
+  next_outage_at: Int = unscheduled,
   collect_at: Int,  // The setup's, for as long as that's still to come.
   now: Int = 0,
   arrived: Size = 0,
@@ -150,23 +151,27 @@ pub fn run(trace: Trace, setup: Setup, policy: Policy, outages: [Outage] = []) -
     ledger: Ledger.new(trace.requests.size),
     crashes: outages.filter(each => each.kind is :crash).sorted_by(each => (each.at, each.server)),
     to_restart: Restarts.new(outages, setup.servers),
-    collect_at: if policy is :coordinated { setup.collect_at else not_due } else { not_due },
+    collect_at: if policy is :coordinated {
+      setup.collect_at else unscheduled
+    } else {
+      unscheduled
+    },
     agenda: Agenda.new(setup.servers),
     fewest_available: setup.servers,
   }
 
   group.note_availability()
   spec crashes = group.crashes
-  while group.next_event() is some(due) {
+  while group.next_event() is some(at) {
     invariant group.is_in_order() and group.setup == setup and group.requests == trace.requests
     invariant group.crashes == crashes
-    invariant group.collect_at == not_due
+    invariant group.collect_at == unscheduled
       or (policy is :coordinated
         and setup.collect_at == group.collect_at
         and Coordinator.call_for_turns.calls.size == 0)
     invariant Coordinator.call_for_turns.calls.size <= 1
     decreases (
-      not_due - group.collect_at,
+      unscheduled - group.collect_at,
       group.requests.size - group.arrived,
       group.requests.size - group.ended,
       group.crashes.size - group.crashed,
@@ -176,8 +181,8 @@ pub fn run(trace: Trace, setup: Setup, policy: Policy, outages: [Outage] = []) -
     )
 
     // A new turn may have an event before `due`.
-    if due > group.now and policy is :coordinated and group.begin_turns() { continue }
-    if due > group.collect_at { group.call_for_turns() } else { group.handle_event(due) }
+    if at > group.now and policy is :coordinated and group.begin_turns() { continue }
+    if at > group.collect_at { group.call_for_turns() } else { group.handle_event(at) }
   }
 
   proof nothing_is_left(group)
@@ -200,22 +205,22 @@ fn Group.next_event(self) -> Int? {
   }
 
   if @ended == @requests.size { return none }
-  from_outside = min(@requests.get(@arrived)?.arrival else not_due, @next_outage_at)
-  if @agenda.first() is some(event) { return min(event.due, from_outside) }
-  if from_outside == not_due { none } else { from_outside }
+  from_outside = min(@requests.get(@arrived)?.arrival else unscheduled, @next_outage_at)
+  if @agenda.first() is some(event) { return min(event.at, from_outside) }
+  if from_outside == unscheduled { none } else { from_outside }
 }
 
-fn Group.handle_event(edit self, due: Int) {
+fn Group.handle_event(edit self, at: Int) {
   proved require @is_in_order()
   claim if succeeds { @is_in_order() and @is_further_on(old self) }
 
-  @now = due
-  if @agenda.first() is some(event) and event.due == due {
+  @now = at
+  if @agenda.first() is some(event) and event.at == at {
     if event.rank == alarm_rank { @end_phase(event.server) } else { @take_step(event.server) }
     @update_agenda(event.server)
-  } else if @crashes.get(@crashed)?.at == due {
+  } else if @crashes.get(@crashed)?.at == at {
     @crash_next()
-  } else if @requests.get(@arrived)?.arrival == due {
+  } else if @requests.get(@arrived)?.arrival == at {
     @admit_next()
   } else {
     @begin_restart()
@@ -233,19 +238,19 @@ fn Group.update_agenda(edit self, server: Size) {
 
   timing = @timings[server]
   step = timing.steps.peek()
-    .map(first => Event { due: first.due + timing.paused_for, rank: first.request, server })
+    .map(first => Event { at: first.at + timing.paused_for, rank: first.request, server })
   event = match @rota.phases[server] {
     :serving | :draining(:restart, _) => step
     :draining(:turn, _) => {
       limit = timing.turn_began_at + @setup.drain_limit
-      if step is some(next) and next.due < limit {
+      if step is some(next) and next.at < limit {
         step
       } else {
-        Event { due: limit, rank: alarm_rank, server }
+        Event { at: limit, rank: alarm_rank, server }
       }
     }
     :collecting | :overrun(_) | :stalled | :down => Event {
-      due: timing.resumes_at,
+      at: timing.resumes_at,
       rank: alarm_rank,
       server,
     }
@@ -325,8 +330,8 @@ fn Group.schedule(edit self, server: Size, worker: Size, work: Int) {
 
   request = @servers[server].request_of(worker)
   edit timing = @timings[server]
-  due = max(@now, timing.resumes_at) - timing.paused_for + work
-  timing.steps.push(Step { due, request, worker }, is_earlier)
+  at = max(@now, timing.resumes_at) - timing.paused_for + work
+  timing.steps.push(Step { at, request, worker }, is_earlier)
 }
 
 fn Group.take_step(edit self, server: Size) {
@@ -345,7 +350,7 @@ fn Group.take_step(edit self, server: Size) {
   claim before Ledger.settle(ledger, request, _) { is_unsettled(ledger, request) }
 
   spec timings = @timings
-  step = @timings[server].steps.pop(is_earlier) else panic("a step was due")
+  step = @timings[server].steps.pop(is_earlier) else panic("the agenda had a step")
   proof taking_a_step(
     @servers[server],
     timings[server].steps.items(),
@@ -439,7 +444,7 @@ fn Group.begin_restart(edit self) {
   proved require @is_in_order()
   claim if succeeds { @is_in_order() and @is_further_on(old self) }
 
-  server = @to_restart.next(@rota)?.server else panic("a restart was due")
+  server = @to_restart.next(@rota)?.server else panic("a restart was scheduled")
   @rota.begin_restart(server)
   proof fewer_phases_left(old self, self, server)
   @note_availability()
@@ -468,9 +473,9 @@ fn Group.try_to_go_down(edit self, server: Size) {
 
 // If no server is due, the clock stays where it is, so that the coordinator takes no extra look.
 fn Group.call_for_turns(edit self) {
-  claim @collect_at == not_due
+  claim @collect_at == unscheduled
 
-  at = replace(edit @collect_at, not_due)
+  at = replace(edit @collect_at, unscheduled)
   @coordinator.call_for_turns(at, @servers, @rota)
   if not @coordinator.due.is_empty() { @now = at }
 }
@@ -513,8 +518,8 @@ fn Group.note_availability(edit self) {
   claim if (old self).is_only_short_if_interrupted() { @is_only_short_if_interrupted() }
 
   @fewest_available = min(@fewest_available, @rota.available())
-  restart_at = max(@to_restart.next(@rota)?.at else not_due, @now)
-  @next_outage_at = min(@crashes.get(@crashed)?.at else not_due, restart_at)
+  restart_at = max(@to_restart.next(@rota)?.at else unscheduled, @now)
+  @next_outage_at = min(@crashes.get(@crashed)?.at else unscheduled, restart_at)
 }
 
 fn Group.end_phase(edit self, server: Size) {

@@ -64,7 +64,7 @@ test "a summary keeps failed requests out of its times, and each cause in its ow
   }
 }
 
-test "a summary counts lost and refused requests as failed, and times a restart from when it's due" {
+test "a summary counts lost and refused requests as failed, and times a restart from its AT" {
   endings: List<Ending> = [:lost, :refused, :finished, :out_of_memory, :refused]
   replay = Replay {
     outcomes: endings.map(ending => Outcome { ending, server: 0, ended_at: 10 }),

@@ -53,7 +53,7 @@ check_all_accounted_for 100000
 within 30 "$PROGRAM" compare long --heap 32M --workers 1000000 > report
 check_all_accounted_for 1000000
 
-# A million outages, of which the restarts come due faster than the group can do them.
+# A million outages, of which the restarts come faster than the group can do them.
 seq 0 999999 | awk '{ print $1 * 500, $1 % 8, 2000, ($1 % 1001 ? "restart" : "crash") }' > outages
 within 30 "$PROGRAM" compare long --outages outages > report
 check_all_accounted_for 1000000
