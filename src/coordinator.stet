@@ -15,6 +15,8 @@ const never_fills = Int.max_value()
 
 type Watch { meter: Meter, survived: Bytes }
 
+fn Watch.sees_growth(self, server: Server) -> Bool { server.heap.used != @survived }
+
 pub type Coordinator {
   watches: List<Watch>,
   turn_length: TurnLength,
@@ -130,8 +132,9 @@ pub fn Coordinator.call_for_turns(edit self, now: Int, servers: [Server], rota: 
 
   @due.clear()
   for server, watch in @watches {
-    has_grown = servers[server].heap.used != watch.survived
-    if has_grown and rota.phases[server] is :serving | :draining(_, _) { @due.push(server) }
+    if watch.sees_growth(servers[server]) and rota.phases[server] is :serving | :draining(_, _) {
+      @due.push(server)
+    }
   }
 
   if not @due.is_empty() { @next_look = now }
@@ -171,6 +174,9 @@ pub fn Coordinator.look(edit self, now: Int, servers: [Server], edit rota: Rota)
     result.is_empty()
   }
 
+  // No server gets two turns.
+  claim every server in result { result.count_of(server) == 1 }
+
   // A heap that hasn't grown gets no turn.
   claim @survivors() == (old self).survivors()
   claim every server in result {
@@ -201,21 +207,9 @@ pub fn Coordinator.look(edit self, now: Int, servers: [Server], edit rota: Rota)
     turn_length: @turn_length.expected,
   }
 
-  var waiting = waiting_servers(@forecasts(servers, rota), line), begun = List<Size>()
-  waiting.append(@due_forecasts(servers, rota))
+  var waiting = @waiting(servers, rota, line), begun = List<Size>()
   spec before = rota
   spec all_waiting = waiting
-  prove every each in all_waiting {
-    @waits(servers, phases, line, each.server)
-      and each.fills_in == @fills_in(servers, phases, each.server)
-  }
-
-  prove every server: Size {
-    if @waits(servers, phases, line, server) {
-      all_waiting.has(Waiting { server, fills_in: @fills_in(servers, phases, server) })
-    }
-  }
-
   while rota.begin_turn(waiting) is some(server) {
     invariant rota.phases.size == before.phases.size and rota.required == before.required
     invariant rota.phases.count(is_available) >= rota.required
@@ -249,16 +243,37 @@ fn Coordinator.read_meters(edit self, now: Int, servers: [Server], rota: Rota) {
   }
 }
 
-// A heap that hasn't grown since its last collection is left out, or an idle server with little
-// room would collect over and over.
+// The servers that are short of time, and then those that are due. One that's both is listed twice,
+// which saves a search. That's safe, since both entries have the same time, and `look` removes all
+// of a server's entries when its turn begins.
+fn Coordinator.waiting(self, servers: [Server], rota: Rota, line: Line) -> List<Waiting> {
+  claim every each in result {
+    @waits(servers, rota.phases, line, each.server)
+      and each.fills_in == @fills_in(servers, rota.phases, each.server)
+  }
+
+  claim every server: Size {
+    if @waits(servers, rota.phases, line, server) {
+      result.has(Waiting { server, fills_in: @fills_in(servers, rota.phases, server) })
+    }
+  }
+
+  var waiting = waiting_servers(@forecasts(servers, rota), line)
+  for server in @due {
+    if @can_take_turn(servers, rota, server) {
+      waiting.push(Waiting { server, fills_in: @forecast(servers, server) else never_fills })
+    }
+  }
+
+  waiting
+}
+
 fn Coordinator.forecasts(self, servers: [Server], rota: Rota) -> List<Waiting> {
   claim result == @predictions(servers, rota.phases, @watches.size)
 
   var forecasts = List<Waiting>()
-  for server, watch in @watches {
-    heap = servers[server].heap
-    if not is_available(rota.phases[server]) or heap.used == watch.survived { continue }
-    if predict(watch.meter, heap.free(), @headroom(), @turn_length.expected) is some(fills_in) {
+  for server in 0..@watches.size {
+    if @can_take_turn(servers, rota, server) and @forecast(servers, server) is some(fills_in) {
       forecasts.push(Waiting { server, fills_in })
     }
   }
@@ -266,24 +281,14 @@ fn Coordinator.forecasts(self, servers: [Server], rota: Rota) -> List<Waiting> {
   forecasts
 }
 
-// Those of the due servers that could begin a turn now.
-fn Coordinator.due_forecasts(self, servers: [Server], rota: Rota) -> List<Waiting> {
-  claim every each: Waiting {
-    result.has(each)
-      == (@is_due(servers, rota.phases, each.server)
-        and each.fills_in == @fills_in(servers, rota.phases, each.server))
-  }
+// Its heap has to have grown, or an idle server with little room would collect over and over.
+fn Coordinator.can_take_turn(self, servers: [Server], rota: Rota, server: Size) -> Bool {
+  is_available(rota.phases[server]) and @watches[server].sees_growth(servers[server])
+}
 
-  var forecasts = List<Waiting>()
-  for server in @due {
-    watch = @watches[server]
-    heap = servers[server].heap
-    if not is_available(rota.phases[server]) or heap.used == watch.survived { continue }
-    fills_in = predict(watch.meter, heap.free(), @headroom(), @turn_length.expected)
-    forecasts.push(Waiting { server, fills_in: fills_in else never_fills })
-  }
-
-  forecasts
+// In how many microseconds the server should fill.
+fn Coordinator.forecast(self, servers: [Server], server: Size) -> Int? {
+  predict(@watches[server].meter, servers[server].heap.free(), @headroom(), @turn_length.expected)
 }
 
 // No room is kept for a request that outlasts a drain, since an early turn would only pause it too.
