@@ -4,11 +4,12 @@
 // steps, oldest first, servers crash, new requests arrive, restarts begin, and last the coordinator
 // may begin turns, which include those that are due at the setup's `collect_at`.
 import ./agenda { Agenda, Event }
+import ./balancer { Balancer }
 import ./coordinator { Coordinator }
 import ./ledger { Ending, Ledger, Outcome }
 import ./outage { Outage }
 import ./restarts { Restarts }
-import ./rota { Rota, is_available, takes_requests }
+import ./rota { Rota, is_available }
 import ./server { Server, an_idle_server_holds_nothing }
 import ./setup { Setup }
 import ./trace { Request, Trace }
@@ -62,6 +63,7 @@ type Group {
   requests: [Request],
   servers: List<Server>,
   timings: List<Timing>,
+  balancer: Balancer,
   rota: Rota,
   coordinator: Coordinator,
   ledger: Ledger,
@@ -75,7 +77,6 @@ type Group {
   ended: Size = 0,
   crashed: Size = 0,
   agenda: Agenda,
-  next_in_rotation: Size = 0,
   collections: List<Collection> = [],
   turns: List<Turn> = [],
   restarts: List<Restart> = [],
@@ -87,7 +88,7 @@ type Group {
   claim every server in @servers {
     server.heap.capacity == @setup.heap and server.heap.resident == @setup.resident
   }
-  claim @next_in_rotation < @servers.size
+  claim @balancer.next_in_rotation < @servers.size
   claim @crashed <= @crashes.size and every crash in @crashes { crash.kind is :crash }
   // A server that's down has no requests, and only its resident data.
   claim every server, phase in @rota.phases {
@@ -146,6 +147,7 @@ pub fn run(trace: Trace, setup: Setup, policy: Policy, outages: [Outage] = []) -
     requests: trace.requests,
     servers: List.filled(setup.servers, Server.new(setup)),
     timings: List.filled(setup.servers, Timing {}),
+    balancer: Balancer.new(),
     rota: Rota.new(setup.servers, setup.required),
     coordinator: Coordinator.new(setup, start),
     ledger: Ledger.new(trace.requests.size),
@@ -259,41 +261,6 @@ fn Group.update_agenda(edit self, server: Size) {
   if event is some(next) { @agenda.set(next) } else { @agenda.clear(server) }
 }
 
-// The balancer picks the server with the fewest unfinished requests, and rotates through ties.
-fn Group.choose_server(self) -> Size? {
-  claim if result is some(chosen) {
-    chosen < @servers.size and @rota.phases[chosen] is :serving | :stalled
-  } else {
-    every phase in @rota.phases { phase is not :serving | :stalled }
-  }
-
-  var best: Size? = none, fewest = Int.max_value(), server = @next_in_rotation
-  spec first = @next_in_rotation
-  for seen in 0..@servers.size {
-    invariant server == first + seen - if first + seen < @servers.size { 0 } else { @servers.size }
-    invariant if best is none {
-      fewest == Int.max_value() and every other, phase in @rota.phases {
-        if first <= other < first + seen or other < first + seen - @servers.size {
-          not takes_requests(phase)
-        }
-      }
-    }
-
-    if @servers[server].unfinished < fewest and takes_requests(@rota.phases[server]) {
-      best = server
-      fewest = @servers[server].unfinished
-    }
-
-    server = @server_after(server)
-  }
-
-  best
-}
-
-fn Group.server_after(self, server: Size) -> Size {
-  if server + 1 == @servers.size { 0 } else { server + 1 }
-}
-
 fn Group.admit_next(edit self) {
   proved require @is_in_order() and @arrived < @requests.size
   claim @is_in_order() and @arrived == old @arrived + 1
@@ -308,12 +275,11 @@ fn Group.admit_next(edit self) {
 
   request = @arrived
   @arrived += 1
-  server = @choose_server() else {
+  server = @balancer.choose(@servers, @rota.phases) else {
     @settle(request, :refused, none)
     return
   }
 
-  @next_in_rotation = @server_after(server)
   worker = @servers[server].accept(request) else return
   @schedule(server, worker, 0)
   @update_agenda(server)
