@@ -3,6 +3,9 @@
 
 part proofs/agenda
 
+// The time of something that isn't going to happen.
+pub const unscheduled = Int.max_value()
+
 // Events at the same time go in order of rank, and then of server.
 pub data Event { at: Int, rank: Int, server: Size }
 

@@ -4,7 +4,8 @@
 // It makes its own predictions, and so decides for itself who gets a turn, and when.
 import ./ledger { Outcome }
 import ./outage { Outage }
-import ./replay { Cause, Collection, Policy, Replay, Restart, Turn }
+import ./replay { Cause, Collection, Policy, Replay, Turn }
+import ./restarts { Restart }
 import ./setup { Setup }
 import ./trace { Request }
 

@@ -3,15 +3,16 @@
 // Within one microsecond, pauses, outages and drains end first. Then running requests take their
 // steps, oldest first, servers crash, new requests arrive, restarts begin, and last the coordinator
 // may begin turns, which include those that are due at the setup's `collect_at`.
-import ./agenda { Agenda, Event }
+import ./agenda { Agenda, Event, unscheduled }
 import ./balancer { Balancer }
 import ./coordinator { Coordinator }
 import ./ledger { Ending, Ledger, Outcome }
 import ./outage { Outage }
-import ./restarts { Restarts }
+import ./restarts { Restart }
 import ./rota { Rota, is_available }
 import ./server { Server, an_idle_server_holds_nothing }
 import ./setup { Setup }
+import ./timetable { Timetable }
 import ./trace { Request, Trace }
 import ./units { Bytes }
 
@@ -20,9 +21,6 @@ part proofs/replay
 // Only pauses can take the clock this far, which is some 73,000 years.
 const max_clock = 1 << 61
 
-// The time of something that isn't going to happen.
-const unscheduled = Int.max_value()
-
 pub data ClockOverflow {}
 
 pub type Policy = uncoordinated | coordinated
@@ -30,7 +28,6 @@ pub type Cause = planned | forced
 
 pub data Collection { cause: Cause, server: Size, paused_at: Int, pause: Int, copied: Bytes }
 pub data Turn { server: Size, began_at: Int }
-pub data Restart { outage: Outage, down_at: Int }
 
 pub data Replay {
   outcomes: List<Outcome>,  // One for each of the trace's requests, in the same order.
@@ -60,27 +57,24 @@ type Timing {
 
 type Group {
   setup: Setup,
-  requests: [Request],
-  servers: List<Server>,
-  timings: List<Timing>,
-  balancer: Balancer,
-  rota: Rota,
-  coordinator: Coordinator,
-  ledger: Ledger,
-  crashes: List<Outage>,  // In the order that they happen.
-  to_restart: Restarts,
-  // When a server next crashes or begins a restart, as things stand.
-  next_outage_at: Int = unscheduled,
-  collect_at: Int,  // The setup's, for as long as that's still to come.
   now: Int = 0,
+  agenda: Agenda,
+
+  requests: [Request],
   arrived: Size = 0,
   ended: Size = 0,
-  crashed: Size = 0,
-  agenda: Agenda,
-  collections: List<Collection> = [],
+  balancer: Balancer,
+  ledger: Ledger,
+
+  servers: List<Server>,
+  timings: List<Timing>,
+  rota: Rota,
+  timetable: Timetable,
+
+  coordinator: Coordinator,
+  collect_at: Int,  // The setup's, for as long as that's still to come.
   turns: List<Turn> = [],
-  restarts: List<Restart> = [],
-  fewest_available: Int,
+  collections: List<Collection> = [],
 }
   // The rota and the heaps have the limits that the user gave.
   claim @rota.required == @setup.required and @rota.phases.size == @setup.servers
@@ -89,7 +83,6 @@ type Group {
     server.heap.capacity == @setup.heap and server.heap.resident == @setup.resident
   }
   claim @balancer.next_in_rotation < @servers.size
-  claim @crashed <= @crashes.size and every crash in @crashes { crash.kind is :crash }
   // A server that's down has no requests, and only its resident data.
   claim every server, phase in @rota.phases {
     if phase is :down {
@@ -98,7 +91,7 @@ type Group {
   }
   claim every outcome in @ledger.outcomes {
     if outcome is some(known) and known.ending is :lost {
-      has_crash(@crashes, known.server, known.ended_at)
+      has_crash(@timetable.crashes, known.server, known.ended_at)
     }
   }
 
@@ -142,31 +135,29 @@ pub fn run(trace: Trace, setup: Setup, policy: Policy, outages: [Outage] = []) -
   claim never uses Rota.bring_back except [Group.resume]
 
   start = trace.requests.first()?.arrival else 0
+  rota = Rota.new(setup.servers, setup.required)
   var group = Group {
     setup,
     requests: trace.requests,
     servers: List.filled(setup.servers, Server.new(setup)),
     timings: List.filled(setup.servers, Timing {}),
     balancer: Balancer.new(),
-    rota: Rota.new(setup.servers, setup.required),
+    timetable: Timetable.new(outages, rota),
+    rota,
     coordinator: Coordinator.new(setup, start),
     ledger: Ledger.new(trace.requests.size),
-    crashes: outages.filter(each => each.kind is :crash).sorted_by(each => (each.at, each.server)),
-    to_restart: Restarts.new(outages, setup.servers),
     collect_at: if policy is :coordinated {
       setup.collect_at else unscheduled
     } else {
       unscheduled
     },
     agenda: Agenda.new(setup.servers),
-    fewest_available: setup.servers,
   }
 
-  group.note_availability()
-  spec crashes = group.crashes
+  spec crashes = group.timetable.crashes
   while group.next_event() is some(at) {
     invariant group.is_in_order() and group.setup == setup and group.requests == trace.requests
-    invariant group.crashes == crashes
+    invariant group.timetable.crashes == crashes
     invariant group.collect_at == unscheduled
       or (policy is :coordinated
         and setup.collect_at == group.collect_at
@@ -176,9 +167,9 @@ pub fn run(trace: Trace, setup: Setup, policy: Policy, outages: [Outage] = []) -
       unscheduled - group.collect_at,
       group.requests.size - group.arrived,
       group.requests.size - group.ended,
-      group.crashes.size - group.crashed,
+      group.timetable.crashes.size - group.timetable.crashed,
       group.steps_left(),
-      group.to_restart.left,
+      group.timetable.restarts.left,
       group.phases_left(),
     )
 
@@ -193,9 +184,9 @@ pub fn run(trace: Trace, setup: Setup, policy: Policy, outages: [Outage] = []) -
     collections: take group.collections,
     turns: take group.turns,
     called_off: group.rota.turns_called_off,
-    fewest_available: group.fewest_available,
-    restarts: take group.restarts,
-    restarts_left: group.to_restart.left,
+    fewest_available: group.rota.fewest_available,
+    restarts: group.timetable.restarts.done,
+    restarts_left: group.timetable.restarts.left,
   }
 }
 
@@ -207,7 +198,7 @@ fn Group.next_event(self) -> Int? {
   }
 
   if @ended == @requests.size { return none }
-  from_outside = min(@requests.get(@arrived)?.arrival else unscheduled, @next_outage_at)
+  from_outside = min(@requests.get(@arrived)?.arrival else unscheduled, @timetable.next_at)
   if @agenda.first() is some(event) { return min(event.at, from_outside) }
   if from_outside == unscheduled { none } else { from_outside }
 }
@@ -220,7 +211,7 @@ fn Group.handle_event(edit self, at: Int) {
   if @agenda.first() is some(event) and event.at == at {
     if event.rank == alarm_rank { @end_phase(event.server) } else { @take_step(event.server) }
     @update_agenda(event.server)
-  } else if @crashes.get(@crashed)?.at == at {
+  } else if @timetable.next_crash_at() == at {
     @crash_next()
   } else if @requests.get(@arrived)?.arrival == at {
     @admit_next()
@@ -346,7 +337,7 @@ fn Group.take_step(edit self, server: Size) {
 fn Group.settle(edit self, request: Size, ending: Ending, server: Size?) {
   // A server that's down ends no request, and only a crash loses one.
   proved require if server is some(index) { @rota.phases.get(index) != :down }
-  proved require if ending is :lost { has_crash(@crashes, server, @now) }
+  proved require if ending is :lost { has_crash(@timetable.crashes, server, @now) }
 
   // A request is only refused if every server is down or closed to it.
   proved require if ending is :refused {
@@ -358,12 +349,11 @@ fn Group.settle(edit self, request: Size, ending: Ending, server: Size?) {
 }
 
 fn Group.crash_next(edit self) {
-  proved require @is_in_order() and @crashes.get(@crashed)?.at == @now
-  claim @is_in_order() and @crashed == old @crashed + 1 and @ended >= old @ended
+  proved require @is_in_order() and @timetable.next_crash_at() == @now
+  claim @is_in_order() and @timetable.crashed == old @timetable.crashed + 1 and @ended >= old @ended
   claim before Ledger.settle(ledger, request, _) { is_unsettled(ledger, request) }
 
-  Outage { server, length, .. } = @crashes[@crashed]
-  @crashed += 1
+  Outage { server, length, .. } = @timetable.take_crash()
   @lose_requests(server)
   @servers[server].wipe()
   prove @are_scheduled()
@@ -374,14 +364,14 @@ fn Group.crash_next(edit self) {
   timing.resumes_at = if was_down { max(timing.resumes_at, @now + length) } else { @now + length }
 
   if @rota.crash(server) is some(recalled) { @update_agenda(recalled) }
-  @note_availability()
+  @timetable.reschedule(@now, @rota)
   @update_agenda(server)
 }
 
 // Each worker that's let go takes a request from the queue, so those are lost in their turn.
 fn Group.lose_requests(edit self, server: Size) {
   require server < @servers.size
-  proved require has_crash(@crashes, server, @now)
+  proved require has_crash(@timetable.crashes, server, @now)
   proved require @is_balanced() and @are_scheduled()
   claim terminates
   claim before Ledger.settle(ledger, request, _) { is_unsettled(ledger, request) }
@@ -410,10 +400,10 @@ fn Group.begin_restart(edit self) {
   proved require @is_in_order()
   claim if succeeds { @is_in_order() and @is_further_on(old self) }
 
-  server = @to_restart.next(@rota)?.server else panic("a restart was scheduled")
+  server = @timetable.restarts.next(@rota)?.server else panic("a restart was scheduled")
   @rota.begin_restart(server)
   proof fewer_phases_left(old self, self, server)
-  @note_availability()
+  @timetable.reschedule(@now, @rota)
   @end_drain_if_empty(server)
   @update_agenda(server)
 }
@@ -424,17 +414,16 @@ fn Group.try_to_go_down(edit self, server: Size) {
   proved require @servers.get(server)?.unfinished == 0
   claim @moves_no_request(old self)
   claim if (old @rota).phases.count(is_available) >= @setup.required {
-    @to_restart.left < old @to_restart.left
+    @timetable.restarts.left < old @timetable.restarts.left
   }
 
   claim if (old self).is_only_short_if_interrupted() { @is_only_short_if_interrupted() }
 
-  if not @rota.try_to_go_down(server) { return @note_availability() }
+  if not @rota.try_to_go_down(server) { return @timetable.reschedule(@now, @rota) }
 
-  outage = @to_restart.finish(server)
+  outage = @timetable.restarts.finish(server, @now)
   @servers[server].wipe()
   @timings[server].resumes_at = @now + outage.length
-  @restarts.push(Restart { outage, down_at: @now })
 }
 
 // If no server is due, the clock stays where it is, so that the coordinator takes no extra look.
@@ -453,12 +442,12 @@ fn Group.begin_turns(edit self) -> Bool {
   claim if succeeds { @steps_left() == (old self).steps_left() }
   claim if succeeds and result { @phases_left() < (old self).phases_left() }
   claim if succeeds and not result { @phases_left() == (old self).phases_left() }
-  claim if succeeds { @to_restart.left == old @to_restart.left }
+  claim if succeeds { @timetable.restarts.left == old @timetable.restarts.left }
 
   begun = @coordinator.look(@now, @servers, edit @rota)
   for server in begun {
     invariant @is_in_order() and @steps_left() == (old self).steps_left()
-    invariant @to_restart.left == old @to_restart.left
+    invariant @timetable.restarts.left == old @timetable.restarts.left
     invariant every other in 0..@servers.size {
       if begun.has(other) {
         @rota.phases[other] is :draining(:turn, _) | :collecting
@@ -470,22 +459,13 @@ fn Group.begin_turns(edit self) -> Bool {
 
     @turns.push(Turn { server, began_at: @now })
     @timings[server].turn_began_at = @now
-    @note_availability()
+    @timetable.reschedule(@now, @rota)
     @end_drain_if_empty(server)
     @update_agenda(server)
   }
 
   proof if begun.first() is some(first) { fewer_phases_left(old self, self, first) }
   not begun.is_empty()
-}
-
-// This has to follow any change to which servers are available, and any crash.
-fn Group.note_availability(edit self) {
-  claim if (old self).is_only_short_if_interrupted() { @is_only_short_if_interrupted() }
-
-  @fewest_available = min(@fewest_available, @rota.available())
-  restart_at = max(@to_restart.next(@rota)?.at else unscheduled, @now)
-  @next_outage_at = min(@crashes.get(@crashed)?.at else unscheduled, restart_at)
 }
 
 fn Group.end_phase(edit self, server: Size) {
@@ -514,7 +494,7 @@ fn Group.resume(edit self, server: Size) {
   claim @phases_left() < (old self).phases_left()
 
   @rota.bring_back(server)
-  @note_availability()
+  @timetable.reschedule(@now, @rota)
   @coordinator.note_server_back(@now, server, @servers[server].heap.used)
   proof fewer_phases_left(old self, self, server)
 }
@@ -545,7 +525,7 @@ fn Group.collect_by_force(edit self, server: Size) {
   claim if succeeds { @has_forced_collection() }
 
   if @rota.begin_forced_pause(server) is some(recalled) { @update_agenda(recalled) }
-  @note_availability()
+  @timetable.reschedule(@now, @rota)
   @collect(server, :forced)
 }
 

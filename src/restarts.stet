@@ -1,10 +1,15 @@
-// The restarts that aren't done yet, and which of them goes next. One stays here until its server
-// goes down, so if its drain is cut short, it's waiting again in its old place.
+// The restarts, and which of them goes next. One stays in its queue until its server goes down, so
+// if its drain is cut short, it's waiting again in its old place.
 import ./outage { Outage }
 import ./rota { Rota, is_available }
 
-// Each server's are in order of time, and then of the file.
-pub type Restarts { queues: List<Deque<Outage>>, pub readonly left: Size }
+pub data Restart { outage: Outage, down_at: Int }
+
+pub type Restarts {
+  queues: List<Deque<Outage>>,  // Each server's are in order of time, and then of the file.
+  pub readonly left: Size,
+  pub readonly done: List<Restart> = [],
+}
   claim every server, queue in @queues {
     every restart in queue.items() { restart.server == server }
   }
@@ -34,10 +39,12 @@ pub fn Restarts.next(self, rota: Rota) -> Outage? {
   next
 }
 
-// Removes the server's first restart, and returns it.
-pub fn Restarts.finish(edit self, server: Size) -> Outage {
+// Marks the server's first restart as done, and returns it.
+pub fn Restarts.finish(edit self, server: Size, now: Int) -> Outage {
   claim @left == old @left - 1
 
   @left -= 1
-  @queues[server].pop_front() else panic("a server only drains for a restart that it has")
+  outage = @queues[server].pop_front() else panic("a server only drains for a restart that it has")
+  @done.push(Restart { outage, down_at: now })
+  outage
 }

@@ -5,7 +5,7 @@ test "restarts go by time, then by server, and then in the order of the file" {
     Restarts.new([restart(9, 0, 1), restart(5, 2, 2), restart(5, 1, 4), restart(5, 1, 3)], 3)
   var lengths = List<Int>()
   while restarts.next(Rota.new(3, 2)) is some(next) {
-    expect restarts.finish(next.server) == next
+    expect restarts.finish(next.server, next.at) == next
     lengths.push(next.length)
   }
 

@@ -27,9 +27,11 @@ pub data Waiting { server: Size, fills_in: Int }
 pub type Rota {
   pub readonly phases: List<Phase>,
   pub readonly required: Int,
+  pub readonly fewest_available: Int,  // So far.
   pub readonly turns_called_off: Int = 0,
   drains: Int = 0,
 }
+  claim @fewest_available <= @phases.count(is_available)
   // Turns and restarts alone never account for more servers than the group can spare.
   claim @phases.count(is_withdrawn) <= @phases.size - @required
   // Nobody is left draining for a turn while the group is short, whatever made it so.
@@ -44,7 +46,7 @@ pub fn Rota.new(servers: Size, required: Int) -> Rota {
   claim result.required == required and result.phases.size == servers
   claim every phase in result.phases { phase is :serving }
 
-  Rota { phases: List.filled(servers, :serving), required }
+  Rota { phases: List.filled(servers, :serving), required, fewest_available: servers }
 }
 
 pub fn Rota.available(self) -> Int { @phases.count(is_available) }
@@ -72,8 +74,7 @@ pub fn Rota.begin_turn(edit self, waiting: [Waiting]) -> Size? {
   if @available() <= @required { return none }
   server = (try waiting.min_by(each => each.fills_in)).server
   if @phases[server] is not :serving { panic("only a server that's serving can wait for a turn") }
-  @phases[server] = :draining(:turn, @drains)
-  @drains += 1
+  @begin_drain(server, :turn)
   server
 }
 
@@ -84,8 +85,15 @@ pub fn Rota.begin_restart(edit self, server: Size) {
   claim @phases.count(phase => phase is :serving) >= @required
   claim @required == old @required
 
-  @phases[server] = :draining(:restart, @drains)
+  @begin_drain(server, :restart)
+}
+
+fn Rota.begin_drain(edit self, server: Size, purpose: Purpose) {
+  proved require @phases.get(server) == :serving and @phases.count(is_available) > @required
+
+  @phases[server] = :draining(purpose, @drains)
   @drains += 1
+  @fewest_available = min(@fewest_available, @phases.count(is_available))
 }
 
 // Ends a restart's drain, and returns whether its server went down. If the group is short, the
@@ -190,14 +198,22 @@ fn Rota.interrupt(edit self, server: Size, cause: Interruption) -> Size? {
   proved require server < @phases.size
 
   @phases[server] = phase_after(cause, @phases[server])
-  if @phases.count(is_available) >= @required { return none }
-  if @phases.all(phase => drain_to_call_off(cause, phase) is none) { return none }
+  var available = @phases.count(is_available)
+  recalled = if available < @required { latest_drain(@phases, cause) } else { none }
+  if recalled is some(back) {
+    if is_draining_for_a_turn(@phases[back]) { @turns_called_off += 1 }
+    @phases[back] = :serving
+    available += 1
+  }
 
-  latest = @phases.find_max_by(phase => drain_order(drain_to_call_off(cause, phase)))
-    else panic("a server is draining")
-  if @phases[latest] is :draining(:turn, _) { @turns_called_off += 1 }
-  @phases[latest] = :serving
-  latest
+  @fewest_available = min(@fewest_available, available)
+  recalled
+}
+
+// The server whose drain began last, of those that this may call off.
+fn latest_drain(phases: [Phase], cause: Interruption) -> Size? {
+  if phases.all(phase => drain_to_call_off(cause, phase) is none) { return none }
+  phases.find_max_by(phase => drain_order(drain_to_call_off(cause, phase)))
 }
 
 // Sorts every server that has no such drain before those that do.

@@ -1,6 +1,7 @@
 import ./cases { restart, trace_of }
 import ./ledger { Ending }
-import ./replay { Cause, Collection, Restart }
+import ./replay { Cause, Collection }
+import ./restarts { Restart }
 
 test "a percentile is the least time that covers its share" (times: List<u16>, share: Share) {
   found = Times.new(times.map(time => Int(time))).percentile(share)

@@ -92,10 +92,7 @@ spec fn Group.has_forced_collection(self) -> Bool {
 
 // The group has never been short, unless there has been a forced pause or a crash.
 spec fn Group.is_only_short_if_interrupted(self) -> Bool {
-  @has_forced_collection()
-    or @crashed > 0
-    or (@fewest_available >= @setup.required
-      and @rota.phases.count(is_available) >= @setup.required)
+  @has_forced_collection() or @timetable.crashed > 0 or @rota.fewest_available >= @setup.required
 }
 
 spec fn has_crash(outages: [Outage], server: Size?, time: Int) -> Bool {
@@ -108,13 +105,20 @@ spec fn has_crash(outages: [Outage], server: Size?, time: Int) -> Bool {
 // request a step further, finishes a restart, or uses up a phase. A server only gets more phases by
 // one of the others.
 spec fn Group.is_further_on(self, before: Group) -> Bool {
-  (before.arrived, before.ended, before.crashed, @steps_left(), @to_restart.left, @phases_left())
+  (
+    before.arrived,
+    before.ended,
+    before.timetable.crashed,
+    @steps_left(),
+    @timetable.restarts.left,
+    @phases_left(),
+  )
     < (
       @arrived,
       @ended,
-      @crashed,
+      @timetable.crashed,
       before.steps_left(),
-      before.to_restart.left,
+      before.timetable.restarts.left,
       before.phases_left(),
     )
 }
