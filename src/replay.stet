@@ -16,7 +16,7 @@ import ./timetable { Timetable }
 import ./trace { Request, Trace }
 import ./units { Bytes }
 
-part proofs/replay
+part replay/requests, replay/turns, replay/outages, proofs/replay
 
 // Only pauses can take the clock this far, which is some 73,000 years.
 const max_clock = 1 << 61
@@ -252,222 +252,6 @@ fn Group.update_agenda(edit self, server: Size) {
   if event is some(next) { @agenda.set(next) } else { @agenda.clear(server) }
 }
 
-fn Group.admit_next(edit self) {
-  proved require @is_in_order() and @arrived < @requests.size
-  claim @is_in_order() and @arrived == old @arrived + 1
-  claim before Ledger.settle(ledger, request, _) { is_unsettled(ledger, request) }
-
-  // A server that's down or taking its turn gets no new requests.
-  claim every server, phase in @rota.phases {
-    if phase is :draining(_, _) | :collecting | :overrun(_) | :down {
-      identical(@servers[server], (old @servers)[server])
-    }
-  }
-
-  request = @arrived
-  @arrived += 1
-  server = @balancer.choose(@servers, @rota.phases) else {
-    @settle(request, :refused, none)
-    return
-  }
-
-  worker = @servers[server].accept(request) else return
-  @schedule(server, worker, 0)
-  @update_agenda(server)
-}
-
-fn Group.schedule(edit self, server: Size, worker: Size, work: Int) {
-  proved require server < @servers.size
-  proved require @servers[server].running_on(worker) is not none
-  proved require has_steps(@servers[server], @timings[server].steps.items(), worker)
-  claim has_steps(@servers[server], @timings[server].steps.items(), none)
-  claim every other, timing in @timings {
-    other == server or timing.steps.items() == (old @timings)[other].steps.items()
-  }
-
-  request = @servers[server].request_of(worker)
-  edit timing = @timings[server]
-  at = max(@now, timing.resumes_at) - timing.paused_for + work
-  timing.steps.push(Step { at, request, worker }, is_earlier)
-}
-
-fn Group.take_step(edit self, server: Size) {
-  proved require @is_in_order()
-  claim if succeeds {
-    @is_balanced()
-      and @are_scheduled()
-      and @are_on_agenda(server)
-      and @is_only_short_if_interrupted()
-  }
-
-  claim if succeeds {
-    @ended > old @ended or (@ended == old @ended and @steps_left() < (old self).steps_left())
-  }
-
-  claim before Ledger.settle(ledger, request, _) { is_unsettled(ledger, request) }
-
-  spec timings = @timings
-  step = @timings[server].steps.pop(is_earlier) else panic("the agenda had a step")
-  proof taking_a_step(
-    @servers[server],
-    timings[server].steps.items(),
-    step,
-    @timings[server].steps.items(),
-  )
-  prove @servers[server].unfinished > 0
-  prove @rota.phases[server] is not :down
-  Step { request, worker, .. } = step
-  match @servers[server].step(worker, @requests[request]) {
-    :works_for(work) => @schedule(server, worker, work)
-    :needs_collection => {
-      @collect_by_force(server)
-      @schedule(server, worker, 0)
-    }
-    :ends(ending) => {
-      prove @servers[server].holds(request) >= 1 and @is_balanced()
-      prove @is_open(request)
-      @settle(request, ending, server)
-      if ending is :finished { @coordinator.note_request_finished(@requests[request]) }
-      if @servers[server].release(worker) { @schedule(server, worker, 0) }
-      @end_drain_if_empty(server)
-    }
-  }
-}
-
-fn Group.settle(edit self, request: Size, ending: Ending, server: Size?) {
-  // A server that's down ends no request, and only a crash loses one.
-  proved require if server is some(index) { @rota.phases.get(index) != :down }
-  proved require if ending is :lost { has_crash(@timetable.crashes, server, @now) }
-
-  // A request is only refused if every server is down or closed to it.
-  proved require if ending is :refused {
-    every phase in @rota.phases { phase is :down | :draining(_, _) | :collecting | :overrun(_) }
-  }
-
-  @ledger.settle(request, Outcome { ending, server, ended_at: @now })
-  @ended += 1
-}
-
-fn Group.crash_next(edit self) {
-  proved require @is_in_order() and @timetable.next_crash_at() == @now
-  claim @is_in_order() and @timetable.crashed == old @timetable.crashed + 1 and @ended >= old @ended
-  claim before Ledger.settle(ledger, request, _) { is_unsettled(ledger, request) }
-
-  Outage { server, length, .. } = @timetable.take_crash()
-  @lose_requests(server)
-  @servers[server].wipe()
-  prove @are_scheduled()
-
-  // The rest of an outage still has to pass, but the rest of a pause doesn't.
-  edit timing = @timings[server]
-  was_down = @rota.phases[server] is :down
-  timing.resumes_at = if was_down { max(timing.resumes_at, @now + length) } else { @now + length }
-
-  if @rota.crash(server) is some(recalled) { @update_agenda(recalled) }
-  @timetable.reschedule(@now, @rota)
-  @update_agenda(server)
-}
-
-// Each worker that's let go takes a request from the queue, so those are lost in their turn.
-fn Group.lose_requests(edit self, server: Size) {
-  require server < @servers.size
-  proved require has_crash(@timetable.crashes, server, @now)
-  proved require @is_balanced() and @are_scheduled()
-  claim terminates
-  claim before Ledger.settle(ledger, request, _) { is_unsettled(ledger, request) }
-  claim @is_balanced() and @are_scheduled() and @ended >= old @ended
-  claim every other, timing in @timings {
-    other == server or timing.steps.items() == (old @timings)[other].steps.items()
-  }
-
-  loop {
-    invariant @is_balanced() and @are_scheduled() and @ended >= old @ended
-    invariant every other, timing in @timings {
-      other == server or timing.steps.items() == (old @timings)[other].steps.items()
-    }
-
-    decreases @servers[server].unfinished
-
-    spec steps = @timings[server].steps.items()
-    step = @timings[server].steps.pop(is_earlier) else return
-    proof taking_a_step(@servers[server], steps, step, @timings[server].steps.items())
-    @settle(step.request, :lost, server)
-    if @servers[server].release(step.worker) { @schedule(server, step.worker, 0) }
-  }
-}
-
-fn Group.begin_restart(edit self) {
-  proved require @is_in_order()
-  claim if succeeds { @is_in_order() and @is_further_on(old self) }
-
-  server = @timetable.restarts.next(@rota)?.server else panic("a restart was scheduled")
-  @rota.begin_restart(server)
-  proof fewer_phases_left(old self, self, server)
-  @timetable.reschedule(@now, @rota)
-  @end_drain_if_empty(server)
-  @update_agenda(server)
-}
-
-// If the group is short, the server reopens instead, and its restart is still the first it has.
-fn Group.try_to_go_down(edit self, server: Size) {
-  // A restart loses nothing, since its server is empty.
-  proved require @servers.get(server)?.unfinished == 0
-  claim @moves_no_request(old self)
-  claim if (old @rota).phases.count(is_available) >= @setup.required {
-    @timetable.restarts.left < old @timetable.restarts.left
-  }
-
-  claim if (old self).is_only_short_if_interrupted() { @is_only_short_if_interrupted() }
-
-  if not @rota.try_to_go_down(server) { return @timetable.reschedule(@now, @rota) }
-
-  outage = @timetable.restarts.finish(server, @now)
-  @servers[server].wipe()
-  @timings[server].resumes_at = @now + outage.length
-}
-
-// If no server is due, the clock stays where it is, so that the coordinator takes no extra look.
-fn Group.call_for_turns(edit self) {
-  claim @collect_at == unscheduled
-
-  at = replace(edit @collect_at, unscheduled)
-  @coordinator.call_for_turns(at, @servers, @rota)
-  if not @coordinator.due.is_empty() { @now = at }
-}
-
-// Returns whether any turn began.
-fn Group.begin_turns(edit self) -> Bool {
-  proved require @is_in_order()
-  claim if succeeds { @is_in_order() }
-  claim if succeeds { @steps_left() == (old self).steps_left() }
-  claim if succeeds and result { @phases_left() < (old self).phases_left() }
-  claim if succeeds and not result { @phases_left() == (old self).phases_left() }
-  claim if succeeds { @timetable.restarts.left == old @timetable.restarts.left }
-
-  begun = @coordinator.look(@now, @servers, edit @rota)
-  for server in begun {
-    invariant @is_in_order() and @steps_left() == (old self).steps_left()
-    invariant @timetable.restarts.left == old @timetable.restarts.left
-    invariant every other in 0..@servers.size {
-      if begun.has(other) {
-        @rota.phases[other] is :draining(:turn, _) | :collecting
-          and (old self).phases_left_for(other) == 4
-      } else {
-        @phases_left_for(other) == (old self).phases_left_for(other)
-      }
-    }
-
-    @turns.push(Turn { server, began_at: @now })
-    @timings[server].turn_began_at = @now
-    @timetable.reschedule(@now, @rota)
-    @end_drain_if_empty(server)
-    @update_agenda(server)
-  }
-
-  proof if begun.first() is some(first) { fewer_phases_left(old self, self, first) }
-  not begun.is_empty()
-}
-
 fn Group.end_phase(edit self, server: Size) {
   claim @moves_no_request(old self)
   claim if succeeds and (old self).is_only_short_if_interrupted() {
@@ -509,52 +293,4 @@ fn Group.end_drain_if_empty(edit self, server: Size) {
     :draining(:restart, _) => @try_to_go_down(server)
     else => {}
   }
-}
-
-fn Group.collect_as_planned(edit self, server: Size) {
-  proved require @rota.phases.get(server) is some(:draining(:turn, _))
-  claim if succeeds { @phases_left() < (old self).phases_left() }
-
-  @rota.begin_planned_pause(server)
-  @collect(server, :planned)
-}
-
-fn Group.collect_by_force(edit self, server: Size) {
-  proved require @are_on_agenda(server)
-  claim @moves_no_request(old self) and @are_on_agenda(server)
-  claim if succeeds { @has_forced_collection() }
-
-  if @rota.begin_forced_pause(server) is some(recalled) { @update_agenda(recalled) }
-  @timetable.reschedule(@now, @rota)
-  @collect(server, :forced)
-}
-
-fn Group.collect(edit self, server: Size, cause: Cause) {
-  // A pause is only counted as planned if it's the server's turn, and enough others are available.
-  proved require @rota.phases.get(server) is some(phase) and match cause {
-    :planned =>
-      phase is :collecting and @rota.phases.count(each => each is :serving) >= @setup.required
-    :forced => phase is :stalled | :overrun(_)
-  }
-
-  // It's listed once, with the bytes of the resident data and of the running requests' objects.
-  claim if succeeds {
-    @collections.last() is some(last)
-      and @collections == old @collections + [last]
-      and (last.cause, last.server, last.paused_at) == (cause, server, @now)
-      and last.copied == @setup.resident + @servers[server].heap.in_use.sum(sizes => sizes.sum())
-  }
-
-  claim @moves_no_request(old self)
-  claim every other, each in @servers {
-    other == server or each.heap.used == (old @servers)[other].heap.used
-  }
-
-  copied = @servers[server].collect()
-  pause = @setup.pause_for(copied)
-  if pause > max_clock - @now { fail ClockOverflow {} }
-
-  @timings[server].paused_for += pause
-  @timings[server].resumes_at = @now + pause
-  @collections.push(Collection { cause, server, paused_at: @now, pause, copied })
 }
