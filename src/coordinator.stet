@@ -189,6 +189,9 @@ pub fn Coordinator.look(edit self, now: Int, servers: [Server], edit rota: Rota)
   claim @due == old @due
   claim terminates
 
+  // Turns never leave the group short.
+  claim rota.fewest_available >= min(old rota.fewest_available, rota.required)
+
   // Those servers begin to drain, and the rest are left alone.
   claim rota.phases.size == phases.size and rota.required == old rota.required
   claim every server, phase in rota.phases {
@@ -213,6 +216,7 @@ pub fn Coordinator.look(edit self, now: Int, servers: [Server], edit rota: Rota)
   while rota.begin_turn(waiting) is some(server) {
     invariant rota.phases.size == before.phases.size and rota.required == before.required
     invariant rota.phases.count(is_available) >= rota.required
+    invariant rota.fewest_available >= min(before.fewest_available, rota.required)
     invariant every each in waiting { all_waiting.has(each) and not begun.has(each.server) }
     invariant every each in all_waiting { waiting.has(each) or begun.has(each.server) }
     invariant every other, phase in rota.phases {

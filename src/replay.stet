@@ -173,7 +173,7 @@ pub fn run(trace: Trace, setup: Setup, policy: Policy, outages: [Outage] = []) -
       group.phases_left(),
     )
 
-    // A new turn may have an event before `due`.
+    // A new turn may have an event before this one.
     if at > group.now and policy is :coordinated and group.begin_turns() { continue }
     if at > group.collect_at { group.call_for_turns() } else { group.handle_event(at) }
   }

@@ -192,8 +192,8 @@ pub fn Rota.crash(edit self, server: Size) -> Size? {
   @interrupt(server, :crash)
 }
 
-// Nothing can refuse a forced pause or a crash. If it leaves the group short, it calls off the last
-// to begin of the drains that it may, since that was the least urgent. Returns that server.
+// Nothing can refuse a forced pause or a crash. If the group is short afterward, it calls off the
+// last to begin of the drains that it may, since that was the least urgent. Returns that server.
 fn Rota.interrupt(edit self, server: Size, cause: Interruption) -> Size? {
   proved require server < @phases.size
 
@@ -201,7 +201,7 @@ fn Rota.interrupt(edit self, server: Size, cause: Interruption) -> Size? {
   var available = @phases.count(is_available)
   recalled = if available < @required { latest_drain(@phases, cause) } else { none }
   if recalled is some(back) {
-    if is_draining_for_a_turn(@phases[back]) { @turns_called_off += 1 }
+    if @phases[back] is :draining(:turn, _) { @turns_called_off += 1 }
     @phases[back] = :serving
     available += 1
   }

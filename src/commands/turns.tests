@@ -30,7 +30,7 @@ test "a forced pause calls off another server's turn, which waits again" with sc
 }
 
 test "a collection frees a little garbage among objects that are mostly alive" with scenarios {
-  input = "0 40000 400\n0 40000 400\n0 40000 400\n31000 40 200\n32000 40 200\n33000 40 200\n34000 40 200\n"
+  input = "0 40000 400\n".repeat(3) + "31000 40 200\n32000 40 200\n33000 40 200\n34000 40 200\n"
   expected = """
     server,paused_at_us,pause_us,copied_bytes,cause
     0,32020,114,1400,forced
