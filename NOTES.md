@@ -73,8 +73,6 @@ These are the ones that neither SPEC.md nor README.md gives.
 - `size` tries a heap of 1 TiB, then each smaller power of two as the spare heap, and last no spare
   heap. Once one meets the goal, it goes on until one misses, and then comes down from the last good
   size in eighths of the one that missed. It reports the last size before a miss, with no margin.
-- Unless the user gives a target, it's 10% above what the chosen percentile of response times would
-  be with no collections and no outages.
 
 ### Input
 - So that arithmetic can't overflow, a size is at most 1 TiB, a length of time an hour, and a group

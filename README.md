@@ -1,13 +1,25 @@
 # turns
 
-Replays a shop's requests against a group of servers that stop to collect garbage. It predicts when
-each heap will fill and has the servers take turns: one stops taking requests, lets its objects die,
-collects, and comes back. It compares that with letting each collect when it's full, and says how
-much spare heap keeps the slowest responses quick.
+A shop's checkout servers each stop now and then to collect garbage, and shoppers wait while they
+do. `turns` shows how much it would help if the servers took turns to collect, and how much memory
+they need to keep the slowest responses quick. It's a simulator, and touches no real server.
+
+You give it a list of requests, called a **trace**, and it replays them in two ways:
+- **Uncoordinated:** each server works until its heap is full, and then stops with its requests
+  unfinished. That's a **forced** collection.
+- **Coordinated:** a coordinator predicts when each heap will fill, and gives that server a **turn**
+  beforehand. The server **drains**, which means that it takes no new requests and finishes those it
+  has. It then collects, and comes back. That's a **planned** collection.
+
+## A first run
+Build the program in this folder.
 
     stet build -o tmp/turns
-    tmp/turns generate > tmp/trace
 
+Then make up a trace of 200,000 requests, and replay it. By default there are 8 servers with heaps
+of 512 MiB, and only one may take a turn at a time.
+
+    $ tmp/turns generate > tmp/trace
     $ tmp/turns compare tmp/trace
                               uncoordinated  coordinated
     requests finished               200,000      200,000
@@ -28,6 +40,20 @@ much spare heap keeps the slowest responses quick.
     pause, longest                98.545 ms    82.715 ms
     bytes copied                    5.9 GiB      3.4 GiB
 
+Start with "of which waited": 5,572 shoppers waited without turns, and 23 with them. Turns replaced
+all but one of the forced collections with planned ones. Those pauses are shorter too, since a
+drained server has less to copy.
+
+- A **response** is the time from a request's arrival to its end, and its **wait** is the part spent
+  behind a pause or in a queue. A row marked 99.9% has the time that 99.9% of them were within.
+  These rows leave out failed requests.
+- A server is **available** if it isn't draining, paused or down. Without turns, six of the eight
+  were once paused together.
+- A turn is **called off** if its server has to go back to work because too few others are
+  available.
+
+More memory also makes pauses rarer. `size` finds how much is enough, with turns and without.
+
     $ tmp/turns size tmp/trace
     The goal is 99.9% of responses within 139.980 ms, and no failed request.
     With no collections, 99.9% would be within 127.255 ms.
@@ -40,25 +66,48 @@ much spare heap keeps the slowest responses quick.
     planned collections                     0          920
     forced collections                    108           38
 
-Two more commands list what happened, as CSV. Each command's `--help` has its options.
+**Spare heap** is the part of a heap beyond its **resident** data, which never dies and is 8 MiB by
+default. Here each server needs 1.8 GiB of it without turns, and 256 MiB with them. "--heap to use"
+is the whole heap, which you can give to `compare`, and the rows below it describe a replay at that
+size. The goal's time is 10% above what it would be with no collections. To choose your own goal,
+use `--target` and `--percentile`. Read [Limits](#limits) before you rely on a size.
 
-    tmp/turns requests tmp/trace --heap 64M | grep out_of_memory
-    tmp/turns collections tmp/trace --servers 12 --required 10 --policy coordinated
+The main rules are proved for every input: turns never leave too few servers available, the waiting
+server that's predicted to fill first goes next, and every request ends exactly once. The times in a
+report, and how good the predictions are, are only tested. [What's proved](#whats-proved) has the
+details.
 
+## Your own traffic
 A trace has a line `ARRIVAL WORK BYTES` for each request, in any order: when it arrives and how long
 it takes undisturbed, both in microseconds, and how much it allocates. `#` starts a comment. Lines
 end in LF or CR LF, and a comment with more than blanks after a carriage return is refused. With no
-file, the trace is read from standard input. `compare` takes about a second and 100 MB for each
-million requests on 8 servers, or a few seconds if thousands run at once. On 1,024 servers it takes
-twenty seconds, or minutes if pauses are very short. `size` takes some fifteen times as long.
+file, the trace is read from standard input.
+
+Options describe the group of servers, and each command's `--help` gives their defaults.
+- There are `--servers` servers, of which `--required` have to stay available. The group can
+  **spare** the rest, and is **short** when it has fewer. If all are required, none gets a turn or
+  a restart.
+- A request goes to the server with the fewest unfinished requests, apart from those that are down,
+  on a turn or draining for a restart. It queues there if all `--workers` are busy.
+- A request allocates its objects in its server's `--heap`, and they live until it ends. An object
+  that doesn't fit forces a collection. If it still doesn't fit, its request fails as
+  `out_of_memory`.
+- A planned collection starts when a server on its turn is empty, or after `--drain`.
+- A collection copies the `--resident` data and the objects of running requests. The server stops
+  for `--pause`, plus the time to copy at `--copy-rate`.
+
+Two more commands, `requests` and `collections`, list what happened in one replay, as CSV.
+
+    tmp/turns requests tmp/trace --heap 64M | grep out_of_memory
+    tmp/turns collections tmp/trace --servers 12 --required 10 --policy coordinated
 
 The exit code is 1 for a trace or outages that can't be replayed, 2 for an option that's bad or
 given twice or a file that can't be read, and 3 if output was lost.
 
 ## Crashes and rolling restarts
-All four of those commands take `--outages FILE`, which has a line `AT SERVER LENGTH KIND` for each
-outage, in any order and with comments as in a trace. AT is on the trace's clock, servers count from
-0, and LENGTH is how many microseconds the server stays down. KIND is one of these:
+Every command but `generate` takes `--outages FILE`, which has a line `AT SERVER LENGTH KIND` for
+each outage, in any order and with comments as in a trace. AT is on the trace's clock, servers count
+from 0, and LENGTH is how many microseconds the server stays down. KIND is one of these:
 - A `crash` takes the server down at AT. Its running and queued requests fail as `lost`.
 - A `restart` waits from AT until its server is available and the group can spare it. The server
   then drains, however long that takes, and goes down once it's empty. Restarts go before turns.
@@ -115,7 +164,7 @@ as a response that missed the target, so if there are too many, no heap is enoug
 target ignores the outages, and printed percentiles leave out failed requests.
 
 ## Collecting before a sale
-The forecast only sees the past, so it can't know when a sale opens. The same four commands take
+The forecast only sees the past, so it can't know when a sale opens. The same commands take
 `--collect-at AT`, in microseconds on the trace's clock. At AT, every server whose heap has grown
 since it last collected is due an ordinary turn, however much room it has. One that's paused or down
 at AT needs none, nor does one that then collects or goes down for another reason. The uncoordinated
@@ -159,42 +208,56 @@ sale it asks for 296M with turns, where it needed 712M. These turns count as col
 are among the three that its warning asks for. They also happen in the largest heap, so their own
 pauses can miss the goal there, where a smaller heap meets it.
 
-## What's simulated
-- A request goes to the server with the fewest unfinished requests, apart from those that are down,
-  on a turn or draining for a restart. It queues there if all `--workers` are busy. Its objects live
-  until it ends. The balancer isn't told of a forced pause, so a shop whose balancer notices one
-  would gain less from turns than `compare` shows.
-- A collection copies the `--resident` data and the objects of running requests. The server stops
-  for `--pause`, plus the time to copy at `--copy-rate`.
-- A **planned** collection starts when a server on its turn is empty, or after `--drain`. A
-  **forced** one starts when an object doesn't fit. If it still doesn't fit afterward, its request
-  fails.
-- A server is **available** if it isn't draining, paused or down.
-- A request's **wait** is its response time less its own work.
-- `--heap` is the space that a server allocates in, and **spare heap** is the part beyond its
-  resident data. A real copying collector also needs room to copy into, which isn't counted.
-
-## Where turns don't help
+## Limits
+### Where turns don't help
 - **Requests that outlast `--drain`** are paused all the same, and may wait more than with no turns.
+  A request that would end just as `--drain` is up also sits through the pause.
 - **A sudden crowd** that's admitted all at once can fill a heap before its turn, as can a request
   that's far larger than recent ones. A trace with times rounded to whole seconds looks like that.
   `--collect-at` helps with a crowd that you expect, if it fits in fresh heaps.
 - **A group that can't spare enough servers** for all the turns it needs still has forced
-  collections. Servers that are down count against those it can spare.
+  collections. Servers that are down count against those it can spare. If it can spare no server,
+  `--collect-at` gives no turn, and no report says so.
 - **A restart among slow requests** drains until the slowest ends. If the group can spare no other
   server, nobody gets a turn meanwhile.
 - **A long outage** isn't planned around. The coordinator expects a server that's down to be back
   within a turn's length, so some turns are late. On the first trace at 264M with `--required 6`,
   1,236 shoppers wait if one of eight servers is down throughout, and 977 in a group of seven.
 
+### What `size` can miss
 `size` tries only some sizes, and a pause's timing is partly luck. So a heap a little larger than
-the one it recommends can miss the goal: in the first example, 2400M does when uncoordinated. It
-says "none is enough" once it has halved the spare heap from the largest, 1 TiB, until a request
-runs out of memory or no size is left, and no size met the goal.
+the one it recommends can miss the goal: in the first example, 2400M does when uncoordinated.
+
+It also stops at a miss below a good size, so a far smaller heap may do as well. Here it says 4616M
+with turns, though 488M meets the goal.
+
+    $ tmp/turns generate --requests 20000 --rate 100 --work 5ms --bytes 4M --seed 369 > tmp/pair
+    $ tmp/turns size tmp/pair --servers 2 --drain 1m | grep -e goal -e 'to use'
+    The goal is 99.9% of responses within 17.330 ms, and no failed request.
+    --heap to use                      14344M        4616M
+
+    $ tmp/turns compare tmp/pair --servers 2 --drain 1m --heap 488M | grep -e fail -e 'se, 99.9'
+    requests failed                       0            0
+    response, 99.9%               73.919 ms    15.976 ms
+
+`size` says "none is enough" once it has halved the spare heap from the largest, 1 TiB, until a
+request runs out of memory or no size is left, and no size met the goal.
 
 `size` warns that a longer trace may need more, unless every server collects at least three times at
 the recommended size. Planned and forced collections both count. No warning is no guarantee: a
 longer trace of the same traffic may still need a larger heap.
+
+### What a replay leaves out
+- The balancer, which hands out the requests, isn't told of a forced pause. A shop whose balancer
+  notices one would gain less from turns than `compare` shows.
+- A real copying collector also needs room to copy into, which `--heap` and spare heap don't count.
+- Nothing checks that the outages are on the trace's clock. Those that are over before the first
+  request still happen, so restarts written on the wrong clock count as done.
+
+### How long it takes
+`compare` takes about a second and 100 MB for each million requests on 8 servers, or a few seconds
+if thousands run at once. On 1,024 servers it takes twenty seconds, or minutes if pauses are very
+short. `size` takes some fifteen times as long.
 
 ## What's proved
 These hold for every trace, group and list of outages, once they've been read. Reading them and
@@ -243,8 +306,9 @@ and that a pause begins at the right moment, are only tested.
 
 **A collection copies all that's in use and nothing else** (src/heap.stet, src/server.stet). The
 bytes that it reports, and that the heap holds afterward, are the resident data plus the objects of
-running requests. Each of those requests can still reach all its objects. How a request's bytes are
-split into objects is only tested.
+running requests. Each of those requests can still reach all its objects. Garbage takes up room
+until the heap is collected. That this only happens in a pause or an outage, and how a request's
+bytes are split into objects, are only tested.
 
 **A recommended heap size met the goal** (src/sizing.stet). `size` checks each size by replaying at
 it, with the outages and `--collect-at`. At the size that it recommends, no request ran out of

@@ -4,7 +4,6 @@ set -eu
 
 mkdir tmp
 ln -s "$PROGRAM" tmp/turns
-tmp/turns generate > tmp/trace
 
 # An example runs from its $ to the next line of prose. Blank lines aren't compared.
 awk '/^    \$ /{ shown = 1 } /^[^ ]/{ shown = 0 } shown && NF { print substr($0, 5) }' \
