@@ -263,7 +263,16 @@ fn Coordinator.waiting(self, servers: [Server], rota: Rota, line: Line) -> List<
   }
 
   var waiting = waiting_servers(@forecasts(servers, rota), line)
-  for server in @due {
+  spec short_of_time = waiting
+  for index, server in @due {
+    invariant every each: Waiting {
+      waiting.has(each)
+        == (short_of_time.has(each)
+          or (@due[..index].has(each.server)
+            and @is_due(servers, rota.phases, each.server)
+            and each.fills_in == @fills_in(servers, rota.phases, each.server)))
+    }
+
     if @can_take_turn(servers, rota, server) {
       waiting.push(Waiting { server, fills_in: @forecast(servers, server) else never_fills })
     }

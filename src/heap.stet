@@ -170,8 +170,10 @@ fn CopyingHeap.move_live_headers(edit self) {
     invariant copies.labels.sum(chain_bytes) + left.sum(sizes => sizes.sum())
       == @in_use.sum(sizes => sizes.sum())
 
-    // It's only listed once, so it hasn't been moved yet.
+    // This root hasn't been moved yet,
     prove @active_roots == @active_roots[..index] + [root] + @active_roots[index + 1..]
+
+    // since it's only listed once.
     prove @active_roots.count_of(root) == 1
     prove @active_roots[..index].count_of(root) == 0
     prove not is_moved[root]

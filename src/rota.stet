@@ -70,6 +70,7 @@ pub fn Rota.begin_turn(edit self, waiting: [Waiting]) -> Size? {
   }
 
   claim @required == old @required
+  claim @fewest_available >= min(old @fewest_available, @required)
 
   if @available() <= @required { return none }
   server = (try waiting.min_by(each => each.fills_in)).server
